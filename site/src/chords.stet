@@ -1,0 +1,58 @@
+// Chords, and how well each note sits over one.
+import ./notes { Note, Pitch, Spelling, octave }
+
+// The columns are semitones above the root. Every chord has a fifth too, and one that has no
+// seventh doubles its root at the top.
+pub table Quality | suffix: Str | third: Int | top: Int {
+  major           | ""          | 4          | 12
+  minor           | "m"         | 3          | 12
+  seventh         | "7"         | 4          | 10
+  major_seventh   | "maj7"      | 4          | 11
+  minor_seventh   | "m7"        | 3          | 10
+}
+
+pub const fifth = 7
+
+// The scale that a line walks along between a chord's notes. `degree` is how far the chord's root
+// is above the major key whose sharps or flats it's written with.
+pub table Mode | degree: Int | steps: [Int] {
+  ionian       | 0           | [0, 2, 4, 5, 7, 9, 11]
+  dorian       | 2           | [0, 2, 3, 5, 7, 9, 10]
+  phrygian     | 4           | [0, 1, 3, 5, 7, 8, 10]
+  spanish      | 4           | [0, 1, 4, 5, 7, 8, 10]
+  lydian       | 5           | [0, 2, 4, 6, 7, 9, 11]
+  mixolydian   | 7           | [0, 2, 4, 5, 7, 9, 10]
+  aeolian      | 9           | [0, 2, 3, 5, 7, 8, 10]
+}
+
+pub data Chord { root: Pitch, quality: Quality, mode: Mode }
+
+// Passing and tense notes are both in the scale. A tense one is a semitone above a note of the
+// chord, and rubs against it.
+pub type Fit = in_chord | passing | tense | outside
+
+// How many semitones the note is above the nearest root at or below it.
+pub fn Chord.interval(self, note: Int) -> Int {
+  (note.floor_mod(octave) - Int(@root)).floor_mod(octave)
+}
+
+pub fn Chord.has(self, note: Int) -> Bool {
+  interval = @interval(note)
+  interval == 0 or interval == @quality.third or interval == fifth or interval == @quality.top
+}
+
+pub fn Chord.fit(self, note: Note) -> Fit {
+  if @has(note) { return :in_chord }
+  if not @mode.steps.has(@interval(note)) { return :outside }
+  if @has(note - 1) { :tense } else { :passing }
+}
+
+fn Chord.spelling(self) -> Spelling {
+  major_key = notes.pitch_of(Int(@root) - @mode.degree)
+  if major_key is :f | :as | :ds | :gs | :cs { :flats } else { :sharps }
+}
+
+pub fn Chord.symbol(self) -> Text { "{@root.spelled(@spelling())}{@quality.suffix}" }
+
+// What a note is called while this chord is playing.
+pub fn Chord.name_of(self, note: Note) -> Text { notes.name(note, @spelling()) }

@@ -1,0 +1,34 @@
+// The names of the notes from middle C to the B above it that fit in this way.
+fn names(chord: Chord, fit: Fit) -> Text {
+  var found = List<Text>()
+  for note in 60..72 {
+    if chord.fit(note) == fit { found.push(chord.name_of(note)) }
+  }
+
+  found.join(" ")
+}
+
+test "each note of an octave has its place over C major" {
+  chord = Chord { root: :c, quality: :major, mode: :ionian }
+  expect names(chord, :in_chord) == "C4 E4 G4"
+  expect names(chord, :passing) == "D4 A4 B4"
+  expect names(chord, :tense) == "F4"
+  expect names(chord, :outside) == "C♯4 D♯4 F♯4 G♯4 A♯4"
+}
+
+test "each kind of chord has the notes that a songbook gives it" {
+  (chord, symbol, expected) = each(
+    (Chord { root: :e, quality: :major, mode: :spanish }, "E", "E4 G♯4 B4"),
+    (Chord { root: :gs, quality: :major, mode: :lydian }, "A♭", "C4 E♭4 A♭4"),
+    (Chord { root: :fs, quality: :minor, mode: :phrygian }, "F♯m", "C♯4 F♯4 A4"),
+    (Chord { root: :c, quality: :seventh, mode: :mixolydian }, "C7", "C4 E4 G4 B♭4"),
+    (Chord { root: :f, quality: :major_seventh, mode: :ionian }, "Fmaj7", "C4 E4 F4 A4"),
+    (Chord { root: :g, quality: :minor_seventh, mode: :dorian }, "Gm7", "D4 F4 G4 B♭4"),
+  )
+  expect chord.symbol() == symbol
+  expect names(chord, :in_chord) == expected
+}
+
+test "a chord is the same in every octave" (chord: Chord, note: Note) {
+  expect chord.has(note) == chord.has(note + 12)
+}

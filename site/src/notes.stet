@@ -1,0 +1,42 @@
+// The piano's eighty-eight notes. They have MIDI's numbers, so 60 is middle C and a difference of
+// one is a semitone.
+
+pub const lowest = 21
+pub const highest = 108
+pub const octave = 12
+
+pub type Note = Int where lowest <= it <= highest
+
+// A note without its octave. An "s" is for sharp.
+pub table Pitch | sharp_name: Str | flat_name: Str {
+  c             | "C"             | "C"
+  cs            | "C♯"            | "D♭"
+  d             | "D"             | "D"
+  ds            | "D♯"            | "E♭"
+  e             | "E"             | "E"
+  f             | "F"             | "F"
+  fs            | "F♯"            | "G♭"
+  g             | "G"             | "G"
+  gs            | "G♯"            | "A♭"
+  a             | "A"             | "A"
+  as            | "A♯"            | "B♭"
+  b             | "B"             | "B"
+}
+
+pub type Spelling = sharps | flats
+
+pub fn Pitch.spelled(self, spelling: Spelling) -> Text {
+  if spelling == :flats { @flat_name } else { @sharp_name }
+}
+
+pub fn pitch_of(note: Int) -> Pitch { Pitch.all[note.floor_mod(octave)] }
+
+pub fn is_black(note: Note) -> Bool { pitch_of(note) is :cs | :ds | :fs | :gs | :as }
+
+pub fn name(note: Note, spelling: Spelling) -> Text {
+  "{pitch_of(note).spelled(spelling)}{note / octave - 1}"
+}
+
+expect name(lowest, :sharps) == "A0" and name(highest, :sharps) == "C8"
+expect name(61, :sharps) == "C♯4" and name(61, :flats) == "D♭4"
+expect name(59, :flats) == "B3"
