@@ -14,9 +14,9 @@ const semitones_by_size = [0, 2, 4, 5, 7, 9, 12, 15]
 // From this move in a row in one direction, a scale opens out into an arpeggio.
 const long_run = 3
 
-// A tune sings best from A3 to D6. Outside that, moves are drawn back toward the middle.
+// A tune sings best from A3 to A5. Outside that, moves are drawn back toward the middle.
 const lowest_singing = 57
-const highest_singing = 86
+const highest_singing = 81
 
 // `pads` is how many pads the hand moved, and is negative for a fall. `run` counts the moves in a
 // row that have gone this way.
@@ -56,7 +56,7 @@ pub fn Gesture.reach(self, from: Note) -> Int {
   percent = percent_toward_end(from)
   is_outward = @is_rising() == (from > highest_singing)
   if is_outward { return max(1, (free * (100 - percent) + 50) / 100) }
-  if @is_large_leap() { free + free * percent / 150 } else { free }
+  if @is_large_leap() { free + free * percent / 100 } else { free }
 }
 
 // This is 0 wherever a tune sings, and climbs to 100 at each end of the piano.

@@ -1,0 +1,116 @@
+// Turns a press of a pad into a note. The rules say which notes may be played, and taste picks the
+// cheapest of those, so no change to a cost can break a rule.
+import ./chords { Chord, Fit }
+import ./gestures { Gesture, Pad }
+import ./notes { Note, highest, lowest }
+import ./rules
+
+// The note that each pad aims for when it starts a line.
+const opening_aims = [60, 64, 67, 69, 72, 76, 79, 84]
+
+const cost_per_semitone_missed = 4
+const most_runners_up = 2
+
+table cost_of_fit(fit: Fit) -> Int {
+  :in_chord => 0
+  :passing  => 3
+  :tense    => 6
+  :outside  => 60
+}
+
+// A note, with all that went into choosing it. `from` is the note before, and `runners_up` are the
+// notes that came closest to being played instead.
+pub data Pick {
+  pad: Pad,
+  chord: Chord,
+  note: Note,
+  from: Note? = none,
+  gesture: Gesture = Gesture {},
+  runners_up: List<Note> = [],
+}
+
+// Whether the line couldn't go the way that the hand did.
+pub fn Pick.has_run_out(self) -> Bool {
+  from = @from else return false
+  @gesture.pads != 0 and not is_ahead(@note, from, @gesture)
+}
+
+pub fn pick(last: Pick?, pad: Pad, chord: Chord) -> Pick {
+  claim result.pad == pad and result.chord == chord
+  claim if last is some(before) { rules.are_kept(before, result) } else { chord.has(result.note) }
+
+  before = last else return Pick { pad, chord, note: nearest_in_chord(chord, opening_aims[pad]) }
+  if pad != before.pad { return move(before, pad, chord) }
+  note = if chord == before.chord { before.note } else { nearest_in_chord(chord, before.note) }
+  Pick { pad, chord, note, from: before.note }
+}
+
+fn move(before: Pick, pad: Pad, chord: Chord) -> Pick {
+  require pad != before.pad
+  claim result.pad == pad and result.chord == chord and rules.are_kept(before, result)
+
+  from = before.note
+  gesture = before.gesture.followed_by(before.pad, pad)
+  aim = if gesture.is_rising() { from + gesture.reach(from) } else { from - gesture.reach(from) }
+
+  // A chord pulls harder when it has just arrived, or when the line has already strayed from it.
+  pull = if chord != before.chord or not chord.has(from) { 3 } else { 1 }
+
+  // Of two notes that cost the same, the nearer one wins, which saves room.
+  var ranked = allowed_notes(from, gesture, chord)
+  ranked.sort_by(note => (cost(note, aim, chord, pull), (note - from).abs()))
+
+  end = if gesture.is_rising() { highest } else { lowest }
+  note = ranked.first()
+    else if gesture.is_large_leap() { nearest_in_chord(chord, end) } else { end }
+  Pick { pad, chord, note, from, gesture, runners_up: runners_up(ranked) }
+}
+
+fn allowed_notes(from: Note, gesture: Gesture, chord: Chord) -> List<Note> {
+  claim every note in result { is_allowed(note, from, gesture, chord) }
+  claim if result.is_empty() {
+    every note in lowest..=highest { not is_allowed(note, from, gesture, chord) }
+  }
+
+  var allowed = List<Note>()
+  for note in lowest..=highest {
+    if is_allowed(note, from, gesture, chord) { allowed.push(note) }
+  }
+
+  allowed
+}
+
+fn is_allowed(note: Int, from: Note, gesture: Gesture, chord: Chord) -> Bool {
+  is_ahead(note, from, gesture) and (chord.has(note) or not gesture.is_large_leap())
+}
+
+fn is_ahead(note: Int, from: Note, gesture: Gesture) -> Bool {
+  if gesture.is_rising() { note > from } else { note < from }
+}
+
+fn cost(note: Note, aim: Int, chord: Chord, pull: Int) -> Int {
+  cost_per_semitone_missed * (note - aim).abs() + pull * cost_of_fit(chord.fit(note))
+}
+
+fn runners_up(ranked: [Note]) -> List<Note> {
+  if ranked.is_empty() { return [] }
+  ranked[1..min(ranked.size, 1 + most_runners_up)]
+}
+
+// Of two notes that are as near, this takes the one toward the middle of the piano, so that a pad
+// that's repeated through many chords doesn't drift to an end.
+fn nearest_in_chord(chord: Chord, aim: Note) -> Note {
+  claim chord.has(result) and (result - aim).abs() <= 4
+  claim every note in lowest..=highest {
+    if chord.has(note) { (result - aim).abs() <= (note - aim).abs() }
+  }
+
+  inward = if aim > (lowest + highest) / 2 { -1 } else { 1 }
+  for distance in 0..=4 {
+    for side in [inward, -inward] {
+      if Note.of(aim + side * distance) is some(note) and chord.has(note) { return note }
+    }
+  }
+
+  panic("every chord has a note in any five neighboring keys")
+}

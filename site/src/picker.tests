@@ -1,0 +1,96 @@
+import ./progressions { Progression }
+
+const c_major = Chord { root: :c, quality: :major, mode: :ionian }
+const g_major = Chord { root: :g, quality: :major, mode: :mixolydian }
+
+// Plays the keys, which are numbered from 1, over C major.
+fn line(keys: Str) -> Text {
+  var last: Pick? = none
+  var names = List<Text>()
+  for key in keys.bytes {
+    picked = pick(last, Int(key - '1'), c_major)
+    names.push(c_major.name_of(picked.note))
+    last = picked
+  }
+
+  names.join(" ")
+}
+
+// The pick after a move of so many pads from a note.
+fn after(from: Note, pads: Int, chord: Chord) -> Pick {
+  start = if pads < 0 { 7 } else { 0 }
+  pick(Pick { pad: start, chord, note: from }, start + pads, chord)
+}
+
+test "a run starts as a scale and opens into an arpeggio" {
+  expect line("12345678") == "C4 D4 E4 G4 A4 C5 E5 G5"
+  expect line("87654321") == "C6 B5 G5 E5 C5 A4 G4 E4"
+}
+
+test "a trill stays where it is, and so does a repeated key" {
+  expect line("454545") == "G4 A4 G4 A4 G4 A4"
+  expect line("1222") == "C4 D4 D4 D4"
+}
+
+test "a repeated key moves into a new chord only if it has to" {
+  expect pick(Pick { pad: 2, chord: c_major, note: 72 }, 2, g_major).note == 71
+  expect pick(Pick { pad: 2, chord: c_major, note: 67 }, 2, g_major).note == 67
+}
+
+test "a leap passes over the note that it aimed for, to land in the chord" {
+  // Three pads up from C4 aims for F4, and E4 is nearer to that than G4 or C5.
+  leap = after(60, 3, c_major)
+  expect leap.note == 64 and leap.runners_up == [67, 72]
+}
+
+test "a step uses the very last key, even one outside the scale, before the piano runs out" {
+  d_major = Chord { root: :d, quality: :major, mode: :ionian }
+  expect after(107, 1, d_major).note == 108 and not after(107, 1, d_major).has_run_out()
+  expect after(108, 1, d_major).note == 108 and after(108, 1, d_major).has_run_out()
+  expect after(21, -2, d_major).note == 21 and after(21, -2, d_major).has_run_out()
+}
+
+test "a leap with no chord note ahead of it takes the outermost one" {
+  expect after(108, 7, g_major).note == 107 and after(108, 7, g_major).has_run_out()
+  expect after(22, -3, c_major).note == 24 and after(22, -3, c_major).has_run_out()
+}
+
+test "away from the ends, a line stays in the scale and lands near its aim" {
+  set_time_limit(120s)
+  for chord in each(Progression.all).chords() {
+    for from in 26..=103 {
+      for pads in [-7, -3, -2, -1, 1, 2, 3, 7] {
+        picked = after(from, pads, chord)
+        expect chord.fit(picked.note) != :outside
+        expect ((picked.note - from).abs() - picked.gesture.reach(from)).abs() <= 4
+      }
+    }
+  }
+}
+
+test "a player can get to all eighty-eight notes" {
+  set_time_limit(120s)
+  var heard = Set<Int>()
+  for progression in Progression.all {
+    for chord in progression.chords() {
+      for note in reachable_notes(chord) { heard.add(note) }
+    }
+  }
+
+  expect heard.size == 88
+}
+
+// Tries every pad after every pad and note that's been reached.
+fn reachable_notes(chord: Chord) -> List<Int> {
+  var seen = Set<(Int, Int)>(), reached = List<Int>()
+  var waiting: List<Pick> = [pick(none, 0, chord)]
+  while waiting.pop() is some(last) {
+    reached.push(last.note)
+    for pad in 0..8 {
+      picked = pick(last, pad, chord)
+      if seen.add((pad, picked.note)) { waiting.push(picked) }
+    }
+  }
+
+  reached
+}

@@ -1,0 +1,56 @@
+// What must be true of any two presses in a row. Only claims use this file. It has its own numbers,
+// so that a slip in the picker can't change a rule too.
+import ./notes { highest, lowest }
+import ./picker { Pick }
+
+pub spec fn are_kept(before: Pick, after: Pick) -> Bool {
+  higher_key_goes_higher(before, after)
+    and lower_key_goes_lower(before, after)
+    and same_key_repeats(before, after)
+    and large_leap_lands_in_chord(before, after)
+    and only_sticks_at_the_ends(before, after)
+    and same_key_never_jumps(before, after)
+}
+
+spec fn is_large_leap(before: Pick, after: Pick) -> Bool { (after.pad - before.pad).abs() >= 3 }
+
+// A small move may land on any key, so for that the piano only runs out at its very last one.
+spec fn may_land_on(note: Int, before: Pick, after: Pick) -> Bool {
+  lowest <= note <= highest and (after.chord.has(note) or not is_large_leap(before, after))
+}
+
+spec fn higher_key_goes_higher(before: Pick, after: Pick) -> Bool {
+  if after.pad > before.pad {
+    after.note > before.note or every note in lowest..=highest {
+      if may_land_on(note, before, after) { note <= after.note }
+    }
+  }
+}
+
+spec fn lower_key_goes_lower(before: Pick, after: Pick) -> Bool {
+  if after.pad < before.pad {
+    after.note < before.note or every note in lowest..=highest {
+      if may_land_on(note, before, after) { note >= after.note }
+    }
+  }
+}
+
+spec fn same_key_repeats(before: Pick, after: Pick) -> Bool {
+  if after.pad == before.pad and after.chord == before.chord { after.note == before.note }
+}
+
+spec fn large_leap_lands_in_chord(before: Pick, after: Pick) -> Bool {
+  if is_large_leap(before, after) { after.chord.has(after.note) }
+}
+
+// The last two aren't in the spec. They're what a player would take for a broken piano, whatever
+// "run out" is taken to mean: a line that disobeys anywhere but on the outermost five keys, and a
+// repeated key that flies off when the chord changes.
+spec fn only_sticks_at_the_ends(before: Pick, after: Pick) -> Bool {
+  (if after.pad > before.pad and after.note <= before.note { after.note >= 104 })
+    and (if after.pad < before.pad and after.note >= before.note { after.note <= 25 })
+}
+
+spec fn same_key_never_jumps(before: Pick, after: Pick) -> Bool {
+  if after.pad == before.pad { (after.note - before.note).abs() <= 4 }
+}
