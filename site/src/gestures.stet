@@ -49,14 +49,14 @@ pub fn Gesture.room(self, from: Note) -> Int {
 }
 
 // How many semitones the gesture asks for from this note. A move toward a near end shrinks, so that
-// the piano lasts, and a leap away from one grows.
+// the piano lasts, and a leap away from one grows by up to two fifths.
 pub fn Gesture.reach(self, from: Note) -> Int {
   free = @free_reach()
   if free == 0 { return 0 }
   percent = percent_toward_end(from)
   is_outward = @is_rising() == (from > highest_singing)
   if is_outward { return max(1, (free * (100 - percent) + 50) / 100) }
-  if @is_large_leap() { free + free * percent / 100 } else { free }
+  if @is_large_leap() { free + free * percent * 2 / 500 } else { free }
 }
 
 // This is 0 wherever a tune sings, and climbs to 100 at each end of the piano.

@@ -13,8 +13,8 @@ test "the third step of a run reaches further" {
 test "a leap shrinks toward a near end, and grows away from it" {
   (up, down) = (Gesture { pads: 6, run: 1 }, Gesture { pads: -6, run: 1 })
   expect (up.reach(70), down.reach(70)) == (12, 12)
-  expect (up.reach(90), down.reach(90)) == (8, 15)
-  expect (up.reach(39), down.reach(39)) == (18, 6)
+  expect (up.reach(90), down.reach(90)) == (8, 13)
+  expect (up.reach(39), down.reach(39)) == (14, 6)
   expect (up.room(97), down.room(97)) == (11, 76)
 }
 
