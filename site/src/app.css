@@ -1,0 +1,29 @@
+main {
+  display: grid;
+  grid-template:
+    "header  header  header" auto
+    "chords  chords  chords" auto
+    "roll    roll    roll" minmax(8rem, 1fr)
+    "piano   piano   piano" auto
+    "threads threads threads" clamp(8rem, 21vh, 15rem)
+    "pace    pads    left-hand" auto
+    "reasons reasons reasons" auto
+    / 24% 52% 24%;
+  max-width: 110rem;
+  min-height: 100dvh;
+  margin: auto;
+  padding: 1rem 2rem 1.25rem;
+  outline: none;
+}
+
+header {
+  display: flex;
+  flex-wrap: wrap;
+  gap: 0.5rem 1rem;
+  align-items: center;
+  justify-content: space-between;
+  grid-area: header;
+}
+
+h1 { margin: 0; font-size: 1.9rem; font-weight: 400 }
+h1 em { color: var(--brass) }

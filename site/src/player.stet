@@ -1,0 +1,33 @@
+// What the player's hands are doing, and the performance that they're giving.
+import ./gestures { Pad }
+import ./performance { Performance }
+import ./picker { Pick }
+
+// Whatever is holding a pad down. Several can hold the same one.
+pub type Finger = keyboard(code: Text) | pointer(id: Int)
+
+pub var progress = Performance()
+var held = Map<Finger, Pick>()
+
+pub live down = @held.values()
+
+pub fn pad_under(finger: Finger) -> Pad? { @held.get(finger)?.pad }
+
+pub fn press(finger: Finger, pad: Pad) {
+  lift(finger)
+  @held[finger] = @progress.press(pad)
+}
+
+pub fn lift(finger: Finger) { _ = @held.swap_remove(finger) }
+
+pub fn lift_all() {
+  for finger in @held.keys() { lift(finger) }
+}
+
+// A key that's let go in another window is never reported.
+task lift_on_leaving {
+  loop {
+    await Window.wait_for(["blur"])
+    lift_all()
+  }
+}
