@@ -3,6 +3,18 @@ import ./keyboard
 import ./pads { Pads }
 import ./piano { Piano }
 import ./player
+import ./notes
+import ./speaker { Speaker, WebAudio }
+
+with Speaker = WebAudio {}
+
+// The waits leave the page free to answer a press meanwhile.
+task prepare_sounds {
+  for note in reverse notes.lowest..=notes.highest {
+    await sleep(10ms)
+    Speaker.prepare(note)
+  }
+}
 
 live previews = List.filled_by(pad_count, pad => player.progress.preview(pad))
 

@@ -1,7 +1,8 @@
-import test_tabs { css, open_tab }
-import ./helpers { lit_note, play }
+import test_tabs { css, open_tab, wait }
+import ./helpers { Listener, lit_note, play }
+import ./speaker { Speaker }
 
-with test_tabs
+with test_tabs, Speaker = Listener {}
 
 test "the piano has eighty-eight keys, with the chord's notes marked" {
   tab = open_tab("/")
@@ -64,4 +65,37 @@ test "fingers slide across the keys, and an interrupted touch lets go" {
   expect tab.texts(css(".pad.down b")) == ["D", ";"]
   tab.cancel_touch()
   expect tab.count(css(".down")) == 0
+}
+
+test "each press sounds at once, and nothing sounds without one" {
+  tab = open_tab("/")
+  play(tab, "asdd")
+  expect Speaker.played_by(:right) == "C4 D4 E4 E4"
+  heard = copy Speaker.heard
+  wait(1m)
+  expect Speaker.heard == heard
+}
+
+test "a key that's held sounds once, until it's let go" {
+  tab = open_tab("/")
+  tab.key_down("a")
+  tab.key_repeat("a")
+  expect Speaker.played_by(:right) == "C4" and Speaker.held_by(:right) == "C4"
+  tab.key_up("a")
+  expect Speaker.held_by(:right) == ""
+}
+
+test "a note that two fingers hold lasts until both let go" {
+  tab = open_tab("/")
+  tab.key_down("a")
+  tab.press("1")
+  expect Speaker.held_by(:right) == "C4"
+  tab.key_up("a")
+  expect Speaker.held_by(:right) == ""
+}
+
+test "a click plays its key once" {
+  tab = open_tab("/")
+  tab.click("Key 5")
+  expect Speaker.played_by(:right) == "C5" and Speaker.held_by(:right) == ""
 }

@@ -1,5 +1,32 @@
 // What the page tests share.
 import test_tabs { BrowserTab, css }
+import ./notes { Note }
+import ./speaker { Hand, Speaker }
+
+// Writes down the name of each note that's struck, and of each that hasn't been damped.
+pub data Listener { heard: List<(Hand, Text)> = [], ringing: List<(Hand, Text)> = [] }
+
+pub Listener is Speaker {
+  fn prepare(edit self, _note: Note) {}
+
+  fn strike(edit self, hand: Hand, note: Note, _force: Int) {
+    @damp(hand, note, 0s)
+    @heard.push((hand, notes.name(note, :sharps)))
+    @ringing.push((hand, notes.name(note, :sharps)))
+  }
+
+  fn damp(edit self, hand: Hand, note: Note, _fade: Duration) {
+    @ringing.retain(other => other != (hand, notes.name(note, :sharps)))
+  }
+}
+
+pub fn Listener.played_by(self, hand: Hand) -> Text { names_for(@heard, hand) }
+
+pub fn Listener.held_by(self, hand: Hand) -> Text { names_for(@ringing, hand) }
+
+fn names_for(struck: [(Hand, Text)], hand: Hand) -> Text {
+  struck.filter(it => it.0 == hand).map(it => it.1).join(" ")
+}
 
 // Presses and lets go of each key in turn.
 pub fn play(tab: BrowserTab, keys: Str) {

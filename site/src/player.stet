@@ -2,6 +2,8 @@
 import ./gestures { Pad }
 import ./performance { Performance }
 import ./picker { Pick }
+import ./speaker { Speaker }
+import ./touch
 
 // Whatever is holding a pad down. Several can hold the same one.
 pub type Finger = keyboard(code: Text) | pointer(id: Int)
@@ -15,10 +17,16 @@ pub fn pad_under(finger: Finger) -> Pad? { @held.get(finger)?.pad }
 
 pub fn press(finger: Finger, pad: Pad) {
   lift(finger)
-  @held[finger] = @progress.press(pad)
+  pick = @progress.press(pad)
+  Speaker.strike(:right, pick.note, touch.force(pick))
+  @held[finger] = pick
 }
 
-pub fn lift(finger: Finger) { _ = @held.swap_remove(finger) }
+pub fn lift(finger: Finger) {
+  pick = @held.swap_remove(finger) else return
+  if @held.any((_, other) => other.note == pick.note) { return }
+  Speaker.damp(:right, pick.note, touch.ring_time(pick))
+}
 
 pub fn lift_all() {
   for finger in @held.keys() { lift(finger) }

@@ -1,0 +1,107 @@
+// Plays notes through Web Audio. It's behind a port so that tests can hear what the page plays.
+import browser
+import ./notes { Note, highest, lowest }
+import ./tone
+
+pub type Hand = left | right
+
+pub port Speaker {
+  // Works out a note's sound ahead of time, so that its first press isn't late.
+  prepare(note: Note)
+
+  // `force` is from 1 to 127, as in MIDI.
+  strike(hand: Hand, note: Note, force: Int)
+  damp(hand: Hand, note: Note, fade: Duration)
+}
+
+// Neighboring notes share one wave, played a little faster or slower.
+const notes_per_wave = 3
+
+data Output { context: AudioContext, mix: GainNode }
+data Voice { source: AudioBufferSourceNode, volume: GainNode }
+
+// A browser allows sound only after a click or a key press, so this is made for the first note.
+var output: Output? = none
+var waves = Map<Int, AudioBuffer>()
+var voices = Map<(Hand, Int), Voice>()
+
+pub data WebAudio {}
+
+pub WebAudio is Speaker {
+  fn prepare(self, note: Note) {
+    if window.supports("AudioContext") { _ = wave_for(note) }
+  }
+
+  fn strike(self, hand: Hand, note: Note, force: Int) { sound(hand, note, F64(force) / 127.0) }
+
+  fn damp(self, hand: Hand, note: Note, fade: Duration) { fade_out(hand, note, fade) }
+}
+
+fn sound(hand: Hand, note: Note, force: F64) {
+  if @output is none and window.supports("AudioContext") { @output = open_output() }
+  opened = @output else return
+  if opened.context.state != :running { wake(opened.context) }
+  fade_out(hand, note, 100ms)
+  @voices[(hand, note)] = start_voice(opened, note, force)
+}
+
+// A call that the browser doesn't allow yet just waits, so each press has to be free to try again.
+action wake(context: AudioContext) {
+  overlap if running
+
+  await context.resume()
+}
+
+fn open_output() -> Output {
+  context = AudioContext(latency_hint: :interactive)
+  mix = GainNode(context, gain: 0.45)
+
+  // This keeps a fistful of notes from distorting.
+  limiter = DynamicsCompressorNode(context, threshold: -10, knee: 8, ratio: 14, attack: 0.002)
+  hall = ConvolverNode(context, buffer: hall_echo(context.sample_rate))
+  mix.connect(limiter)
+  mix.connect(hall).connect(GainNode(context, gain: 0.4)).connect(limiter)
+  limiter.connect(context.destination)
+  Output { context, mix }
+}
+
+fn hall_echo(sample_rate: F64) -> AudioBuffer {
+  ears = [0, 1].map(ear => tone.echo(ear, sample_rate.to_int_clamped()))
+  buffer = AudioBuffer(length: ears[0].size, number_of_channels: 2, sample_rate: sample_rate)
+  for channel, samples in ears { buffer.copy_to_channel(samples, channel) }
+
+  buffer
+}
+
+fn wave_note(note: Note) -> Note { (note + 1) / notes_per_wave * notes_per_wave }
+
+fn wave_for(note: Note) -> AudioBuffer {
+  if @waves.get(wave_note(note)) is some(made) { return made }
+  samples = tone.string(wave_note(note))
+  buffer = AudioBuffer(length: samples.size, sample_rate: tone.sample_rate)
+  buffer.copy_to_channel(samples, 0)
+  @waves[wave_note(note)] = buffer
+  buffer
+}
+
+// A harder blow is brighter as well as louder, and low notes come from the left.
+fn start_voice(opened: Output, note: Note, force: F64) -> Voice {
+  context = opened.context
+  speed = tone.hertz(note) / tone.hertz(wave_note(note))
+  source = AudioBufferSourceNode(context, buffer: wave_for(note), playback_rate: speed)
+  brightness = 2.0 * tone.hertz(note) + 7000.0 * force * force
+  felt = BiquadFilterNode(context, type: :lowpass, frequency: brightness, q: -3)
+  volume = GainNode(context, gain: force.pow(1.6))
+  side = StereoPannerNode(context, pan: F64(note - lowest) / F64(highest - lowest) - 0.5)
+  source.connect(felt).connect(volume).connect(side).connect(opened.mix)
+  source.start()
+  Voice { source, volume }
+}
+
+fn fade_out(hand: Hand, note: Note, fade: Duration) {
+  voice = @voices.swap_remove((hand, note)) else return
+  now = voice.source.context.current_time
+  seconds = F64(fade.ms()) / 1000.0
+  voice.volume.gain.set_target_at_time(0, now, seconds / 6.0)
+  voice.source.stop(now + seconds)
+}
