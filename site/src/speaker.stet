@@ -20,7 +20,6 @@ const notes_per_wave = 3
 data Output { context: AudioContext, mix: GainNode }
 data Voice { source: AudioBufferSourceNode, volume: GainNode }
 
-// A browser allows sound only after a click or a key press, so this is made for the first note.
 var output: Output? = none
 var waves = Map<Int, AudioBuffer>()
 var voices = Map<(Hand, Int), Voice>()
@@ -29,30 +28,39 @@ pub data WebAudio {}
 
 pub WebAudio is Speaker {
   fn prepare(self, note: Note) {
-    if window.supports("AudioContext") { _ = wave_for(note) }
+    if opened_output() is not none { _ = wave_for(note) }
   }
 
   fn strike(self, hand: Hand, note: Note, force: Int) { sound(hand, note, F64(force) / 127.0) }
 
-  fn damp(self, hand: Hand, note: Note, fade: Duration) { fade_out(hand, note, fade) }
+  fn damp(self, hand: Hand, note: Note, fade: Duration) {
+    // On a touch screen, it's lifting the first finger that allows sound.
+    if opened_output() is some(opened) { wake(opened.context) }
+    fade_out(hand, note, fade)
+  }
+}
+
+fn opened_output() -> Output? {
+  if @output is none and window.supports("AudioContext") { @output = new_output() }
+  @output
 }
 
 fn sound(hand: Hand, note: Note, force: F64) {
-  if @output is none and window.supports("AudioContext") { @output = open_output() }
-  opened = @output else return
-  if opened.context.state != :running { wake(opened.context) }
+  opened = opened_output() else return
+  wake(opened.context)
   fade_out(hand, note, 100ms)
   @voices[(hand, note)] = start_voice(opened, note, force)
 }
 
-// A call that the browser doesn't allow yet just waits, so each press has to be free to try again.
+// A browser allows sound only after a press. A call before then just waits, so each press has to be
+// free to try again.
 action wake(context: AudioContext) {
   overlap if running
 
-  await context.resume()
+  if context.state != :running { await context.resume() }
 }
 
-fn open_output() -> Output {
+fn new_output() -> Output {
   context = AudioContext(latency_hint: :interactive)
   mix = GainNode(context, gain: 0.45)
 
