@@ -5,6 +5,7 @@ import ./piano { Piano }
 import ./player
 import ./notes
 import ./speaker { Speaker, WebAudio }
+import ./why { Why }
 
 with Speaker = WebAudio {}
 
@@ -25,5 +26,6 @@ view Page() {
     </header>
     <Piano chord={player.progress.chord()} last={player.progress.last} down={player.down}/>
     <Pads previews={@previews} down={player.down}/>
+    <Why last={player.progress.last}/>
   </main>
 }

@@ -99,3 +99,15 @@ test "a click plays its key once" {
   tab.click("Key 5")
   expect Speaker.played_by(:right) == "C5" and Speaker.held_by(:right) == ""
 }
+
+test "the page says why the last note was picked" {
+  tab = open_tab("/")
+  expect tab.texts(css(".why dt")) == ["Direction", "Leap", "Room", "Chord"]
+  play(tab, ";f")
+  expect tab.texts(css(".why dd")) == [
+    "A lower key, so the note has to be below C6.",
+    "A leap of 4 keys asks to move 7 notes.",
+    "With 63 notes left below, the move keeps its size.",
+    "That points at F5, but a leap must land in the C chord, so it's E5.",
+  ]
+}

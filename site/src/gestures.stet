@@ -59,6 +59,11 @@ pub fn Gesture.reach(self, from: Note) -> Int {
   if @is_large_leap() { free + free * percent * 2 / 500 } else { free }
 }
 
+// The note that the gesture points at, before the chord has its say.
+pub fn Gesture.aim(self, from: Note) -> Note {
+  if @is_rising() { min(from + @reach(from), highest) } else { max(from - @reach(from), lowest) }
+}
+
 // This is 0 wherever a tune sings, and climbs to 100 at each end of the piano.
 fn percent_toward_end(note: Note) -> Int {
   if note > highest_singing {

@@ -29,6 +29,8 @@ pub data Pick {
   runners_up: List<Note> = [],
 }
 
+pub fn Pick.name(self) -> Text { @chord.name_of(@note) }
+
 // Whether the line couldn't go the way that the hand did.
 pub fn Pick.has_run_out(self) -> Bool {
   from = @from else return false
@@ -51,7 +53,7 @@ fn move(before: Pick, pad: Pad, chord: Chord) -> Pick {
 
   from = before.note
   gesture = before.gesture.followed_by(before.pad, pad)
-  aim = if gesture.is_rising() { from + gesture.reach(from) } else { from - gesture.reach(from) }
+  aim = gesture.aim(from)
 
   // A chord pulls harder when it has just arrived, or when the line has already strayed from it.
   pull = if chord != before.chord or not chord.has(from) { 3 } else { 1 }
@@ -88,7 +90,7 @@ fn is_ahead(note: Int, from: Note, gesture: Gesture) -> Bool {
   if gesture.is_rising() { note > from } else { note < from }
 }
 
-fn cost(note: Note, aim: Int, chord: Chord, pull: Int) -> Int {
+fn cost(note: Note, aim: Note, chord: Chord, pull: Int) -> Int {
   cost_per_semitone_missed * (note - aim).abs() + pull * cost_of_fit(chord.fit(note))
 }
 
