@@ -10,6 +10,7 @@
   --ivory: #f5eee1;
   --faint: #aaa1b8;
   --brass: #e9b872;
+  --piano-height: clamp(3.5rem, 8vw, 8rem);
 }
 
 body {

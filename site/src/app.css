@@ -27,3 +27,23 @@ header {
 
 h1 { margin: 0; font-size: 1.9rem; font-weight: 400 }
 h1 em { color: var(--brass) }
+
+/* threads.stet has this query too, and the pads' width on each side of it. */
+@media (max-width: 60rem) {
+  main {
+    grid-template:
+      "header" auto
+      "chords" auto
+      "roll" minmax(9rem, 1fr)
+      "piano" auto
+      "threads" 8.5rem
+      "pads" auto
+      "reasons" auto
+      "pace" auto
+      "left-hand" auto
+      / 100%;
+    padding-inline: 0.6rem;
+  }
+
+  h1 { font-size: 1.5rem }
+}

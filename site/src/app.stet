@@ -5,6 +5,7 @@ import ./piano { Piano }
 import ./player
 import ./notes
 import ./speaker { Speaker, WebAudio }
+import ./threads { Threads }
 import ./why { Why }
 
 with Speaker = WebAudio {}
@@ -25,6 +26,7 @@ view Page() {
       <h1>"Eight Keys, " <em>"Whole Piano"</em></h1>
     </header>
     <Piano chord={player.progress.chord()} last={player.progress.last} down={player.down}/>
+    <Threads previews={@previews} last={player.progress.last}/>
     <Pads previews={@previews} down={player.down}/>
     <Why last={player.progress.last}/>
   </main>

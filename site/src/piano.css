@@ -2,7 +2,7 @@
   position: relative;
   isolation: isolate;
   grid-area: piano;
-  height: clamp(3.5rem, 8vw, 8rem);
+  height: var(--piano-height);
   border-top: 4px solid #a3273c;
   background: #0b090f;
   box-shadow: 0 -7px 0 #08060b, 0 -8px 0 var(--edge), 0 14px 30px #0009;
