@@ -36,6 +36,10 @@ pub fn Gesture.size(self) -> Int { @pads.abs() }
 
 pub fn Gesture.is_large_leap(self) -> Bool { @size() >= large_leap }
 
+pub fn Gesture.as_shortest_leap(self) -> Gesture {
+  Gesture { pads: if @is_rising() { large_leap } else { -large_leap }, run: @run }
+}
+
 pub fn Gesture.is_long_run(self) -> Bool { @run >= long_run }
 
 // How many semitones the gesture would cover on a piano that had no ends.

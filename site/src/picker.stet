@@ -53,7 +53,26 @@ fn move(before: Pick, pad: Pad, chord: Chord) -> Pick {
 
   from = before.note
   gesture = before.gesture.followed_by(before.pad, pad)
-  aim = gesture.aim(from)
+  var ranked = cheapest_first(before, gesture, chord)
+
+  // A step doesn't pass the note that a leap would land on, or the pads' threads would cross.
+  if not gesture.is_large_leap()
+      and cheapest_first(before, gesture.as_shortest_leap(), chord).first() is some(limit) {
+    ranked.sort_by(note => is_ahead(note, limit, gesture))
+  }
+
+  note = ranked.first() else outermost(gesture, chord)
+  Pick { pad, chord, note, from, gesture, runners_up: runners_up(ranked) }
+}
+
+// What a gesture plays when the piano has run out.
+fn outermost(gesture: Gesture, chord: Chord) -> Note {
+  end = if gesture.is_rising() { highest } else { lowest }
+  if gesture.is_large_leap() { nearest_in_chord(chord, end) } else { end }
+}
+
+fn cheapest_first(before: Pick, gesture: Gesture, chord: Chord) -> List<Note> {
+  (from, aim) = (before.note, gesture.aim(before.note))
 
   // A chord pulls harder when it has just arrived, or when the line has already strayed from it.
   pull = if chord != before.chord or not chord.has(from) { 3 } else { 1 }
@@ -61,11 +80,7 @@ fn move(before: Pick, pad: Pad, chord: Chord) -> Pick {
   // Of two notes that cost the same, the nearer one wins, which saves room.
   var ranked = allowed_notes(from, gesture, chord)
   ranked.sort_by(note => (cost(note, aim, chord, pull), (note - from).abs()))
-
-  end = if gesture.is_rising() { highest } else { lowest }
-  note = ranked.first()
-    else if gesture.is_large_leap() { nearest_in_chord(chord, end) } else { end }
-  Pick { pad, chord, note, from, gesture, runners_up: runners_up(ranked) }
+  ranked
 }
 
 fn allowed_notes(from: Note, gesture: Gesture, chord: Chord) -> List<Note> {

@@ -94,3 +94,14 @@ fn reachable_notes(chord: Chord) -> List<Int> {
 
   reached
 }
+
+test "away from the ends, the notes on offer from the eight pads are in order" {
+  set_time_limit(120s)
+  chord = each(Progression.all.flat_map(it => it.chords()))
+  gesture = each(Gesture {}, Gesture { pads: 1, run: 2 }, Gesture { pads: -1, run: 2 })
+  for from in 26..=103 {
+    last = Pick { pad: 3, chord, note: from, gesture }
+    offered = List.filled_by(8, pad => pick(last, pad, chord).note)
+    expect offered == offered.sorted()
+  }
+}
