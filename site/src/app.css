@@ -13,6 +13,8 @@ main {
   min-height: 100dvh;
   margin: auto;
   padding: 1rem 2rem 1.25rem;
+  background: none;
+  color: var(--ivory);
   outline: none;
 }
 

@@ -1,3 +1,4 @@
+import ./choices { ChordBar, PaceChoices }
 import ./gestures { pad_count }
 import ./keyboard
 import ./pads { Pads }
@@ -21,13 +22,22 @@ task prepare_sounds {
 live previews = List.filled_by(pad_count, pad => player.progress.preview(pad))
 
 view Page() {
-  <main class="dark" on.keydown={keyboard.key_down(event)} on.keyup={keyboard.key_up(event)}>
+  <main
+    id="instrument"
+    class="dark"
+    tabindex="-1"
+    on.keydown={keyboard.key_down(event)}
+    on.keyup={keyboard.key_up(event)}
+    on.click={if event.click_count > 0 { keyboard.take_focus() }}
+  >
     <header>
       <h1>"Eight Keys, " <em>"Whole Piano"</em></h1>
     </header>
+    <ChordBar shown={player.progress}/>
     <Piano chord={player.progress.chord()} last={player.progress.last} down={player.down}/>
     <Threads previews={@previews} last={player.progress.last}/>
     <Pads previews={@previews} down={player.down}/>
     <Why last={player.progress.last}/>
+    <PaceChoices chosen={player.progress.pace}/>
   </main>
 }

@@ -1,9 +1,12 @@
 // What the player's hands are doing, and the performance that they're giving.
 import ./gestures { Pad }
-import ./performance { Performance }
+import ./performance { Pace, Performance }
 import ./picker { Pick }
+import ./progressions { Progression }
 import ./speaker { Speaker }
 import ./touch
+
+const shortest_pause = 500ms
 
 // Whatever is holding a pad down. Several can hold the same one.
 pub type Finger = keyboard(code: Text) | pointer(id: Int)
@@ -17,6 +20,7 @@ pub fn pad_under(finger: Finger) -> Pad? { @held.get(finger)?.pad }
 
 pub fn press(finger: Finger, pad: Pad) {
   lift(finger)
+  listen_for_pause.stop()
   pick = @progress.press(pad)
   Speaker.strike(:right, pick.note, touch.force(pick))
   @held[finger] = pick
@@ -24,6 +28,7 @@ pub fn press(finger: Finger, pad: Pad) {
 
 pub fn lift(finger: Finger) {
   pick = @held.swap_remove(finger) else return
+  if @held.is_empty() { listen_for_pause() }
   if @held.any((_, other) => other.note == pick.note) { return }
   Speaker.damp(:right, pick.note, touch.ring_time(pick))
 }
@@ -39,3 +44,18 @@ task lift_on_leaving {
     lift_all()
   }
 }
+
+action listen_for_pause() {
+  restart if running
+
+  await sleep(shortest_pause)
+  @progress.pause()
+}
+
+pub fn choose(progression: Progression) { @progress.choose(progression) }
+
+pub fn set_pace(pace: Pace) { @progress.set_pace(pace) }
+
+pub fn skip_to(position: Int) { @progress.skip_to(position) }
+
+pub fn skip_to_next_chord() { @progress.skip_to_next_chord() }

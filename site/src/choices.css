@@ -1,0 +1,55 @@
+.chord-bar {
+  display: flex;
+  flex-wrap: wrap;
+  gap: 0.7rem 2rem;
+  align-items: end;
+  justify-content: space-between;
+  grid-area: chords;
+  margin-top: 0.7rem;
+}
+
+.choices { display: flex; flex-wrap: wrap; gap: 0.35rem }
+
+h2 {
+  width: 100%;
+  margin: 0;
+  color: var(--faint);
+  font: 600 0.7rem/1.4 var(--font-sans);
+  letter-spacing: 0.09em;
+  text-transform: uppercase;
+}
+
+.choice, .chord { border: 1px solid var(--edge); background: var(--panel); cursor: pointer }
+.choice:hover, .chord:hover { border-color: var(--faint) }
+
+.choice { padding: 0.3rem 0.75rem; border-radius: 1rem; font-size: 0.8125rem }
+.choice[aria-pressed="true"] { border-color: var(--ivory); background: var(--ivory); color: var(--night) }
+
+.strip { display: flex; flex: 0 1 32rem; gap: 0.3rem; min-width: 0 }
+
+.chord {
+  position: relative;
+  display: block;
+  flex: 1;
+  height: 3.1rem;
+  min-width: 0;
+  border-radius: 0.5rem;
+  color: var(--faint);
+  font: 1.35rem var(--font-heading);
+  text-align: center;
+}
+
+.chord[aria-current="true"] { border-color: var(--brass); background: var(--brass); color: var(--night) }
+.chord.coming { border: 1px dashed var(--brass); color: var(--brass) }
+
+.pips { position: absolute; inset: auto 10% 4px; display: flex; gap: 2% }
+.pips i { flex: 1; height: 4px; border-radius: 2px; background: #0003 }
+.pips .used { background: var(--night) }
+
+.pace { grid-area: pace; padding-right: 1rem }
+
+@media (max-width: 60rem) {
+  .strip { flex-grow: 1 }
+  .chord { height: 2.6rem; font-size: 1.1rem }
+  .pace { padding: 0.75rem 0 }
+}

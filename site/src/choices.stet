@@ -1,0 +1,59 @@
+// The controls for choosing chords, and how they're played.
+import ./performance { Pace, Performance }
+import ./player
+import ./progressions { Progression }
+
+pub view ChordBar(shown: Performance) {
+  <div class="chord-bar">
+    <Choices title="Pick your chords">
+      for progression in Progression.all {
+        <Choice is_chosen={progression == shown.progression} on.choose={player.choose(progression)}>
+          {progression.title}
+        </Choice>
+      }
+    </Choices>
+    <ChordStrip shown={shown}/>
+  </div>
+}
+
+view ChordStrip(shown: Performance) {
+  <div class="strip" role="group" aria-label="The chords, in order">
+    for position, chord in shown.progression.chords() key position {
+      is_current = position == shown.position
+      <button
+        class="plain chord"
+        class.coming={not is_current and position == shown.coming_position()}
+        aria-current={is_current}
+        on.click={player.skip_to(position)}
+      >
+        {chord.symbol()}
+        if is_current and shown.pace.notes is some(notes) {
+          <span class="pips">
+            for pip in 0..notes { <i class.used={pip < shown.count}></i> }
+          </span>
+        }
+      </button>
+    }
+  </div>
+}
+
+pub view PaceChoices(chosen: Pace) {
+  <div class="pace">
+    <Choices title="Next chord after">
+      for pace in Pace.all {
+        <Choice is_chosen={pace == chosen} on.choose={player.set_pace(pace)}>{pace.label}</Choice>
+      }
+    </Choices>
+  </div>
+}
+
+view Choices(title: Str, children: view()) {
+  <div class="choices" role="group" aria-label={title}>
+    <h2>{title}</h2>
+    children()
+  </div>
+}
+
+view Choice(is_chosen: Bool, on.choose, children: view()) {
+  <button class="plain choice" aria-pressed={is_chosen} on.click={on.choose()}>children()</button>
+}
