@@ -1,4 +1,4 @@
-import ./choices { ChordBar, PaceChoices }
+import ./choices { ChordBar, LeftHandChoices, PaceChoices }
 import ./gestures { pad_count }
 import ./keyboard
 import ./pads { Pads }
@@ -6,6 +6,7 @@ import ./piano { Piano }
 import ./player
 import ./notes
 import ./speaker { Speaker, WebAudio }
+import ./stage
 import ./threads { Threads }
 import ./why { Why }
 
@@ -19,6 +20,7 @@ task prepare_sounds {
   }
 }
 
+live down = stage.held.values()
 live previews = List.filled_by(pad_count, pad => player.progress.preview(pad))
 
 view Page() {
@@ -34,10 +36,16 @@ view Page() {
       <h1>"Eight Keys, " <em>"Whole Piano"</em></h1>
     </header>
     <ChordBar shown={player.progress}/>
-    <Piano chord={player.progress.chord()} last={player.progress.last} down={player.down}/>
+    <Piano
+      chord={player.progress.chord()}
+      last={player.progress.last}
+      down={@down}
+      left_notes={stage.left_notes}
+    />
     <Threads previews={@previews} last={player.progress.last}/>
-    <Pads previews={@previews} down={player.down}/>
+    <Pads previews={@previews} down={@down}/>
     <Why last={player.progress.last}/>
     <PaceChoices chosen={player.progress.pace}/>
+    <LeftHandChoices chosen={player.progress.style}/>
   </main>
 }

@@ -47,9 +47,10 @@ h2 {
 .pips .used { background: var(--night) }
 
 .pace { grid-area: pace; padding-right: 1rem }
+.accompaniment { grid-area: left-hand; justify-self: end; width: min(100%, 16rem); padding-left: 1.5rem }
 
 @media (max-width: 60rem) {
   .strip { flex-grow: 1 }
   .chord { height: 2.6rem; font-size: 1.1rem }
-  .pace { padding: 0.75rem 0 }
+  .pace, .accompaniment { width: 100%; padding: 0.75rem 0 0 }
 }

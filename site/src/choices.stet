@@ -1,4 +1,5 @@
 // The controls for choosing chords, and how they're played.
+import ./left_hand { Style }
 import ./performance { Pace, Performance }
 import ./player
 import ./progressions { Progression }
@@ -42,6 +43,18 @@ pub view PaceChoices(chosen: Pace) {
     <Choices title="Next chord after">
       for pace in Pace.all {
         <Choice is_chosen={pace == chosen} on.choose={player.set_pace(pace)}>{pace.label}</Choice>
+      }
+    </Choices>
+  </div>
+}
+
+pub view LeftHandChoices(chosen: Style) {
+  <div class="accompaniment">
+    <Choices title="Bass under your notes">
+      for style in Style.all {
+        <Choice is_chosen={style == chosen} on.choose={player.set_style(style)}>
+          {style.label}
+        </Choice>
       }
     </Choices>
   </div>

@@ -3,13 +3,14 @@ import ./gestures { Pad, pad_count }
 import ./keyboard
 import ./picker { Pick }
 import ./player
+import ./stage
 
 fn pad_at(event: PointerEvent) -> Pad {
   (event.x / event.width * F64(pad_count)).floor().to_int_clamped(0, pad_count - 1)
 }
 
 fn slide(event: PointerEvent) {
-  pad = player.pad_under(:pointer(event.id)) else return
+  pad = stage.held.get(:pointer(event.id))?.pad else return
   if pad != pad_at(event) { player.press(:pointer(event.id), pad_at(event)) }
 }
 

@@ -2,6 +2,8 @@
 // chords only change when the player does something.
 import ./chords { Chord }
 import ./gestures { Pad }
+import ./left_hand { Style }
+import ./notes { Note }
 import ./picker { Pick }
 import ./progressions { Progression }
 import ./rules
@@ -15,10 +17,14 @@ pub table Pace  | label: Str   | notes: Int? {
   by_hand       | "Space only" | none
 }
 
+// All that one press plays.
+pub data Stroke { pick: Pick, left_notes: List<Note>, starts_chord: Bool }
+
 // `count` is how many notes have been played in the chord at `position`.
 pub type Performance {
   pub readonly progression: Progression = :anthem,
   pub readonly pace: Pace = :every_eight,
+  pub readonly style: Style = :rolling,
   pub readonly position: Int = 0,
   pub readonly count: Int = 0,
   pub readonly last: Pick? = none,
@@ -50,22 +56,26 @@ pub fn Performance.preview(self, pad: Pad) -> Pick {
   picker.pick(@last, pad, @chord_at(@coming_position()))
 }
 
-pub fn Performance.press(edit self, pad: Pad) -> Pick {
-  claim result.pad == pad and result.chord == @chord() and @last == some(result)
-  claim if old @last is some(before) { rules.are_kept(before, result) }
-  claim result == old @preview(pad)
+pub fn Performance.press(edit self, pad: Pad) -> Stroke {
+  claim result.pick.pad == pad and result.pick.chord == @chord() and @last == some(result.pick)
+  claim if old @last is some(before) { rules.are_kept(before, result.pick) }
+  claim result.pick == old @preview(pad)
+  claim every note in result.left_notes { @chord().has(note) }
 
   picked = @preview(pad)
   if @is_change_due() { @skip_to_next_chord() }
+  left_notes = @style.notes(picked.chord, @count)
   @count += 1
   @has_paused = false
   @last = picked
-  picked
+  Stroke { pick: picked, left_notes, starts_chord: @count == 1 }
 }
 
 pub fn Performance.pause(edit self) { @has_paused = true }
 
 pub fn Performance.set_pace(edit self, pace: Pace) { @pace = pace }
+
+pub fn Performance.set_style(edit self, style: Style) { @style = style }
 
 // However the chord is changed, the last note is remembered, so the rules hold across the change.
 pub fn Performance.skip_to(edit self, position: Int) {
@@ -81,9 +91,9 @@ pub fn Performance.skip_to_next_chord(edit self) { @skip_to(@following_position(
 pub fn Performance.choose(edit self, progression: Progression) {
   claim @last == old @last
 
-  self = Performance { progression, pace: @pace, last: @last }
+  self = Performance { ..self, progression, position: 0, count: 0 }
 }
 
 pub fn Performance.start_over(edit self) {
-  self = Performance { progression: @progression, pace: @pace }
+  self = Performance { progression: @progression, pace: @pace, style: @style }
 }

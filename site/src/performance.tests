@@ -1,7 +1,7 @@
 // Presses one pad so many times, and gives the chord that each note was played over.
 fn chords_heard(edit performance: Performance, presses: Int) -> Text {
   var symbols = List<Text>()
-  for _ in 0..presses { symbols.push(performance.press(3).chord.symbol()) }
+  for _ in 0..presses { symbols.push(performance.press(3).pick.chord.symbol()) }
 
   symbols.join(" ")
 }
@@ -50,10 +50,10 @@ test "a shorter progression starts from its first chord" {
 }
 
 test "starting over forgets the line and keeps the choices" {
-  var performance = Performance { progression: :canon, pace: :every_four }
+  var performance = Performance { progression: :canon, pace: :every_four, style: :off }
   _ = chords_heard(edit performance, 6)
   performance.start_over()
-  expect performance == Performance { progression: :canon, pace: :every_four }
+  expect performance == Performance { progression: :canon, pace: :every_four, style: :off }
 }
 
 // The lowest and highest notes from playing a shape over and over. Its keys are numbered from 1.
@@ -61,7 +61,7 @@ fn range_of(shape: Str, progression: Progression) -> (Int, Int) {
   var performance = Performance { progression }
   var low = 108, high = 21
   for key in shape.repeat(40).bytes {
-    note = performance.press(Int(key - '1')).note
+    note = performance.press(Int(key - '1')).pick.note
     low = min(low, note)
     high = max(high, note)
   }

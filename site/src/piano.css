@@ -27,6 +27,7 @@
   background: linear-gradient(transparent 86%, #fff2 88%) #1c1822;
 }
 
+.key.left-hand { background-color: var(--faint); transition: none }
 .key.lit { background-color: var(--silk); transition: none }
 .key.down { box-shadow: inset 0 -6px 10px #0003, 0 0 24px 4px var(--silk) }
 

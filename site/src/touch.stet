@@ -1,6 +1,9 @@
 // A computer's keys can't tell how hard they're pressed, so this supplies a pianist's touch.
 import ./picker { Pick }
 
+pub const left_force = 58
+pub const damper_time = 500ms
+
 // From 1 to 127. Leaps and chord notes stand out, and a run swells as it rises and eases as it
 // falls.
 pub fn force(pick: Pick) -> Int {
@@ -14,5 +17,5 @@ pub fn force(pick: Pick) -> Int {
 // How long a note takes to fade once it's let go. Chord notes ring on as if under the pedal, and
 // the others are damped before they can muddy it.
 pub fn ring_time(pick: Pick) -> Duration {
-  if pick.chord.has(pick.note) { 2400ms } else { 500ms }
+  if pick.chord.has(pick.note) { 2400ms } else { damper_time }
 }

@@ -1,0 +1,36 @@
+// What's sounding right now.
+import ./notes { Note }
+import ./performance { Stroke }
+import ./picker { Pick }
+import ./speaker { Speaker }
+import ./touch
+
+// Whatever is holding a pad down. Several can hold the same one.
+pub type Finger = keyboard(code: Text) | pointer(id: Int)
+
+pub var held = Map<Finger, Pick>()
+
+// The left hand holds its notes until the chord ends.
+pub var left_notes: List<Note> = []
+
+pub fn strike(finger: Finger, stroke: Stroke) {
+  if stroke.starts_chord { lift_left_hand() }
+  Speaker.strike(:right, stroke.pick.note, touch.force(stroke.pick))
+  @held[finger] = stroke.pick
+  for note in stroke.left_notes {
+    Speaker.strike(:left, note, touch.left_force)
+    if not @left_notes.has(note) { @left_notes.push(note) }
+  }
+}
+
+pub fn lift(finger: Finger) {
+  pick = @held.swap_remove(finger) else return
+  if @held.any((_, other) => other.note == pick.note) { return }
+  Speaker.damp(:right, pick.note, touch.ring_time(pick))
+}
+
+pub fn lift_left_hand() {
+  for note in @left_notes { Speaker.damp(:left, note, touch.damper_time) }
+
+  @left_notes = []
+}
