@@ -5,9 +5,11 @@ import ./pads { Pads }
 import ./piano { Piano }
 import ./player
 import ./notes
+import ./roll { Roll }
 import ./speaker { Speaker, WebAudio }
 import ./stage
 import ./threads { Threads }
+import ./trail
 import ./why { Why }
 
 with Speaker = WebAudio {}
@@ -20,6 +22,7 @@ task prepare_sounds {
   }
 }
 
+live beads = trail.beads(player.recorded.cues)
 live down = stage.held.values()
 live previews = List.filled_by(pad_count, pad => player.progress.preview(pad))
 
@@ -36,6 +39,7 @@ view Page() {
       <h1>"Eight Keys, " <em>"Whole Piano"</em></h1>
     </header>
     <ChordBar shown={player.progress}/>
+    <Roll beads={@beads}/>
     <Piano
       chord={player.progress.chord()}
       last={player.progress.last}

@@ -1,23 +1,31 @@
 // What the player does, and the performance that comes of it.
-import ./gestures { Pad }
+import ./gestures { Finger, Pad }
 import ./left_hand { Style }
 import ./performance { Pace, Performance }
 import ./progressions { Progression }
-import ./stage { Finger }
+import ./recording { Recording }
+import ./stage
 
 const shortest_pause = 500ms
 
 pub var progress = Performance()
+pub var recorded = Recording()
+var opened = Clock.monotonic()
+
+fn now_ms() -> Int { (Clock.monotonic() - @opened).ms() }
 
 pub fn press(finger: Finger, pad: Pad) {
   lift(finger)
   listen_for_pause.stop()
-  stage.strike(finger, @progress.press(pad))
+  stroke = @progress.press(pad)
+  stage.strike(finger, stroke)
+  @recorded.add(now_ms(), finger, :press(stroke, @progress))
 }
 
 pub fn lift(finger: Finger) {
   if not stage.held.has(finger) { return }
   stage.lift(finger)
+  @recorded.add(now_ms(), finger, :lift)
   if stage.held.is_empty() { listen_for_pause() }
 }
 

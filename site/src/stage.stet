@@ -1,12 +1,10 @@
 // What's sounding right now.
+import ./gestures { Finger }
 import ./notes { Note }
 import ./performance { Stroke }
 import ./picker { Pick }
 import ./speaker { Speaker }
 import ./touch
-
-// Whatever is holding a pad down. Several can hold the same one.
-pub type Finger = keyboard(code: Text) | pointer(id: Int)
 
 pub var held = Map<Finger, Pick>()
 
