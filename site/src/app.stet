@@ -1,3 +1,4 @@
+import widgets/toasts
 import ./choices { ChordBar, LeftHandChoices, PaceChoices }
 import ./gestures { pad_count }
 import ./keyboard
@@ -5,10 +6,12 @@ import ./pads { Pads }
 import ./piano { Piano }
 import ./player
 import ./notes
+import ./replay
 import ./roll { Roll }
 import ./speaker { Speaker, WebAudio }
 import ./stage
 import ./threads { Threads }
+import ./toolbar { Invitation, Toolbar }
 import ./trail
 import ./why { Why }
 
@@ -22,9 +25,17 @@ task prepare_sounds {
   }
 }
 
-live beads = trail.beads(player.recorded.cues)
+// A replay takes over the page for as long as it lasts.
+live shown = replay.progress else player.progress
+
+live beads = if replay.is_playing {
+  trail.beads(replay.played)
+} else {
+  trail.beads(player.recorded.cues)
+}
+
 live down = stage.held.values()
-live previews = List.filled_by(pad_count, pad => player.progress.preview(pad))
+live previews = List.filled_by(pad_count, pad => @shown.preview(pad))
 
 view Page() {
   <main
@@ -37,19 +48,21 @@ view Page() {
   >
     <header>
       <h1>"Eight Keys, " <em>"Whole Piano"</em></h1>
+      <Toolbar/>
     </header>
-    <ChordBar shown={player.progress}/>
-    <Roll beads={@beads}/>
+    <ChordBar shown={@shown}/>
+    if @beads.is_empty() { <Invitation/> } else { <Roll beads={@beads}/> }
     <Piano
       chord={player.progress.chord()}
-      last={player.progress.last}
+      last={@shown.last}
       down={@down}
       left_notes={stage.left_notes}
     />
-    <Threads previews={@previews} last={player.progress.last}/>
+    <Threads previews={@previews} last={@shown.last}/>
     <Pads previews={@previews} down={@down}/>
-    <Why last={player.progress.last}/>
+    <Why last={@shown.last}/>
     <PaceChoices chosen={player.progress.pace}/>
     <LeftHandChoices chosen={player.progress.style}/>
+    <toasts.ToastList/>
   </main>
 }

@@ -1,9 +1,12 @@
 // What the player does, and the performance that comes of it.
+import widgets/toasts
+import ./demo
 import ./gestures { Finger, Pad }
 import ./left_hand { Style }
 import ./performance { Pace, Performance }
 import ./progressions { Progression }
 import ./recording { Recording }
+import ./replay
 import ./stage
 
 const shortest_pause = 500ms
@@ -15,6 +18,8 @@ var opened = Clock.monotonic()
 fn now_ms() -> Int { (Clock.monotonic() - @opened).ms() }
 
 pub fn press(finger: Finger, pad: Pad) {
+  replay.stop()
+  start_over.stop()
   lift(finger)
   listen_for_pause.stop()
   stroke = @progress.press(pad)
@@ -23,7 +28,7 @@ pub fn press(finger: Finger, pad: Pad) {
 }
 
 pub fn lift(finger: Finger) {
-  if not stage.held.has(finger) { return }
+  if replay.is_playing or not stage.held.has(finger) { return }
   stage.lift(finger)
   @recorded.add(now_ms(), finger, :lift)
   if stage.held.is_empty() { listen_for_pause() }
@@ -48,15 +53,52 @@ action listen_for_pause() {
   @progress.pause()
 }
 
-pub fn choose(progression: Progression) { @progress.choose(progression) }
+pub fn choose(progression: Progression) {
+  replay.stop()
+  @progress.choose(progression)
+}
 
-pub fn set_pace(pace: Pace) { @progress.set_pace(pace) }
+pub fn set_pace(pace: Pace) {
+  replay.stop()
+  @progress.set_pace(pace)
+}
 
 pub fn set_style(style: Style) {
+  replay.stop()
   @progress.set_style(style)
   stage.lift_left_hand()
 }
 
-pub fn skip_to(position: Int) { @progress.skip_to(position) }
+pub fn skip_to(position: Int) {
+  replay.stop()
+  @progress.skip_to(position)
+}
 
-pub fn skip_to_next_chord() { @progress.skip_to_next_chord() }
+pub fn skip_to_next_chord() {
+  replay.stop()
+  @progress.skip_to_next_chord()
+}
+
+pub fn play_back() {
+  lift_all()
+  replay.start(@recorded.cues)
+}
+
+pub fn play_demo() { replay.start(demo.cues(@progress)) }
+
+// The next press stops this, which withdraws its offer to undo.
+pub action start_over() {
+  restart if running
+
+  replay.stop()
+  lift_all()
+  stage.lift_left_hand()
+  before = (@progress, @recorded)
+  @progress.start_over()
+  @recorded = Recording()
+  if await toasts.show_with_button("Your line was cleared.", "Undo") {
+    replay.stop()
+    @progress = before.0
+    @recorded = before.1
+  }
+}

@@ -1,0 +1,56 @@
+// Plays a recording on the stage. The player's own performance is left as it was.
+import ./performance { Performance }
+import ./recording { Cue }
+import ./stage
+
+// The cues that have been played so far, and the performance as they left it.
+pub var played: List<Cue> = []
+pub var progress: Performance? = none
+
+pub live is_playing = @progress is not none
+
+pub fn start(cues: [Cue]) {
+  stop()
+  stage.lift_left_hand()
+  run(cues)
+}
+
+pub fn stop() {
+  run.stop()
+  if @is_playing { clear() }
+}
+
+action run(cues: List<Cue>) {
+  restart if running
+
+  // Each cue is timed from the start, so that late timers don't add up.
+  var due = Clock.monotonic()
+  for cue in cues {
+    due += Duration.from_ms(cue.wait_ms)
+    now = Clock.monotonic()
+    if due > now { await sleep(due - now) }
+    perform(cue)
+  }
+
+  clear()
+}
+
+fn perform(cue: Cue) {
+  match cue.act {
+    :press(stroke, after) => {
+      stage.strike(:replayed(cue.finger), stroke)
+      @progress = after
+    }
+    :lift => stage.lift(:replayed(cue.finger))
+  }
+
+  @played.push(cue)
+}
+
+fn clear() {
+  for finger in stage.held.keys() { stage.lift(finger) }
+
+  stage.lift_left_hand()
+  @played = []
+  @progress = none
+}

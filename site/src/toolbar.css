@@ -1,0 +1,33 @@
+.tools { display: flex; flex-wrap: wrap; gap: 0.25rem }
+
+.invitation {
+  display: grid;
+  gap: 0.7rem;
+  place-content: center;
+  justify-items: center;
+  grid-area: roll;
+  contain: size;
+  text-align: center;
+}
+
+h2 { margin: 0; font: italic 400 clamp(1.2rem, min(2.6vw, 4vh), 2.6rem) / 1.1 var(--font-heading) }
+p { margin: 0; color: var(--faint) }
+
+kbd {
+  display: inline-block;
+  width: 1.6em;
+  margin: 0 0.1em;
+  padding: 0;
+  border: 0;
+  border-radius: 0.3em;
+  background: var(--silk);
+  color: var(--night);
+  font: 700 0.9em/1.6 var(--font-sans);
+}
+
+.with-touch { display: none }
+
+@media (hover: none) and (pointer: coarse) {
+  .with-keys { display: none }
+  .with-touch { display: block }
+}

@@ -1,0 +1,92 @@
+import test_tabs { BrowserTab, css, open_tab, wait }
+import ./helpers { Listener, lit_note, play }
+import ./speaker { Speaker }
+
+with test_tabs, Speaker = Listener {}
+
+// Holds C4 for a second, rests for another, and taps D4.
+fn play_two_notes(tab: BrowserTab) {
+  tab.key_down("a")
+  wait(1s)
+  tab.key_up("a")
+  wait(1s)
+  play(tab, "s")
+}
+
+test "a line is played back with its own timing" {
+  tab = open_tab("/")
+  expect tab.is_disabled("Play it back")
+  play_two_notes(tab)
+  tab.click("Play it back")
+  wait(950ms)
+  expect Speaker.held_by(:right) == "C4" and lit_note(tab) == "C4"
+  expect tab.texts(css(".pad.down b")) == ["A"] and tab.count(css(".bead")) == 1
+  wait(1s)
+  expect Speaker.played_by(:right) == "C4 D4 C4" and Speaker.held_by(:right) == ""
+  wait(100ms)
+  expect Speaker.played_by(:right) == "C4 D4 C4 D4"
+  expect Speaker.ringing.is_empty() and tab.is_visible("Play it back")
+  expect tab.count(css(".bead")) == 2
+}
+
+test "Stop, or any other control, ends a replay and leaves nothing ringing" {
+  tab = open_tab("/")
+  play_two_notes(tab)
+  tab.click("Play it back")
+  wait(500ms)
+  tab.click(each("Stop", "Canon", "Am", "4 notes", "Off", "Start over"))
+  wait(5s)
+  expect Speaker.played_by(:right) == "C4 D4 C4" and Speaker.ringing.is_empty()
+}
+
+test "a key that's still down when a replay starts doesn't stick" {
+  tab = open_tab("/")
+  tab.key_down("a")
+  wait(1s)
+  tab.click("Play it back")
+  tab.key_up("a")
+  wait(500ms)
+  expect Speaker.held_by(:right) == "C4"
+  wait(1s)
+  expect Speaker.ringing.is_empty() and tab.count(css(".down")) == 0
+}
+
+test "the demo plays over the chosen chords, and isn't recorded" {
+  tab = open_tab("/")
+  tab.click("Flamenco")
+  tab.click("Show me")
+  wait(7s)
+  expect tab.texts(css(".roll text")) == ["Am", "G", "F", "E"] and not tab.is_visible("Show me")
+  wait(15s)
+  expect Speaker.heard.count(it => it.0 == :right) == 65 and Speaker.ringing.is_empty()
+  expect tab.is_visible("Show me") and tab.is_disabled("Play it back")
+}
+
+test "a press takes over from the demo" {
+  tab = open_tab("/")
+  tab.click("Show me")
+  wait(200ms)
+  play(tab, ";")
+  wait(5s)
+  expect Speaker.played_by(:right) == "C4 D4 C6" and tab.count(css(".bead")) == 1
+}
+
+test "starting over clears the line, and can be undone" {
+  tab = open_tab("/")
+  play(tab, "123456781")
+  tab.click("Start over")
+  expect tab.count(css(".bead, .key.lit, .key.left-hand")) == 0 and tab.is_visible("Show me")
+  expect tab.texts(css(".chord[aria-current=true]")) == ["C"]
+  tab.click("Undo")
+  expect tab.count(css(".bead")) == 9 and tab.texts(css(".chord[aria-current=true]")) == ["G"]
+}
+
+test "Undo goes once a new line has begun, so it can't erase that" {
+  tab = open_tab("/")
+  play(tab, "123")
+  tab.click("Start over")
+  expect tab.is_visible("Undo")
+  play(tab, "1")
+  wait(1s)
+  expect not tab.is_visible("Undo")
+}
