@@ -53,7 +53,7 @@ view Page() {
     <ChordBar shown={@shown}/>
     if @beads.is_empty() { <Invitation/> } else { <Roll beads={@beads}/> }
     <Piano
-      chord={player.progress.chord()}
+      chord={@shown.chord()}
       last={@shown.last}
       down={@down}
       left_notes={stage.left_notes}

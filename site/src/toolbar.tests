@@ -57,6 +57,8 @@ test "the demo plays over the chosen chords, and isn't recorded" {
   tab.click("Show me")
   wait(7s)
   expect tab.texts(css(".roll text")) == ["Am", "G", "F", "E"] and not tab.is_visible("Show me")
+  expect tab.texts(css(".chord[aria-current=true]")) == ["E"]
+  expect tab.name_of(css(".piano")) == "A piano, with the notes of E marked"
   wait(15s)
   expect Speaker.heard.count(it => it.0 == :right) == 65 and Speaker.ringing.is_empty()
   expect tab.is_visible("Show me") and tab.is_disabled("Play it back")
