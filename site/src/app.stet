@@ -52,12 +52,7 @@ view Page() {
     </header>
     <ChordBar shown={@shown}/>
     if @beads.is_empty() { <Invitation/> } else { <Roll beads={@beads}/> }
-    <Piano
-      chord={@shown.chord()}
-      last={@shown.last}
-      down={@down}
-      left_notes={stage.left_notes}
-    />
+    <Piano chord={@shown.chord()} last={@shown.last} down={@down} left_notes={stage.left_notes}/>
     <Threads previews={@previews} last={@shown.last}/>
     <Pads previews={@previews} down={@down}/>
     <Why last={@shown.last}/>

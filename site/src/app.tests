@@ -51,7 +51,7 @@ test "leaving the window lets go of every key" {
 test "Enter plays the key that has the focus" {
   tab = open_tab("/")
   tab.press_in("Key 5", "enter")
-  expect lit_note(tab) == "C5" and tab.count(css(".down")) == 0
+  expect lit_note(tab) == "E5" and tab.count(css(".down")) == 0
 }
 
 test "fingers slide across the keys, and an interrupted touch lets go" {
@@ -97,7 +97,7 @@ test "a note that two fingers hold lasts until both let go" {
 test "a click plays its key once" {
   tab = open_tab("/")
   tab.click("Key 5")
-  expect Speaker.played_by(:right) == "C5" and Speaker.held_by(:right) == ""
+  expect Speaker.played_by(:right) == "E5" and Speaker.held_by(:right) == ""
 }
 
 test "the page says why the last note was picked" {
@@ -105,9 +105,9 @@ test "the page says why the last note was picked" {
   expect tab.texts(css(".why dt")) == ["Direction", "Leap", "Room", "Chord"]
   play(tab, ";f")
   expect tab.texts(css(".why dd")) == [
-    "A lower key, so the note has to be below C6.",
+    "A lower key, so the note has to be below E6.",
     "A leap of 4 keys asks to move 7 notes.",
-    "With 63 notes left below, the move keeps its size.",
-    "That points at F5, but a leap must land in the C chord, so it's E5.",
+    "With 67 notes left below, the move keeps its size.",
+    "That points at A5, but a leap must land in the C chord, so it's G5.",
   ]
 }

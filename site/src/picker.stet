@@ -5,8 +5,8 @@ import ./gestures { Gesture, Pad }
 import ./notes { Note, highest, lowest }
 import ./rules
 
-// The note that each pad aims for when it starts a line.
-const opening_aims = [60, 64, 67, 69, 72, 76, 79, 84]
+// At the start of a line, the pads are the eight notes of the chord above this one, which is A3.
+const below_opening = 57
 
 const cost_per_semitone_missed = 4
 const most_runners_up = 2
@@ -41,10 +41,15 @@ pub fn pick(last: Pick?, pad: Pad, chord: Chord) -> Pick {
   claim result.pad == pad and result.chord == chord
   claim if last is some(before) { rules.are_kept(before, result) } else { chord.has(result.note) }
 
-  before = last else return Pick { pad, chord, note: nearest_in_chord(chord, opening_aims[pad]) }
+  before = last else return Pick { pad, chord, note: opening_note(pad, chord) }
   if pad != before.pad { return move(before, pad, chord) }
   note = if chord == before.chord { before.note } else { nearest_in_chord(chord, before.note) }
   Pick { pad, chord, note, from: before.note }
+}
+
+fn opening_note(pad: Pad, chord: Chord) -> Note {
+  leap_up = Gesture { pads: gestures.pad_count - 1 }
+  allowed_notes(below_opening, leap_up, chord)[pad]
 }
 
 fn move(before: Pick, pad: Pad, chord: Chord) -> Pick {
@@ -62,7 +67,7 @@ fn move(before: Pick, pad: Pad, chord: Chord) -> Pick {
   }
 
   note = ranked.first() else outermost(gesture, chord)
-  Pick { pad, chord, note, from, gesture, runners_up: runners_up(ranked) }
+  Pick { pad, chord, note, from, gesture, runners_up: runners_up(ranked, chord) }
 }
 
 // What a gesture plays when the piano has run out.
@@ -109,9 +114,11 @@ fn cost(note: Note, aim: Note, chord: Chord, pull: Int) -> Int {
   cost_per_semitone_missed * (note - aim).abs() + pull * cost_of_fit(chord.fit(note))
 }
 
-fn runners_up(ranked: [Note]) -> List<Note> {
+fn runners_up(ranked: [Note], chord: Chord) -> List<Note> {
   if ranked.is_empty() { return [] }
-  ranked[1..min(ranked.size, 1 + most_runners_up)]
+  var others = ranked[1..].filter(note => chord.fit(note) != :outside)
+  others.truncate(most_runners_up)
+  others
 }
 
 // Of two notes that are as near, this takes the one toward the middle of the piano, so that a pad

@@ -22,13 +22,18 @@ fn after(from: Note, pads: Int, chord: Chord) -> Pick {
   pick(Pick { pad: start, chord, note: from }, start + pads, chord)
 }
 
+test "each pad starts a line on its own note of the chord" {
+  expect List.filled_by(8, pad => pick(none, pad, g_major).name()).join(" ")
+    == "B3 D4 G4 B4 D5 G5 B5 D6"
+}
+
 test "a run starts as a scale and opens into an arpeggio" {
   expect line("12345678") == "C4 D4 E4 G4 A4 C5 E5 G5"
-  expect line("87654321") == "C6 B5 G5 E5 C5 A4 G4 E4"
+  expect line("87654321") == "E6 D6 C6 A5 G5 E5 C5 A4"
 }
 
 test "a trill stays where it is, and so does a repeated key" {
-  expect line("454545") == "G4 A4 G4 A4 G4 A4"
+  expect line("454545") == "C5 D5 C5 D5 C5 D5"
   expect line("1222") == "C4 D4 D4 D4"
 }
 
@@ -62,6 +67,7 @@ test "away from the ends, a line stays in the scale and lands near its aim" {
       for pads in [-7, -3, -2, -1, 1, 2, 3, 7] {
         picked = after(from, pads, chord)
         expect chord.fit(picked.note) != :outside
+        expect picked.runners_up.all(note => chord.fit(note) != :outside)
         expect ((picked.note - from).abs() - picked.gesture.reach(from)).abs() <= 4
       }
     }

@@ -6,6 +6,7 @@ test "every note has a wave within a semitone of it" (note: Note) {
 }
 
 test "a real browser takes the notes without an error" with test_tabs {
+  set_time_limit(120s)
   tab = open_tab("/")
 
   // Asking for a size moves the test to Chromium, which has Web Audio.

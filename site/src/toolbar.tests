@@ -70,7 +70,7 @@ test "a press takes over from the demo" {
   wait(200ms)
   play(tab, ";")
   wait(5s)
-  expect Speaker.played_by(:right) == "C4 D4 C6" and tab.count(css(".bead")) == 1
+  expect Speaker.played_by(:right) == "C4 D4 E6" and tab.count(css(".bead")) == 1
 }
 
 test "starting over clears the line, and can be undone" {
