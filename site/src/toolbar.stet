@@ -1,8 +1,13 @@
-// The buttons for listening, and the invitation that shows until something has been played.
+// The buttons for the recording, and the invitation that shows until something has been played.
 import icons { Icon }
 import ./keyboard
+import ./midi
 import ./player
 import ./replay
+
+fn save_midi() {
+  Files.download(Files.from_bytes("eight-keys.mid", "audio/midi", midi.file(player.recorded.cues)))
+}
 
 pub view Toolbar() {
   is_empty = player.recorded.cues.is_empty()
@@ -20,6 +25,10 @@ pub view Toolbar() {
         <Icon name={icons.play}/>
         "Play it back"
       }
+    </button>
+    <button class="ghost small" disabled={is_empty} on.click={save_midi()}>
+      <Icon name={icons.download}/>
+      "Save MIDI"
     </button>
     <button class="ghost small" disabled={is_empty} on.click={player.start_over()}>
       <Icon name={icons.rotate_ccw}/>

@@ -1,0 +1,37 @@
+import codec
+import test_tabs { open_tab, wait }
+import ./helpers { Listener }
+import ./speaker { Speaker }
+
+with test_tabs, Speaker = Listener {}
+
+test "the saved file has the tune and the bass, with their timing" {
+  tab = open_tab("/")
+  expect tab.is_disabled("Save MIDI")
+  tab.key_down("a")
+  wait(300ms)
+  tab.key_up("a")
+  wait(100ms)
+  tab.press("space")
+  tab.press("s")
+  tab.click("Save MIDI")
+  expected = [
+    "4d546864 00000006 0000 0001 01f4 4d54726b 00000035",
+    "00903c56 0091243a 0091303a",  // C4 starts, over C2 and C3.
+    "822c803c00",                  // It ends 300 ms later.
+    "64812400 00813000",           // After 100 ms more, the chord ends.
+    "00903e5b 00912b3a 0091373a",  // D4 starts, over G2 and G3.
+    "00803e00 00812b00 00813700 00ff2f00",
+  ]
+  expect tab.downloads().map(it => it.name) == ["eight-keys.mid"]
+  expect codec.hex(tab.downloads()[0].body) == expected.join("").replace(" ", "")
+}
+
+test "a note that two fingers still hold is ended once for each start" {
+  tab = open_tab("/")
+  tab.click("Off")
+  tab.key_down("a")
+  tab.key_down("1")
+  tab.click("Save MIDI")
+  expect codec.hex(tab.downloads()[0].body[22..]) == "00903c5600803c00".repeat(2) + "00ff2f00"
+}
