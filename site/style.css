@@ -3,6 +3,7 @@
 @palette { color: #e9b872; gray: neutral }
 
 :root {
+  color-scheme: dark;
   --font-heading: "Iowan Old Style", "Palatino Linotype", Palatino, Georgia, "Liberation Serif", serif;
   --night: #14111b;
   --panel: #1f1b29;
@@ -10,7 +11,7 @@
   --ivory: #f5eee1;
   --faint: #aaa1b8;
   --brass: #e9b872;
-  --piano-height: clamp(3.5rem, 8vw, 8rem);
+  --piano-height: clamp(3.5rem, min(8vw, 13vh), 9rem);
 }
 
 body {

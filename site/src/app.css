@@ -3,7 +3,7 @@ main {
   grid-template:
     "header  header  header" auto
     "chords  chords  chords" auto
-    "roll    roll    roll" minmax(8rem, 1fr)
+    "roll    roll    roll" minmax(9rem, 1fr)
     "piano   piano   piano" auto
     "threads threads threads" clamp(8rem, 21vh, 15rem)
     "pace    pads    left-hand" auto
@@ -13,8 +13,6 @@ main {
   min-height: 100dvh;
   margin: auto;
   padding: 1rem 2rem 1.25rem;
-  background: none;
-  color: var(--ivory);
   outline: none;
 }
 
@@ -36,7 +34,7 @@ h1 em { color: var(--brass) }
     grid-template:
       "header" auto
       "chords" auto
-      "roll" minmax(9rem, 1fr)
+      "roll" minmax(10rem, 1fr)
       "piano" auto
       "threads" 8.5rem
       "pads" auto
@@ -48,4 +46,24 @@ h1 em { color: var(--brass) }
   }
 
   h1 { font-size: 1.5rem }
+}
+
+/* A phone on its side has only room for the instrument, so everything else goes below that. */
+@media (max-width: 60rem) and (max-height: 30rem) {
+  main {
+    grid-template:
+      "header" auto
+      "piano" auto
+      "threads" 8.5rem
+      "pads" auto
+      "chords" auto
+      "roll" 9rem
+      "reasons" auto
+      "pace" auto
+      "left-hand" auto
+      / 100%;
+    padding-top: 0.5rem;
+  }
+
+  header { margin-bottom: 1rem }
 }

@@ -2,10 +2,10 @@ import widgets/toasts
 import ./choices { ChordBar, LeftHandChoices, PaceChoices }
 import ./gestures { pad_count }
 import ./keyboard
+import ./notes
 import ./pads { Pads }
 import ./piano { Piano }
 import ./player
-import ./notes
 import ./replay
 import ./roll { Roll }
 import ./speaker { Speaker, WebAudio }
@@ -17,9 +17,10 @@ import ./why { Why }
 
 with Speaker = WebAudio {}
 
-// The waits leave the page free to answer a press meanwhile.
+// The notes near middle C come first, and the waits leave the page free to answer a press.
 task prepare_sounds {
-  for note in reverse notes.lowest..=notes.highest {
+  all = List.filled_by(notes.highest - notes.lowest + 1, i => notes.lowest + i)
+  for note in all.sorted_by(it => (it - notes.middle_c).abs()) {
     await sleep(10ms)
     Speaker.prepare(note)
   }
@@ -40,11 +41,10 @@ live previews = List.filled_by(pad_count, pad => @shown.preview(pad))
 view Page() {
   <main
     id="instrument"
-    class="dark"
     tabindex="-1"
     on.keydown={keyboard.key_down(event)}
     on.keyup={keyboard.key_up(event)}
-    on.click={if event.click_count > 0 { keyboard.take_focus() }}
+    on.pointerup={keyboard.take_focus()}
   >
     <header>
       <h1>"Eight Keys, " <em>"Whole Piano"</em></h1>

@@ -111,3 +111,16 @@ test "the page says why the last note was picked" {
     "That points at A5, but a leap must land in the C chord, so it's G5.",
   ]
 }
+
+test "the keys stay under the player's fingers on a small screen" {
+  tab = open_tab("/")
+  tab.resize(each(390, 1024), 640)
+  tab.scroll_by(css("h1"), 0.0, 150.0)
+  before = tab.bounding_box(css(".pads"))
+  for key in ["Key 1", "Key 2", "Key 8"] {
+    tab.tap(key)
+    expect tab.bounding_box(css(".pads")) == before
+  }
+
+  expect Speaker.played_by(:right) == "C4 D4 C5"
+}

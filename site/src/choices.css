@@ -25,7 +25,7 @@ h2 {
 .choice { padding: 0.3rem 0.75rem; border-radius: 1rem; font-size: 0.8125rem }
 .choice[aria-pressed="true"] { border-color: var(--ivory); background: var(--ivory); color: var(--night) }
 
-.strip { display: flex; flex: 0 1 32rem; gap: 0.3rem; min-width: 0 }
+.strip { display: flex; flex: 1 1 22rem; gap: 0.3rem; min-width: 0; max-width: 32rem }
 
 .chord {
   position: relative;
@@ -47,10 +47,15 @@ h2 {
 .pips .used { background: var(--night) }
 
 .pace { grid-area: pace; padding-right: 1rem }
+.pace p { margin: 0.35rem 0 -0.75rem; color: var(--faint); font-size: 0.75rem }
 .accompaniment { grid-area: left-hand; justify-self: end; width: min(100%, 16rem); padding-left: 1.5rem }
 
+@media (width < 76rem) {
+  .choice { padding-inline: 0.5rem }
+}
+
 @media (max-width: 60rem) {
-  .strip { flex-grow: 1 }
+  .strip { max-width: none }
   .chord { height: 2.6rem; font-size: 1.1rem }
-  .pace, .accompaniment { width: 100%; padding: 0.75rem 0 0 }
+  .pace, .accompaniment { width: 100%; padding: 1.25rem 0 0 }
 }

@@ -45,6 +45,7 @@ pub view PaceChoices(chosen: Pace) {
         <Choice is_chosen={pace == chosen} on.choose={player.set_pace(pace)}>{pace.label}</Choice>
       }
     </Choices>
+    <p>"Or press Space, or tap any chord."</p>
   </div>
 }
 

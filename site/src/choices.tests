@@ -31,7 +31,7 @@ test "a new progression starts at its first chord, and the line goes on from whe
 
 test "Space moves on one chord, even just after a button was clicked" {
   tab = open_tab("/")
-  tab.click("Space only")
+  tab.click("I say so")
   play(tab, "12345678123456781")
   expect current_chord(tab) == "C"
   tab.key_down("space")

@@ -28,7 +28,7 @@ pub fn cues(take performance: Performance) -> List<Cue> {
     if mark == '-' { continue }
     if tick > 0 { recorded.add(tick * tick_ms, :pointer(0), :lift) }
     stroke = performance.press(Int(mark - '1'))
-    recorded.add(tick * tick_ms, :pointer(0), :press(stroke, performance))
+    recorded.add(tick * tick_ms, :pointer(0), :press(stroke, copy performance))
   }
 
   recorded.add(script.size * tick_ms, :pointer(0), :lift)

@@ -2,6 +2,7 @@
 // one is a semitone.
 
 pub const lowest = 21
+pub const middle_c = 60
 pub const highest = 108
 pub const octave = 12
 

@@ -12,7 +12,7 @@
   flex-direction: column;
   align-items: center;
   justify-content: space-between;
-  height: 6rem;
+  height: clamp(4rem, 12vh, 7.5rem);
   min-width: 0;
   margin: 0 5%;
   padding: 0.4rem 0 0.7rem;

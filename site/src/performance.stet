@@ -9,12 +9,12 @@ import ./progressions { Progression }
 import ./rules
 
 // When the next chord comes.
-pub table Pace  | label: Str   | notes: Int? {
-  every_four    | "4 notes"    | 4
-  every_eight   | "8 notes"    | 8
-  every_sixteen | "16 notes"   | 16
-  on_pause      | "A pause"    | none
-  by_hand       | "Space only" | none
+pub table Pace  | label: Str | notes: Int? {
+  every_four    | "4 notes"  | 4
+  every_eight   | "8 notes"  | 8
+  every_sixteen | "16 notes" | 16
+  on_pause      | "A pause"  | none
+  by_hand       | "I say so" | none
 }
 
 // All that one press plays.

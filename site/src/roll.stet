@@ -9,7 +9,8 @@ pub view Roll(beads: [Bead]) {
     aria-label="The shape of the last {beads.size.with_noun("note", "notes")}"
   >
     <svg y="100%">
-      for bead in beads.reversed() { <Row bead={bead}/> }
+      // Older beads are drawn later, so they cover the ends of the links that lead from them.
+      for bead in beads { <Row bead={bead}/> }
     </svg>
   </svg>
 }

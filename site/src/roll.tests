@@ -25,5 +25,5 @@ test "the roll marks each chord, and keeps only the latest sixty notes" {
   tab = open_tab("/")
   play(tab, "12345678".repeat(9))
   expect tab.count(css(".bead")) == 60
-  expect tab.texts(css(".roll text")) == ["Am", "F", "C", "G", "Am", "F", "C"]
+  expect tab.texts(css(".roll text")).reversed() == ["Am", "F", "C", "G", "Am", "F", "C"]
 }

@@ -59,6 +59,28 @@ path {
 
 .tag:last-child { background: var(--silk); color: var(--night) }
 
+.legend {
+  position: absolute;
+  right: 0;
+  bottom: 0.75rem;
+  width: min(24% - 1.5rem, 14.5rem);
+  margin: 0;
+  padding: 0;
+  color: var(--faint);
+  font-size: 0.75rem;
+  list-style: none;
+}
+
+.legend li { display: flex; gap: 0.5rem; align-items: center; margin: 0 }
+.legend li::before { content: ""; width: 1.4rem; border-top: var(--sample) }
+.faint { --sample: 1px solid var(--faint) }
+.bright { --sample: 3px solid var(--ivory) }
+.dotted { --sample: 2px dotted var(--ivory) }
+
+@media (max-width: 60rem) {
+  .legend { display: none }
+}
+
 @media (prefers-reduced-motion: no-preference) {
   .next path { transition: d 160ms ease-out }
   .next .knot { transition: left 160ms ease-out }

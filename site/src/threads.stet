@@ -34,11 +34,22 @@ fn position_at(pick: Pick, height: F64) -> F64 {
 pub view Threads(previews: [Pick], last: Pick?) {
   // The same things are said in words below the pads.
   <div class="threads" aria-hidden="true">
+    <Legend has_played={last is not none}/>
     for next in previews key next.pad {
       <div class="next pad-{next.pad}"><Strand from={start_of(next.pad)} to={next.note}/></div>
     }
     if last is some(pick) { <BrightThread pick={pick}/> }
   </div>
+}
+
+view Legend(has_played: Bool) {
+  <ul class="legend">
+    <li class="faint">"what each key would play next"</li>
+    if has_played {
+      <li class="bright">"the last note, and why"</li>
+      <li class="dotted">"its runners-up"</li>
+    }
+  </ul>
 }
 
 view BrightThread(pick: Pick) {

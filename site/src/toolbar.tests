@@ -56,7 +56,8 @@ test "the demo plays over the chosen chords, and isn't recorded" {
   tab.click("Flamenco")
   tab.click("Show me")
   wait(7s)
-  expect tab.texts(css(".roll text")) == ["Am", "G", "F", "E"] and not tab.is_visible("Show me")
+  expect tab.texts(css(".roll text")).reversed() == ["Am", "G", "F", "E"]
+    and not tab.is_visible("Show me")
   expect tab.texts(css(".chord[aria-current=true]")) == ["E"]
   expect tab.name_of(css(".piano")) == "A piano, with the notes of E marked"
   wait(15s)

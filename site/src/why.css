@@ -20,5 +20,5 @@ dd { min-height: 2lh; margin: 0.2rem 0 0; font-size: 0.875rem; line-height: 1.4 
 
 @media (width < 48rem) {
   .why { grid-template-columns: 1fr 1fr; column-gap: 1rem }
-  dd { min-height: 4lh; font-size: 0.8125rem }
+  dd { font-size: 0.8125rem }
 }

@@ -5,7 +5,7 @@ import ./reasons { Factor }
 
 table introduction(factor: Factor) -> Str {
   :direction => "A higher key gives a higher note, and a lower key a lower one."
-  :leap      => "The further your hand jumps, the further the tune does."
+  :leap      => "A small move gives a small step, and a big jump gives a wide leap."
   :room      => "Moves shrink as you near an end, so that the piano lasts."
   :chord     => "Notes lean toward the chord's dots. A leap of 3 keys or more lands on one."
 }
