@@ -12,7 +12,6 @@ import ./speaker { Speaker, WebAudio }
 import ./stage
 import ./threads { Threads }
 import ./toolbar { Invitation, Toolbar }
-import ./trail
 import ./why { Why }
 
 with Speaker = WebAudio {}
@@ -29,11 +28,7 @@ task prepare_sounds {
 // A replay takes over the page for as long as it lasts.
 live shown = replay.progress else player.progress
 
-live beads = if replay.is_playing {
-  trail.beads(replay.played)
-} else {
-  trail.beads(player.recorded.cues)
-}
+live line = if replay.is_playing { replay.line } else { player.recorded.line }
 
 live down = stage.held.values()
 live previews = List.filled_by(pad_count, pad => @shown.preview(pad))
@@ -51,7 +46,7 @@ view Page() {
       <Toolbar/>
     </header>
     <ChordBar shown={@shown}/>
-    if @beads.is_empty() { <Invitation/> } else { <Roll beads={@beads}/> }
+    if @line.beads.is_empty() { <Invitation/> } else { <Roll line={@line}/> }
     <Piano chord={@shown.chord()} last={@shown.last} down={@down} left_notes={stage.left_notes}/>
     <Threads previews={@previews} last={@shown.last}/>
     <Pads previews={@previews} down={@down}/>

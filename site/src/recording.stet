@@ -1,6 +1,7 @@
 // Everything that's been played, with its timing.
 import ./gestures { Finger }
 import ./performance { Performance, Stroke }
+import ./trail { Trail }
 
 // Every note has died away by then, so a longer wait is cut down to this.
 const longest_wait_ms = 4000
@@ -11,13 +12,19 @@ pub type Act = press(stroke: Stroke, after: Performance) | lift
 // `wait_ms` is the time since the cue before.
 pub data Cue { wait_ms: Int, finger: Finger, act: Act } where 0 <= wait_ms <= longest_wait_ms
 
-pub type Recording { pub readonly cues: List<Cue> = [], last_ms: Int = 0 }
+pub type Recording {
+  pub readonly cues: List<Cue> = [],
+  pub readonly line: Trail = Trail(),
+  last_ms: Int = 0,
+}
 
 pub fn Recording.new() -> Recording { Recording {} }
 
 pub fn Recording.add(edit self, now_ms: Int, finger: Finger, act: Act) {
   wait_ms = if @cues.is_empty() { 0 } else { (now_ms - @last_ms).clamp(0, longest_wait_ms) }
-  @cues.push(Cue { wait_ms, finger, act })
+  cue = Cue { wait_ms, finger, act }
+  @line.add(cue)
+  @cues.push(cue)
   @last_ms = now_ms
 }
 

@@ -2,9 +2,10 @@
 import ./performance { Performance }
 import ./recording { Cue }
 import ./stage
+import ./trail { Trail }
 
-// The cues that have been played so far, and the performance as they left it.
-pub var played: List<Cue> = []
+// The notes that have been played so far, and the performance as they left it.
+pub var line = Trail()
 pub var progress: Performance? = none
 
 pub live is_playing = @progress is not none
@@ -44,13 +45,13 @@ fn perform(cue: Cue) {
     :lift => stage.lift(:replayed(cue.finger))
   }
 
-  @played.push(cue)
+  @line.add(cue)
 }
 
 fn clear() {
   for finger in stage.held.keys() { stage.lift(finger) }
 
   stage.lift_left_hand()
-  @played = []
+  @line = Trail()
   @progress = none
 }

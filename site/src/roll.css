@@ -8,8 +8,6 @@
 
 .roll svg { overflow: visible }
 
-g { translate: 0 calc(-22px - var(--height)) }
-
 .bar { stroke: var(--brass); stroke-opacity: 0.22 }
 text { fill: var(--brass); font: 1.1rem var(--font-heading) }
 .bass { fill: var(--faint) }
@@ -19,7 +17,7 @@ text { fill: var(--brass); font: 1.1rem var(--font-heading) }
 .ripple { fill: var(--silk); opacity: 0; transform-box: fill-box; transform-origin: center }
 
 @media (prefers-reduced-motion: no-preference) {
-  g { transition: translate 140ms ease-out }
+  .scroll { transition: translate 140ms ease-out }
   .ripple { animation: ripple 700ms ease-out }
 }
 

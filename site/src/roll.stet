@@ -1,16 +1,21 @@
 // The line that's been played, as beads that rise from their keys.
 import ./layout
-import ./trail { Bead }
+import ./trail { Bead, Trail }
 
-pub view Roll(beads: [Bead]) {
+// How many pixels above the piano the newest bead is.
+const clearance = 22
+
+pub view Roll(line: Trail) {
   <svg
     class="roll"
     role="img"
-    aria-label="The shape of the last {beads.size.with_noun("note", "notes")}"
+    aria-label="The shape of the last {line.beads.size.with_noun("note", "notes")}"
   >
     <svg y="100%">
-      // Older beads are drawn later, so they cover the ends of the links that lead from them.
-      for bead in beads { <Row bead={bead}/> }
+      <g class="scroll" style.translate="0 {-line.depth() - clearance}px">
+        // Older beads are drawn later, so they cover the ends of the links that lead from them.
+        for bead in line.beads { <Row bead={bead}/> }
+      </g>
     </svg>
   </svg>
 }
@@ -19,7 +24,7 @@ view Row(bead: Bead) {
   pick = bead.stroke.pick
   across = layout.center(pick.note)
 
-  <g class="pad-{pick.pad}" style.--height="{bead.height}px">
+  <g class="pad-{pick.pad}" transform="translate(0 {bead.depth})">
     if bead.stroke.starts_chord {
       <line class="bar" x2="100%"/>
       <text x="2" y="-5">{pick.chord.symbol()}</text>

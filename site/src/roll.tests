@@ -17,7 +17,9 @@ test "each note leaves a bead over its key, spaced by the rhythm" {
   expect tab.attribute(css(".bead.passing"), "cx") == "47.12%"
   expect tab.count(css(`.pad-1 .link[x1="45.19%"][y1="-16"][x2="47.12%"]`)) == 1
   expect tab.count(css(`.pad-2 .link[x1="47.12%"][y1="-6"][x2="49.04%"]`)) == 1
-  expect tab.count(css(`.roll .pad-0[style*="22px"]`)) == 1
+  (oldest, newest) = (tab.bounding_box(css(".pad-0 .bead")), tab.bounding_box(css(".pad-2 .bead")))
+  expect (newest.y - oldest.y).is_near(22.0, 0.1)
+  expect 10.0 < tab.bounding_box(css(".piano")).y - newest.y < 40.0
   expect tab.attribute(css(".pad-2 .bass"), "cx") == "25.96%"
 }
 
