@@ -1,4 +1,5 @@
 import test_tabs { css, open_tab, wait }
+import ./gestures { Pad }
 import ./helpers { Listener, lit_note, play }
 import ./speaker { Speaker }
 
@@ -123,4 +124,39 @@ test "the keys stay under the player's fingers on a small screen" {
   }
 
   expect Speaker.played_by(:right) == "C4 D4 C5"
+}
+
+type Step = tap(Pad) | next_chord
+
+// The notes of C, G, Am and F, counted in semitones from C.
+const anthem = [[0, 4, 7], [7, 11, 2], [9, 0, 4], [5, 9, 0]]
+
+test "whatever is played, what's heard keeps the three rules" (steps: List<Step>) {
+  set_time_limit(120s)
+  tab = open_tab("/")
+  tab.click("I say so")
+  play(tab, "4")
+  var chord = 0, last_chord = 0, last_pad = 3
+  for step in steps {
+    :tap(pad) = step else {
+      tab.press("space")
+      chord = (chord + 1) % 4
+      continue
+    }
+
+    before = Speaker.latest
+    play(tab, "{pad + 1}")
+    note = Speaker.latest
+    if pad > last_pad { expect note > before or note >= 104 }
+    if pad < last_pad { expect note < before or note <= 25 }
+    if pad == last_pad and chord == last_chord { expect note == before }
+    if (pad - last_pad).abs() >= 3 { expect anthem[chord].has(note % 12) }
+    last_pad = pad
+    last_chord = chord
+  }
+}
+
+test "clicking and typing at random breaks nothing" {
+  set_time_limit(120s)
+  open_tab("/").run_random_steps(60)
 }

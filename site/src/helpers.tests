@@ -3,14 +3,20 @@ import test_tabs { BrowserTab, css }
 import ./notes { Note }
 import ./speaker { Hand, Speaker }
 
-// Writes down the name of each note that's struck, and of each that hasn't been damped.
-pub data Listener { heard: List<(Hand, Text)> = [], ringing: List<(Hand, Text)> = [] }
+// Writes down the name of each note that's struck, and of each that hasn't been damped. `latest` is
+// the tune's last note.
+pub data Listener {
+  heard: List<(Hand, Text)> = [],
+  ringing: List<(Hand, Text)> = [],
+  latest: Int = 0,
+}
 
 pub Listener is Speaker {
   fn prepare(edit self, _note: Note) {}
 
   fn strike(edit self, hand: Hand, note: Note, _force: Int) {
     @damp(hand, note, 0s)
+    if hand == :right { @latest = note }
     @heard.push((hand, notes.name(note, :sharps)))
     @ringing.push((hand, notes.name(note, :sharps)))
   }

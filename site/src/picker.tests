@@ -27,6 +27,10 @@ test "each pad starts a line on its own note of the chord" {
     == "B3 D4 G4 B4 D5 G5 B5 D6"
 }
 
+test "any chord has an opening note for every pad" (chord: Chord, pad: Pad) {
+  expect 57 < pick(none, pad, chord).note < 93
+}
+
 test "a run starts as a scale and opens into an arpeggio" {
   expect line("12345678") == "C4 D4 E4 G4 A4 C5 E5 G5"
   expect line("87654321") == "E6 D6 C6 A5 G5 E5 C5 A4"

@@ -30,6 +30,7 @@ test "a line is played back with its own timing" {
 }
 
 test "Stop, or any other control, ends a replay and leaves nothing ringing" {
+  set_time_limit(120s)
   tab = open_tab("/")
   play_two_notes(tab)
   tab.click("Play it back")
