@@ -19,6 +19,7 @@ test "the bright thread carries the reasons, and frays toward the runners-up" {
   expect tab.attribute(css(".played path"), "d") == "M 46.75 300 C 46.75 200 49.04 100 49.04 0"
   expect tab.count(css(`.runner-up path[d$=" 52.88 0"]`)) == 1
   expect tab.count(css(`.runner-up path[d$=" 58.65 0"]`)) == 1
+  expect tab.count(css(".key.lit.pad-3")) == 1
   play(tab, "d")
   expect tab.texts(css(".tag")) == ["lower", "step of 1", "43 left", "D4 over C"]
 }
@@ -40,6 +41,9 @@ test "a thread meets its pad and its piano key on any screen" {
     thread = tab.bounding_box(css(".played path"))
     expect thread.x.is_near(middle_of(tab, ".pad.pad-0"), 2.0)
     expect (thread.x + thread.width).is_near(middle_of(tab, ".key.lit"), 2.0)
+
+    // The top tag is 71% of the way up, where the curve has come 80% of the way across.
+    expect middle_of(tab, ".tag:last-child").is_near(thread.x + 0.796 * thread.width, 2.0)
     expect not tab.overflows_horizontally(css("html"))
   }
 }
