@@ -1,5 +1,5 @@
+import random
 import test_tabs { css, open_tab, wait }
-import ./gestures { Pad }
 import ./helpers { Listener, lit_note, play }
 import ./speaker { Speaker }
 
@@ -126,24 +126,24 @@ test "the keys stay under the player's fingers on a small screen" {
   expect Speaker.played_by(:right) == "C4 D4 C5"
 }
 
-type Step = tap(Pad) | next_chord
-
 // The notes of C, G, Am and F, counted in semitones from C.
 const anthem = [[0, 4, 7], [7, 11, 2], [9, 0, 4], [5, 9, 0]]
 
-test "whatever is played, what's heard keeps the three rules" (steps: List<Step>) {
+test "whatever is played, what's heard keeps the three rules" {
   set_time_limit(120s)
   tab = open_tab("/")
   tab.click("I say so")
   play(tab, "4")
   var chord = 0, last_chord = 0, last_pad = 3
-  for step in steps {
-    :tap(pad) = step else {
+  var whim = random.new(each(1, 2, 3))
+  for _ in 0..400 {
+    if whim.chance(0.15) {
       tab.press("space")
       chord = (chord + 1) % 4
       continue
     }
 
+    pad = whim.below(8)
     before = Speaker.latest
     play(tab, "{pad + 1}")
     note = Speaker.latest
