@@ -16,7 +16,7 @@ Mash eight keys in any rising or falling shape, and hear it turned into a piano 
 
 ## The rules
 
-These are proved for any two presses in a row, over any chords ([rules.stet](site/src/rules.stet)).
+These are proved for any two presses in a row, over any chords ([rules.stet](site/src/rules.stet)). **Start over** begins a new line, whose first press follows nothing.
 
 1. **A higher key gives a higher note, and a lower key a lower one,** unless the piano has run out. A step only runs out at the very last key. A large leap runs out when no note of the chord is left that way, and then plays the outermost one, even if that's a little way back. Either way, it's on one of the five keys at that end.
 2. **Repeating a key within one chord repeats its note exactly.** If the chord has changed, the note moves by four semitones at most.
