@@ -25,7 +25,7 @@ view ChordStrip(shown: Performance) {
         class="plain chord"
         class.coming={not is_current and position == shown.coming_position()}
         aria-current={is_current}
-        on.click={player.skip_to(position)}
+        on.click={player.skip_to(shown.progression, position)}
       >
         {chord.symbol()}
         if is_current and shown.pace.notes is some(notes) {

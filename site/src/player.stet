@@ -69,8 +69,11 @@ pub fn set_style(style: Style) {
   stage.lift_left_hand()
 }
 
-pub fn skip_to(position: Int) {
-  replay.stop()
+// A replay shows the chords that it was played over, which may not be the player's any more.
+pub fn skip_to(progression: Progression, position: Int) {
+  require 0 <= position < progression.chords().size
+
+  choose(progression)
   @progress.skip_to(position)
 }
 

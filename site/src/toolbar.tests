@@ -97,3 +97,18 @@ test "Undo goes once a new line has begun, so it can't erase that" {
   wait(1s)
   expect not tab.is_visible("Undo")
 }
+
+test "a chord that's tapped during a replay is the one that's played next" {
+  tab = open_tab("/")
+  tab.click("Canon")
+  play_two_notes(tab)
+  tab.click("Anthem")
+  tab.click("Play it back")
+
+  // Anthem has four chords, so it has another in the third place, and none in the seventh.
+  (place, symbol) = each((3, "Bm"), (7, "G"))
+  tab.click(css(".chord:nth-child({place})"))
+  play(tab, "a")
+  expect tab.texts(css(".chord[aria-current=true]")) == [symbol]
+  expect tab.texts(css(".chord-bar [aria-pressed=true]")) == ["Canon"]
+}
