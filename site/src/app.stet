@@ -1,9 +1,11 @@
 import widgets/toasts
 import ./choices { ChordBar, LeftHandChoices, PaceChoices }
+import ./demo
 import ./gestures { pad_count }
 import ./keyboard
 import ./notes
 import ./pads { Pads }
+import ./performance { Performance }
 import ./piano { Piano }
 import ./player
 import ./replay
@@ -15,6 +17,11 @@ import ./toolbar { Invitation, Toolbar }
 import ./why { Why }
 
 with Speaker = WebAudio {}
+
+// Only Start over has a performance forget its last note. The demo does that to a copy, and a press
+// is listed because it withdraws the offer to undo.
+claim never uses Performance.start_over except [player.start_over, demo.cues]
+claim never uses player.start_over except [Toolbar, player.press]
 
 // The notes near middle C come first, and the waits leave the page free to answer a press.
 task prepare_sounds {

@@ -31,6 +31,8 @@ pub type Performance {
   has_paused: Bool = false,
 }
   claim 0 <= @position < @progression.chords().size
+  // Whatever comes between two presses, the second follows the first, so the rules hold across it.
+  claim every method except [press, start_over] { @last == old @last }
 
 pub fn Performance.new() -> Performance { Performance {} }
 
@@ -71,13 +73,24 @@ pub fn Performance.press(edit self, pad: Pad) -> Stroke {
   Stroke { pick: picked, left_notes, starts_chord: @count == 1 }
 }
 
-pub fn Performance.pause(edit self) { @has_paused = true }
+pub fn Performance.pause(edit self) {
+  claim identical(self, Performance { ..old self, has_paused: true })
 
-pub fn Performance.set_pace(edit self, pace: Pace) { @pace = pace }
+  @has_paused = true
+}
 
-pub fn Performance.set_style(edit self, style: Style) { @style = style }
+pub fn Performance.set_pace(edit self, pace: Pace) {
+  claim identical(self, Performance { ..old self, pace })
 
-// However the chord is changed, the last note is remembered, so the rules hold across the change.
+  @pace = pace
+}
+
+pub fn Performance.set_style(edit self, style: Style) {
+  claim identical(self, Performance { ..old self, style })
+
+  @style = style
+}
+
 pub fn Performance.skip_to(edit self, position: Int) {
   require 0 <= position < @progression.chords().size
   claim identical(self, Performance { ..old self, position, count: 0 })
@@ -89,7 +102,7 @@ pub fn Performance.skip_to(edit self, position: Int) {
 pub fn Performance.skip_to_next_chord(edit self) { @skip_to(@following_position()) }
 
 pub fn Performance.choose(edit self, progression: Progression) {
-  claim @last == old @last
+  claim identical(self, Performance { ..old self, progression, position: 0, count: 0 })
 
   self = Performance { ..self, progression, position: 0, count: 0 }
 }

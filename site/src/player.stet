@@ -15,6 +15,9 @@ pub var progress = Performance()
 pub var recorded = Recording()
 var opened = Clock.monotonic()
 
+// The next press follows the last note that the player played, whatever has happened since.
+tested claim @progress.last == @recorded.line.beads.first()?.stroke.pick
+
 fn now_ms() -> Int { (Clock.monotonic() - @opened).ms() }
 
 pub fn press(finger: Finger, pad: Pad) {

@@ -1,0 +1,152 @@
+// Uses every control between presses, and checks the rules by ear.
+import test_tabs { BrowserTab, css, open_tab, wait }
+import ./gestures { Pad }
+import ./helpers { Listener, play }
+import ./left_hand { Style }
+import ./performance { Pace }
+import ./progressions { Progression }
+import ./speaker { Speaker }
+
+with test_tabs, Speaker = Listener {}
+
+type Place = Int where 1 <= it <= 4
+
+// What a player can do between two presses, without beginning a new line.
+type Aside =
+  | set_pace(Pace)
+  | set_style(Style)
+  | choose(Progression)
+  | tap_chord(Place)
+  | space
+  | rest
+  | leave_window
+  | play_back
+  | undo_start_over
+  | watch_demo_and_undo
+
+fn take_aside(tab: BrowserTab, aside: Aside) {
+  match aside {
+    :set_pace(pace) => tab.click(pace.label)
+    :set_style(style) => tab.click(style.label)
+    :choose(progression) => tab.click(progression.title)
+    :tap_chord(place) => tab.click(css(".chord:nth-child({place})"))
+    :space => tab.press("space")
+    :rest => wait(5s)
+    :leave_window => {
+      tab.hide()
+      tab.show()
+    }
+    :play_back => {
+      tab.click(css(".tools button:first-child"))
+      wait(300ms)
+    }
+    :undo_start_over => {
+      tab.click("Start over")
+      tab.click("Undo")
+    }
+    :watch_demo_and_undo => {
+      tab.click("Start over")
+      tab.click("Show me")
+      wait(400ms)
+      tab.click("Undo")
+    }
+  }
+}
+
+// A chord's notes as a songbook gives them, in semitones from C.
+table songbook(symbol: Str) -> [Int] {
+  "C"     => [0, 4, 7]
+  "Cm"    => [0, 3, 7]
+  "C7"    => [0, 4, 7, 10]
+  "D"     => [2, 6, 9]
+  "Dm7"   => [2, 5, 9, 0]
+  "E♭"    => [3, 7, 10]
+  "E"     => [4, 8, 11]
+  "Emaj7" => [4, 8, 11, 3]
+  "F"     => [5, 9, 0]
+  "Fmaj7" => [5, 9, 0, 4]
+  "F♯m"   => [6, 9, 1]
+  "F♯m7"  => [6, 9, 1, 4]
+  "G"     => [7, 11, 2]
+  "Gm"    => [7, 10, 2]
+  "Gm7"   => [7, 10, 2, 5]
+  "G♯m7"  => [8, 11, 3, 6]
+  "A♭"    => [8, 0, 3]
+  "A"     => [9, 1, 4]
+  "Am"    => [9, 0, 4]
+  "Amaj7" => [9, 1, 4, 8]
+  "Bm"    => [11, 2, 6]
+  else    => []
+}
+
+// The same symbol may have another scale in another progression, and then it's another chord.
+data Heard { pad: Int, note: Int, symbol: Text, progression: Text }
+
+fn press_and_listen(tab: BrowserTab, pad: Pad) -> Heard {
+  play(tab, "{pad + 1}")
+  Heard {
+    pad,
+    note: Speaker.latest,
+    symbol: tab.texts(css(".chord[aria-current=true]"))[0],
+    progression: tab.texts(css(".chord-bar [aria-pressed=true]"))[0],
+  }
+}
+
+fn expect_rules(before: Heard, after: Heard) {
+  is_same_chord = (after.symbol, after.progression) == (before.symbol, before.progression)
+  if after.pad > before.pad { expect after.note > before.note or after.note >= 104 }
+  if after.pad < before.pad { expect after.note < before.note or after.note <= 25 }
+  if after.pad == before.pad { expect (after.note - before.note).abs() <= 4 }
+  if after.pad == before.pad and is_same_chord { expect after.note == before.note }
+  if (after.pad - before.pad).abs() >= 3 { expect songbook(after.symbol).has(after.note % 12) }
+}
+
+test "nothing between two presses makes the line forget its last note" {
+  set_time_limit(120s)
+  tab = open_tab("/")
+  play(tab, "123456")
+  wait(1s)
+
+  // This is E5, where a new line would begin on C6.
+  before = press_and_listen(tab, 6)
+  take_aside(
+    tab,
+    each(
+      :set_pace(:on_pause),
+      :set_style(:off),
+      :choose(:rainfall),
+      :tap_chord(3),
+      :space,
+      :rest,
+      :leave_window,
+      :play_back,
+      :undo_start_over,
+      :watch_demo_and_undo,
+    ),
+  )
+  expect_rules(before, press_and_listen(tab, 6))
+}
+
+type Asides = List<Aside> where it.size <= 3
+type Turns = List<(Asides, Pad)> where it.size <= 8
+
+test "the rules hold across any mix of controls" (first: Pad, turns: Turns) {
+  set_time_limit(120s)
+  tab = open_tab("/")
+  var before = press_and_listen(tab, first)
+  for (asides, pad) in turns {
+    for aside in asides { take_aside(tab, aside) }
+
+    after = press_and_listen(tab, pad)
+    expect_rules(before, after)
+    before = after
+  }
+}
+
+test "every chord on offer has a songbook's notes" {
+  for chord in each(Progression.all).chords() {
+    for note in 21..=108 {
+      expect chord.has(note) == songbook(chord.symbol()).has(note % 12)
+    }
+  }
+}
