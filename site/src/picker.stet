@@ -1,5 +1,7 @@
 // Turns a press of a pad into a note. The rules say which notes may be played, and taste picks the
 // cheapest of those, so no change to a cost can break a rule.
+must not panic
+
 import ./chords { Chord, Fit }
 import ./gestures { Gesture, Pad }
 import ./notes { Note, highest, lowest }
@@ -7,6 +9,9 @@ import ./rules
 
 // At the start of a line, the pads are the eight notes of the chord above this one, which is A3.
 const below_opening = 57
+
+// No chord has more semitones than this from one of its notes to the next.
+const widest_gap = 5
 
 const cost_per_semitone_missed = 4
 const most_runners_up = 2
@@ -38,6 +43,8 @@ pub fn Pick.has_run_out(self) -> Bool {
 }
 
 pub fn pick(last: Pick?, pad: Pad, chord: Chord) -> Pick {
+  claim never panics
+  claim terminates
   claim result.pad == pad and result.chord == chord
   claim if last is some(before) { rules.are_kept(before, result) } else { chord.has(result.note) }
 
@@ -48,8 +55,25 @@ pub fn pick(last: Pick?, pad: Pad, chord: Chord) -> Pick {
 }
 
 fn opening_note(pad: Pad, chord: Chord) -> Note {
-  leap_up = Gesture { pads: gestures.pad_count - 1 }
-  allowed_notes(below_opening, leap_up, chord)[pad]
+  var note: Note = below_opening
+  for found in 0..=pad {
+    invariant note <= below_opening + widest_gap * found and (found == 0 or chord.has(note))
+
+    note = next_in_chord(chord, note)
+  }
+
+  note
+}
+
+fn next_in_chord(chord: Chord, from: Note) -> Note {
+  require from + widest_gap <= highest
+  claim chord.has(result) and from < result <= from + widest_gap
+
+  for distance in 1..widest_gap {
+    if chord.has(from + distance) { return from + distance }
+  }
+
+  from + widest_gap
 }
 
 fn move(before: Pick, pad: Pad, chord: Chord) -> Pick {
@@ -80,7 +104,7 @@ fn cheapest_first(before: Pick, gesture: Gesture, chord: Chord) -> List<Note> {
   (from, aim) = (before.note, gesture.aim(before.note))
 
   // A chord pulls harder when it has just arrived, or when the line has already strayed from it.
-  pull = if chord != before.chord or not chord.has(from) { 3 } else { 1 }
+  pull: u8 = if chord != before.chord or not chord.has(from) { 3 } else { 1 }
 
   // Of two notes that cost the same, the nearer one wins, which saves room.
   var ranked = allowed_notes(from, gesture, chord)
@@ -110,7 +134,7 @@ fn is_ahead(note: Int, from: Note, gesture: Gesture) -> Bool {
   if gesture.is_rising() { note > from } else { note < from }
 }
 
-fn cost(note: Note, aim: Note, chord: Chord, pull: Int) -> Int {
+fn cost(note: Note, aim: Note, chord: Chord, pull: u8) -> Int {
   cost_per_semitone_missed * (note - aim).abs() + pull * cost_of_fit(chord.fit(note))
 }
 
@@ -131,10 +155,16 @@ fn nearest_in_chord(chord: Chord, aim: Note) -> Note {
 
   inward = if aim > (lowest + highest) / 2 { -1 } else { 1 }
   for distance in 0..=4 {
+    invariant every note in lowest..=highest {
+      if chord.has(note) { (note - aim).abs() >= distance }
+    }
+
     for side in [inward, -inward] {
       if Note.of(aim + side * distance) is some(note) and chord.has(note) { return note }
     }
   }
 
+  prove not chord.has(aim) and not chord.has(aim + inward) and not chord.has(aim + 2 * inward)
+  prove not chord.has(aim + 3 * inward) and not chord.has(aim + 4 * inward)
   panic("every chord has a note in any five neighboring keys")
 }
