@@ -18,10 +18,9 @@ import ./why { Why }
 
 with Speaker = WebAudio {}
 
-// Only Start over has a performance forget its last note. The demo does that to a copy, and a press
-// is listed because it withdraws the offer to undo.
+// Only Start over has a performance forget its last note. The demo does that to a copy.
 claim never uses Performance.start_over except [player.start_over, demo.cues]
-claim never uses player.start_over except [Toolbar, player.press]
+claim never uses player.start_over except [Toolbar]
 
 // The notes near middle C come first, and the waits leave the page free to answer a press.
 task prepare_sounds {

@@ -1,5 +1,4 @@
 // What the player does, and the performance that comes of it.
-import widgets/toasts
 import ./demo
 import ./gestures { Finger, Pad }
 import ./left_hand { Style }
@@ -15,6 +14,10 @@ pub var progress = Performance()
 pub var recorded = Recording()
 var opened = Clock.monotonic()
 
+// What Start over cleared, which can be brought back until the next press.
+var cleared: (Performance, Recording)? = none
+pub live can_undo = @cleared is not none
+
 // The next press follows the last note that the player played, whatever has happened since.
 tested claim @progress.last == @recorded.line.beads.first()?.stroke.pick
 
@@ -22,7 +25,7 @@ fn now_ms() -> Int { (Clock.monotonic() - @opened).ms() }
 
 pub fn press(finger: Finger, pad: Pad) {
   replay.stop()
-  start_over.stop()
+  @cleared = none
   lift(finger)
   listen_for_pause.stop()
   stroke = @progress.press(pad)
@@ -92,19 +95,18 @@ pub fn play_back() {
 
 pub fn play_demo() { replay.start(demo.cues(@progress)) }
 
-// The next press stops this, which withdraws its offer to undo.
-pub action start_over() {
-  restart if running
-
+pub fn start_over() {
   replay.stop()
   lift_all()
   stage.lift_left_hand()
-  before = (@progress, @recorded)
+  @cleared = (@progress, @recorded)
   @progress.start_over()
   @recorded = Recording()
-  if await toasts.show_with_button("Your line was cleared.", "Undo") {
-    replay.stop()
-    @progress = before.0
-    @recorded = before.1
-  }
+}
+
+pub fn undo_start_over() {
+  before = @cleared.take() else return
+  replay.stop()
+  @progress = before.0
+  @recorded = before.1
 }

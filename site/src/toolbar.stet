@@ -1,5 +1,6 @@
 // The buttons for the recording, and the invitation that shows until something has been played.
 import icons { Icon }
+import widgets/toasts
 import ./keyboard
 import ./midi
 import ./player
@@ -7,6 +8,12 @@ import ./replay
 
 fn save_midi() {
   Files.download(Files.from_bytes("eight-keys.mid", "audio/midi", midi.file(player.recorded.cues)))
+}
+
+task offer_undo {
+  run while player.can_undo
+
+  if await toasts.show_with_button("Your line was cleared.", "Undo") { player.undo_start_over() }
 }
 
 pub view Toolbar() {

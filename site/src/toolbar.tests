@@ -112,3 +112,15 @@ test "a chord that's tapped during a replay is the one that's played next" {
   expect tab.texts(css(".chord[aria-current=true]")) == [symbol]
   expect tab.texts(css(".chord-bar [aria-pressed=true]")) == ["Canon"]
 }
+
+test "each Start over has its own Undo, even after one has lapsed" {
+  tab = open_tab("/")
+  play(tab, "123")
+  tab.click("Start over")
+  wait(20s)
+  expect not tab.is_visible("Undo")
+  play(tab, "12")
+  tab.click("Start over")
+  tab.click("Undo")
+  expect tab.count(css(".bead")) == 2
+}
