@@ -1,3 +1,7 @@
+// The toasts keep this from being `must not panic`. So the files that hear a press, or draw what it
+// played, each have that line, which also covers all that they import and call.
+must only panic explicitly
+
 import widgets/toasts
 import ./choices { ChordBar, LeftHandChoices, PaceChoices }
 import ./demo

@@ -1,4 +1,6 @@
 // The controls for choosing chords, and how they're played.
+must not panic
+
 import ./left_hand { Style }
 import ./performance { Pace, Performance }
 import ./player

@@ -6,7 +6,7 @@ pub const pad_count = 8
 pub type Pad = Int where 0 <= it < pad_count
 
 // Whatever is holding a pad down. Several can hold the same one.
-pub type Finger = keyboard(code: Text) | pointer(id: Int) | replayed(Finger)
+pub type Finger = keyboard(code: Text) | pointer(id: Int)
 
 // A move of this many pads or more is a large leap.
 const large_leap = 3

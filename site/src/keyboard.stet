@@ -1,4 +1,6 @@
 // The computer's keyboard. Keys are known by their places, so any layout has them in a row.
+must not panic
+
 import ./gestures { Pad }
 import ./player
 
@@ -6,8 +8,10 @@ pub const letters = ["A", "S", "D", "F", "J", "K", "L", ";"]
 
 const home_row = ["KeyA", "KeyS", "KeyD", "KeyF", "KeyJ", "KeyK", "KeyL", "Semicolon"]
 
+const digits = ["1", "2", "3", "4", "5", "6", "7", "8"]
+
 fn pad_of(code: Str) -> Pad? {
-  if code.strip_prefix("Digit") is some(digit) { return Pad.of((try digit.to_int()) - 1) }
+  if code.strip_prefix("Digit") is some(digit) { return Pad.of(try digits.find(digit)) }
   Pad.of(try home_row.find(code))
 }
 

@@ -1,12 +1,19 @@
 // Writes a recording as a Standard MIDI File, with the tune and the bass on channels of their own.
+must not panic
+
 import ./gestures { Finger }
 import ./notes { Note }
 import ./performance { Stroke }
 import ./recording { Cue }
-import ./touch
+import ./touch { Force }
 
 // At MIDI's default tempo, this makes a tick one millisecond.
 const ticks_per_beat = 500
+
+// A wait is written in 28 bits at most.
+const longest_wait_ms = 0x0FFFFFFF
+
+type Channel = Int where 0 <= it < 16
 
 const tune = 0
 const bass = 1
@@ -14,9 +21,9 @@ const bass = 1
 // `wait_ms` is the time since the last event that was written. `sounding` has channels and notes.
 type Track {
   bytes: List<u8> = [],
-  wait_ms: Int = 0,
+  wait_ms: Size = 0,
   held: Map<Finger, Note> = Map(),
-  sounding: List<(Int, Int)> = [],
+  sounding: List<(Channel, Note)> = [],
 }
 
 pub fn file(cues: [Cue]) -> List<u8> {
@@ -33,7 +40,7 @@ pub fn file(cues: [Cue]) -> List<u8> {
 fn track_of(cues: [Cue]) -> List<u8> {
   var track = Track {}
   for cue in cues {
-    track.wait_ms += cue.wait_ms
+    track.wait_ms = min(track.wait_ms + cue.wait_ms, longest_wait_ms)
     match cue.act {
       :press(stroke, _) => track.press(cue.finger, stroke)
       :lift => track.lift(cue.finger)
@@ -58,18 +65,18 @@ fn Track.lift(edit self, finger: Finger) {
   if not @held.any((_, other) => other == note) { @note_off(tune, note) }
 }
 
-fn Track.silence(edit self, channel: Int) {
+fn Track.silence(edit self, channel: Channel) {
   for (_, note) in @sounding.filter(it => it.0 == channel) { @note_off(channel, note) }
 }
 
 // Programs disagree about a note that's started twice, so one that's sounding is ended first.
-fn Track.note_on(edit self, channel: Int, note: Int, force: Int) {
+fn Track.note_on(edit self, channel: Channel, note: Note, force: Force) {
   @note_off(channel, note)
   @sounding.push((channel, note))
   @write([u8(0x90 + channel), u8(note), u8(force)])
 }
 
-fn Track.note_off(edit self, channel: Int, note: Int) {
+fn Track.note_off(edit self, channel: Channel, note: Note) {
   at = @sounding.find((channel, note)) else return
   _ = @sounding.remove(at)
   @write([u8(0x80 + channel), u8(note), 0])

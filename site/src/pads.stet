@@ -1,4 +1,6 @@
 // The eight small keys. The row hears the pointer, so that a finger can slide from one to the next.
+must not panic
+
 import ./gestures { Pad, pad_count }
 import ./keyboard
 import ./picker { Pick }
@@ -10,7 +12,7 @@ fn pad_at(event: PointerEvent) -> Pad {
 }
 
 fn slide(event: PointerEvent) {
-  pad = stage.held.get(:pointer(event.id))?.pad else return
+  pad = stage.held.get(:player(:pointer(event.id)))?.pad else return
   if pad != pad_at(event) { player.press(:pointer(event.id), pad_at(event)) }
 }
 

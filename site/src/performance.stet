@@ -26,7 +26,7 @@ pub type Performance {
   pub readonly pace: Pace = :every_eight,
   pub readonly style: Style = :rolling,
   pub readonly position: Int = 0,
-  pub readonly count: Int = 0,
+  pub readonly count: Size = 0,
   pub readonly last: Pick? = none,
   has_paused: Bool = false,
 }
@@ -36,7 +36,11 @@ pub type Performance {
 
 pub fn Performance.new() -> Performance { Performance {} }
 
-fn Performance.chord_at(self, position: Int) -> Chord { @progression.chords()[position] }
+fn Performance.chord_at(self, position: Int) -> Chord {
+  require 0 <= position < @progression.chords().size
+
+  @progression.chords()[position]
+}
 
 pub fn Performance.chord(self) -> Chord { @chord_at(@position) }
 
@@ -59,6 +63,8 @@ pub fn Performance.preview(self, pad: Pad) -> Pick {
 }
 
 pub fn Performance.press(edit self, pad: Pad) -> Stroke {
+  claim never panics
+  claim terminates
   claim result.pick.pad == pad and result.pick.chord == @chord() and @last == some(result.pick)
   claim if old @last is some(before) { rules.are_kept(before, result.pick) }
   claim result.pick == old @preview(pad)
@@ -67,7 +73,7 @@ pub fn Performance.press(edit self, pad: Pad) -> Stroke {
   picked = @preview(pad)
   if @is_change_due() { @skip_to_next_chord() }
   left_notes = @style.notes(picked.chord, @count)
-  @count += 1
+  @count.increment_capped()
   @has_paused = false
   @last = picked
   Stroke { pick: picked, left_notes, starts_chord: @count == 1 }
@@ -91,7 +97,7 @@ pub fn Performance.set_style(edit self, style: Style) {
   @style = style
 }
 
-pub fn Performance.skip_to(edit self, position: Int) {
+fn Performance.skip_to(edit self, position: Int) {
   require 0 <= position < @progression.chords().size
   claim identical(self, Performance { ..old self, position, count: 0 })
 
@@ -101,10 +107,11 @@ pub fn Performance.skip_to(edit self, position: Int) {
 
 pub fn Performance.skip_to_next_chord(edit self) { @skip_to(@following_position()) }
 
-pub fn Performance.choose(edit self, progression: Progression) {
-  claim identical(self, Performance { ..old self, progression, position: 0, count: 0 })
+pub fn Performance.choose(edit self, progression: Progression, position: Int = 0) {
+  require 0 <= position < progression.chords().size
+  claim identical(self, Performance { ..old self, progression, position, count: 0 })
 
-  self = Performance { ..self, progression, position: 0, count: 0 }
+  self = Performance { ..self, progression, position, count: 0 }
 }
 
 pub fn Performance.start_over(edit self) {

@@ -1,4 +1,6 @@
 // The big piano. A brass dot marks each note of the chord.
+must not panic
+
 import ./chords { Chord }
 import ./layout
 import ./notes { Note, highest, lowest }

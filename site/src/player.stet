@@ -29,19 +29,21 @@ pub fn press(finger: Finger, pad: Pad) {
   lift(finger)
   listen_for_pause.stop()
   stroke = @progress.press(pad)
-  stage.strike(finger, stroke)
+  stage.strike(:player(finger), stroke)
   @recorded.add(now_ms(), finger, :press(stroke, @progress))
 }
 
 pub fn lift(finger: Finger) {
-  if replay.is_playing or not stage.held.has(finger) { return }
-  stage.lift(finger)
+  if not stage.held.has(:player(finger)) { return }
+  stage.lift(:player(finger))
   @recorded.add(now_ms(), finger, :lift)
   if stage.held.is_empty() { listen_for_pause() }
 }
 
 pub fn lift_all() {
-  for finger in stage.held.keys() { lift(finger) }
+  for holder in stage.held.keys() {
+    if holder is :player(finger) { lift(finger) }
+  }
 }
 
 // A key that's let go in another window is never reported.
@@ -79,8 +81,8 @@ pub fn set_style(style: Style) {
 pub fn skip_to(progression: Progression, position: Int) {
   require 0 <= position < progression.chords().size
 
-  choose(progression)
-  @progress.skip_to(position)
+  replay.stop()
+  @progress.choose(progression, position: position)
 }
 
 pub fn skip_to_next_chord() {

@@ -21,7 +21,12 @@ pub type Recording {
 pub fn Recording.new() -> Recording { Recording {} }
 
 pub fn Recording.add(edit self, now_ms: Int, finger: Finger, act: Act) {
-  wait_ms = if @cues.is_empty() { 0 } else { (now_ms - @last_ms).clamp(0, longest_wait_ms) }
+  wait_ms = if @cues.is_empty() {
+    0
+  } else {
+    now_ms.saturating_sub(@last_ms).clamp(0, longest_wait_ms)
+  }
+
   cue = Cue { wait_ms, finger, act }
   @line.add(cue)
   @cues.push(cue)

@@ -39,17 +39,17 @@ action run(cues: List<Cue>) {
 fn perform(cue: Cue) {
   match cue.act {
     :press(stroke, after) => {
-      stage.strike(:replayed(cue.finger), stroke)
+      stage.strike(:replay(cue.finger), stroke)
       @progress = after
     }
-    :lift => stage.lift(:replayed(cue.finger))
+    :lift => stage.lift(:replay(cue.finger))
   }
 
   @line.add(cue)
 }
 
 fn clear() {
-  for finger in stage.held.keys() { stage.lift(finger) }
+  for holder in stage.held.keys() { stage.lift(holder) }
 
   stage.lift_left_hand()
   @line = Trail()

@@ -1,4 +1,6 @@
 // The line that's been played, as beads that rise from their keys.
+must not panic
+
 import ./layout
 import ./trail { Bead, Trail }
 

@@ -74,7 +74,8 @@ fn new_output() -> Output {
 }
 
 fn hall_echo(sample_rate: F64) -> AudioBuffer {
-  ears = [0, 1].map(ear => tone.echo(ear, sample_rate.to_int_clamped()))
+  rate = sample_rate.to_int_clamped(0, Size.largest())
+  ears = [0, 1].map(ear => tone.echo(ear, rate))
   buffer = AudioBuffer(length: ears[0].size, number_of_channels: 2, sample_rate: sample_rate)
   for channel, samples in ears { buffer.copy_to_channel(samples, channel) }
 

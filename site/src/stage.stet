@@ -6,23 +6,26 @@ import ./picker { Pick }
 import ./speaker { Speaker }
 import ./touch
 
-pub var held = Map<Finger, Pick>()
+// A replay's fingers are told apart from the player's, though they were once the same ones.
+pub type Holder = player(Finger) | replay(Finger)
+
+pub var held = Map<Holder, Pick>()
 
 // The left hand holds its notes until the chord ends.
 pub var left_notes: List<Note> = []
 
-pub fn strike(finger: Finger, stroke: Stroke) {
+pub fn strike(holder: Holder, stroke: Stroke) {
   if stroke.starts_chord { lift_left_hand() }
   Speaker.strike(:right, stroke.pick.note, touch.force(stroke.pick))
-  @held[finger] = stroke.pick
+  @held[holder] = stroke.pick
   for note in stroke.left_notes {
     Speaker.strike(:left, note, touch.left_force)
     if not @left_notes.has(note) { @left_notes.push(note) }
   }
 }
 
-pub fn lift(finger: Finger) {
-  pick = @held.swap_remove(finger) else return
+pub fn lift(holder: Holder) {
+  pick = @held.swap_remove(holder) else return
   if @held.any((_, other) => other.note == pick.note) { return }
   Speaker.damp(:right, pick.note, touch.ring_time(pick))
 }

@@ -1,5 +1,7 @@
 // The threads from the pads to the piano. The bright one leads to the last note and carries the
 // reasons for it, and the faint ones lead to what each pad would play next.
+must not panic
+
 import ./gestures { Pad }
 import ./layout
 import ./notes { Note }

@@ -61,6 +61,8 @@ fn add_ring(edit wave: [F64], frequency: F64, strength: F64, decay: F64) {
 
 // The hammer's thud is a short burst of muffled noise.
 fn add_knock(edit wave: [F64], note: Note) {
+  require wave.size == length
+
   var noise = random.new(note), muffled = 0.0
   for i in 0..sample_rate / 12 {
     muffled += 0.08 * (noise.float() - 0.5 - muffled)
@@ -80,7 +82,7 @@ fn finished(wave: [F64]) -> List<F32> {
 }
 
 // What one ear hears of a clap in a hall. It's noise that gets quieter and duller.
-pub fn echo(ear: Int, rate: Int) -> List<F32> {
+pub fn echo(ear: Int, rate: Size) -> List<F32> {
   var noise = random.new(ear), muffled = 0.0
   var wave = List<F32>()
   for i in 0..2 * rate {

@@ -1,6 +1,9 @@
 // A computer's keys can't tell how hard they're pressed, so this supplies a pianist's touch.
 import ./picker { Pick }
 
+// How hard a note is struck, as in MIDI.
+pub type Force = Int where 1 <= it <= 127
+
 pub const left_force = 58
 pub const damper_time = 500ms
 
