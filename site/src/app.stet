@@ -26,6 +26,18 @@ with Speaker = WebAudio {}
 claim never uses Performance.start_over except [player.start_over, demo.cues]
 claim never uses player.start_over except [Toolbar]
 
+// Timing stays in the player's hands. A note starts only on a press or in a replay, a press comes
+// only from the keyboard or the pads, and a replay only from its two buttons. Stopping a replay
+// counts as a use of `run`.
+claim never uses Speaker.strike except [stage.strike]
+claim never uses stage.strike except [player.sound, replay.run]
+claim never uses player.sound except [player.press]
+claim never uses player.press except [keyboard.key_down, Pads]
+claim never uses replay.run except [replay.start, replay.stop]
+claim never uses replay.start except [player.play_back, player.play_demo]
+claim never uses player.play_back except [Toolbar]
+claim never uses player.play_demo except [Invitation]
+
 // The notes near middle C come first, and the waits leave the page free to answer a press.
 task prepare_sounds {
   all = List.filled_by(notes.highest - notes.lowest + 1, i => notes.lowest + i)

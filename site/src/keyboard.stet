@@ -3,6 +3,7 @@ must not panic
 
 import ./gestures { Pad }
 import ./player
+import ./speaker { Speaker }
 
 pub const letters = ["A", "S", "D", "F", "J", "K", "L", ";"]
 
@@ -16,6 +17,12 @@ fn pad_of(code: Str) -> Pad? {
 }
 
 pub fn key_down(event: KeyEvent) {
+  // A key's note has been struck by the time that its handler returns.
+  claim if pad_of(event.code) is not none
+      and not (event.repeat or event.ctrl or event.meta or event.alt) {
+    Speaker.strike(:right) called
+  }
+
   // A Mac reports no key going up while Command is held.
   if event.meta { player.lift_all() }
   if event.ctrl or event.meta or event.alt { return }

@@ -5,10 +5,17 @@ import ./gestures { Pad, pad_count }
 import ./keyboard
 import ./picker { Pick }
 import ./player
+import ./speaker { Speaker }
 import ./stage
 
 fn pad_at(event: PointerEvent) -> Pad {
   (event.x / event.width * F64(pad_count)).floor().to_int_clamped(0, pad_count - 1)
+}
+
+fn put_down(event: PointerEvent) {
+  claim if event.button == 0 { Speaker.strike(:right) called }
+
+  if event.button == 0 { player.press(:pointer(event.id), pad_at(event)) }
 }
 
 fn slide(event: PointerEvent) {
@@ -18,6 +25,8 @@ fn slide(event: PointerEvent) {
 
 // Enter and screen readers click a button without any pointer going down.
 fn tap(pad: Pad) {
+  claim Speaker.strike(:right) called
+
   player.press(:keyboard("Enter"), pad)
   player.lift(:keyboard("Enter"))
 }
@@ -28,7 +37,7 @@ pub view Pads(previews: [Pick], down: [Pick]) {
     class="pads"
     role="group"
     aria-label="Eight keys, from low to high"
-    on.pointerdown={if event.button == 0 { player.press(:pointer(event.id), pad_at(event)) }}
+    on.pointerdown={put_down(event)}
     on.pointermove={slide(event)}
     on.pointerup={player.lift(:pointer(event.id))}
     on.pointercancel={player.lift(:pointer(event.id))}

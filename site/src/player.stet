@@ -6,6 +6,7 @@ import ./performance { Pace, Performance }
 import ./progressions { Progression }
 import ./recording { Recording }
 import ./replay
+import ./speaker { Speaker }
 import ./stage
 
 const shortest_pause = 500ms
@@ -24,10 +25,20 @@ tested claim @progress.last == @recorded.line.beads.first()?.stroke.pick
 fn now_ms() -> Int { (Clock.monotonic() - @opened).ms() }
 
 pub fn press(finger: Finger, pad: Pad) {
+  claim Speaker.strike(:right) called
+
   replay.stop()
   @cleared = none
   lift(finger)
   listen_for_pause.stop()
+  sound(finger, pad)
+}
+
+// This starts and stops no actions, so a claim can count its calls.
+fn sound(finger: Finger, pad: Pad) {
+  claim stage.strike.calls.size == 1 and Performance.press.calls.size == 1
+  claim before stage.strike(_, stroke) { last Performance.press(_, pad) returned stroke }
+
   stroke = @progress.press(pad)
   stage.strike(:player(finger), stroke)
   @recorded.add(now_ms(), finger, :press(stroke, @progress))

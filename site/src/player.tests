@@ -83,7 +83,9 @@ table songbook(symbol: Str) -> [Int] {
 data Heard { pad: Int, note: Int, symbol: Text, progression: Text }
 
 fn press_and_listen(tab: BrowserTab, pad: Pad) -> Heard {
+  notes_before = Speaker.heard.count(it => it.0 == :right)
   play(tab, "{pad + 1}")
+  expect Speaker.heard.count(it => it.0 == :right) == notes_before + 1
   Heard {
     pad,
     note: Speaker.latest,
@@ -141,6 +143,55 @@ test "the rules hold across any mix of controls" (first: Pad, turns: Turns) {
     expect_rules(before, after)
     before = after
   }
+}
+
+test "no control, and no wait, starts a note at any pace" {
+  set_time_limit(120s)
+  tab = open_tab("/")
+  tab.click(each(Pace.all).label)
+  play(tab, "1234")
+  tab.key_down("j")
+  heard = copy Speaker.heard
+  asides: List<Aside> = [
+    :rest,
+    :space,
+    :set_style(:blocks),
+    :tap_chord(4),
+    :leave_window,
+    :choose(:canon),
+    :set_pace(:every_four),
+    :undo_start_over,
+  ]
+  for aside in asides {
+    take_aside(tab, aside)
+    wait(1m)
+    expect Speaker.heard == heard
+  }
+}
+
+test "an uneven rhythm is sounded as it's played, and nothing comes between its notes" {
+  tab = open_tab("/")
+  tab.click("Off")
+  for played, gap in [1ms, 37ms, 0ms, 499ms, 3ms, 1013ms, 16ms, 250ms, 9s] {
+    tab.key_down("d")
+    expect Speaker.heard.size == played + 1 and Speaker.held_by(:right) != ""
+    tab.key_up("d")
+    expect Speaker.held_by(:right) == ""
+    wait(gap)
+    expect Speaker.heard.size == played + 1
+  }
+}
+
+test "a mouse that passes over the keys plays nothing, even while its notes are replayed" {
+  tab = open_tab("/")
+  tab.hover("Key 1")
+  tab.pointer_down()
+  wait(2s)
+  tab.pointer_up()
+  tab.hover("Key 3")
+  tab.click("Play it back")
+  tab.hover("Key 5")
+  expect Speaker.played_by(:right) == "C4 C4" and Speaker.held_by(:right) == "C4"
 }
 
 test "every chord on offer has a songbook's notes" {

@@ -3,7 +3,7 @@ import ./gestures { Finger }
 import ./notes { Note }
 import ./performance { Stroke }
 import ./picker { Pick }
-import ./speaker { Speaker }
+import ./speaker { Hand, Speaker }
 import ./touch
 
 // A replay's fingers are told apart from the player's, though they were once the same ones.
@@ -15,6 +15,9 @@ pub var held = Map<Holder, Pick>()
 pub var left_notes: List<Note> = []
 
 pub fn strike(holder: Holder, stroke: Stroke) {
+  claim Speaker.strike.calls.map(call => (call.args.hand, call.args.note))
+    == [(Hand.right, stroke.pick.note)] + stroke.left_notes.map(note => (Hand.left, note))
+
   if stroke.starts_chord { lift_left_hand() }
   Speaker.strike(:right, stroke.pick.note, touch.force(stroke.pick))
   @held[holder] = stroke.pick
