@@ -84,6 +84,9 @@ fn hall_echo(sample_rate: F64) -> AudioBuffer {
 
 fn wave_note(note: Note) -> Note { (note + 1) / notes_per_wave * notes_per_wave }
 
+// How many times faster than it was made a note's wave is played.
+fn speed(note: Note) -> F64 { tone.hertz(note) / tone.hertz(wave_note(note)) }
+
 fn wave_for(note: Note) -> AudioBuffer {
   if @waves.get(wave_note(note)) is some(made) { return made }
   samples = tone.string(wave_note(note))
@@ -96,8 +99,7 @@ fn wave_for(note: Note) -> AudioBuffer {
 // A harder blow is brighter as well as louder, and low notes come from the left.
 fn start_voice(opened: Output, note: Note, force: F64) -> Voice {
   context = opened.context
-  speed = tone.hertz(note) / tone.hertz(wave_note(note))
-  source = AudioBufferSourceNode(context, buffer: wave_for(note), playback_rate: speed)
+  source = AudioBufferSourceNode(context, buffer: wave_for(note), playback_rate: speed(note))
   brightness = 2.0 * tone.hertz(note) + 7000.0 * force * force
   felt = BiquadFilterNode(context, type: :lowpass, frequency: brightness, q: -3)
   volume = GainNode(context, gain: force.pow(1.6))

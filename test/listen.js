@@ -1,0 +1,149 @@
+// sound.py puts this ahead of the page's own script. It gives the page an audio context that
+// renders into memory, and stops that context's clock for each key, so no result depends on how
+// fast the machine is.
+const rate = 48000;
+
+// Each note has this many seconds to itself, so that the one before it has died away.
+const slot = 3;
+const slots = 88 + 4;
+
+let audio;
+let isMuted = false;
+
+window.AudioContext = class extends OfflineAudioContext {
+  constructor() {
+    super(1, slots * slot * rate, rate);
+    audio = this;
+  }
+
+  // The page would otherwise restart the clock whenever it's stopped.
+  get state() { return "running"; }
+};
+
+// The notes on the way to a new one are left unplugged.
+AudioBufferSourceNode.prototype.connect = function (next) {
+  return isMuted ? next : AudioNode.prototype.connect.call(this, next);
+};
+
+const settle = () => new Promise(done => setTimeout(done));
+const litNote = () => document.querySelector(".key.lit").dataset.note;
+
+async function click(label) {
+  [...document.querySelectorAll("button")].find(it => it.textContent.trim() === label).click();
+  await settle();
+}
+
+async function key(type, code) {
+  document.getElementById("instrument").dispatchEvent(new KeyboardEvent(type, { code, bubbles: true }));
+  await settle();
+}
+
+async function tapSilently(code) {
+  isMuted = true;
+  await key("keydown", code);
+  await key("keyup", code);
+  isMuted = false;
+}
+
+let rendered;
+
+async function advanceTo(seconds) {
+  const stopped = audio.suspend(seconds);
+  if (rendered) audio.resume(); else rendered = audio.startRendering();
+  await stopped;
+}
+
+let slotsUsed = 0;
+
+// Holds a key in the next slot, and gives the time at which it went down.
+async function hold(code, seconds) {
+  await advanceTo(++slotsUsed * slot);
+  const at = audio.currentTime;
+  await key("keydown", code);
+  await advanceTo(at + seconds);
+  await key("keyup", code);
+  return at;
+}
+
+// Travels up and down the piano. Each new note is played again aloud, by repeating its key.
+async function playEachNoteOnce() {
+  const pressedAt = new Map();
+  for (const progression of ["Anthem", "Canon", "Rainfall"]) {
+    for (const shape of ["12345678", "87654321"]) {
+      await click("Start over");
+      await click(progression);
+      for (let bar = 0; bar < 12; bar++) {
+        for (const digit of shape) {
+          await tapSilently(`Digit${digit}`);
+          if (!pressedAt.has(litNote())) pressedAt.set(litNote(), await hold(`Digit${digit}`, 0.25));
+        }
+        document.activeElement.blur();
+        await tapSilently("Space");
+      }
+    }
+  }
+  return pressedAt;
+}
+
+const peakOf = samples => samples.reduce((most, it) => Math.max(most, Math.abs(it)), 0);
+
+// How much of one frequency there is in the samples, by Goertzel's method.
+function strengthAt(samples, hertz) {
+  const push = 2 * Math.cos(2 * Math.PI * hertz / rate);
+  let last = 0, before = 0;
+  for (let i = 0; i < samples.length; i++) {
+    const next = samples[i] + push * last - before;
+    before = last;
+    last = next;
+  }
+  return Math.sqrt(last * last + before * before - push * last * before);
+}
+
+// A note's pitch is its lowest strong partial. This isn't told which note to expect.
+function pitchOf(samples) {
+  const eased = samples.map((it, i) => it * Math.sin(Math.PI * i / samples.length) ** 2);
+
+  // A quarter of a second blurs a partial over more than this many hertz, so none is missed.
+  const step = 4;
+  const strengths = Array.from({ length: 4400 / step }, (_, i) => strengthAt(eased, i * step));
+  const strong = Math.max(...strengths) / 4;
+  const near = step * strengths.findIndex((it, i) => it > strong && it >= strengths[i + 1]);
+  const around = Array.from({ length: 101 }, (_, i) => near + step * (i / 50 - 1));
+  const closer = around.map(hertz => strengthAt(eased, hertz));
+  return around[closer.indexOf(Math.max(...closer))];
+}
+
+async function measure() {
+  while (!audio) await settle();
+  await click("Off");
+  await click("I say so");
+  const pressedAt = await playEachNoteOnce();
+
+  // A line that begins with these keys comes to D4, which isn't in the chord, so it's damped.
+  await click("Start over");
+  await click("Anthem");
+  await tapSilently("Digit1");
+  const releasedAt = await hold("Digit2", 0.2);
+  const heldAt = await hold("Digit2", 2.5);
+
+  audio.resume();
+  const sound = (await rendered).getChannelData(0);
+  const part = (from, seconds) =>
+    sound.subarray(Math.round(from * rate), Math.round((from + seconds) * rate));
+
+  return {
+    level_before_playing: peakOf(part(0, slot - 0.01)),
+    released_level: peakOf(part(releasedAt + 2, 0.5)),
+    held_level: peakOf(part(heldAt + 2, 0.5)),
+    presses: [...pressedAt].map(([lit, at]) => {
+      const note = part(at, 0.25);
+      const level = peakOf(note);
+      const delay_ms = 1000 * note.findIndex(it => Math.abs(it) > level / 10) / rate;
+      return { lit, level, delay_ms, hertz: pitchOf(note) };
+    }),
+  };
+}
+
+const report = found => fetch("/report", { method: "POST", body: JSON.stringify(found) });
+
+addEventListener("load", () => measure().then(report, error => report({ error: error.stack })));
