@@ -1,5 +1,6 @@
 // Chords, and how well each note sits over one.
 import ./notes { Note, Pitch, Spelling, octave }
+import ./rules
 
 // The columns are semitones above the root. Every chord has a fifth too, and one that has no
 // seventh doubles its root at the top.
@@ -37,6 +38,8 @@ pub fn Chord.interval(self, note: Int) -> Int {
 }
 
 pub fn Chord.has(self, note: Int) -> Bool {
+  claim result == rules.is_in_chord(note, self)
+
   interval = @interval(note)
   interval == 0 or interval == @quality.third or interval == fifth or interval == @quality.top
 }

@@ -46,6 +46,14 @@ pub fn Performance.chord(self) -> Chord { @chord_at(@position) }
 
 // A chord that's used up still lasts until the next press.
 pub fn Performance.is_change_due(self) -> Bool {
+  claim result == match @pace {
+    :every_four => @count >= 4
+    :every_eight => @count >= 8
+    :every_sixteen => @count >= 16
+    :on_pause => @has_paused and @count >= 1
+    :by_hand => false
+  }
+
   if @pace.notes is some(notes) { return @count >= notes }
   @pace == :on_pause and @has_paused and @count > 0
 }
@@ -68,6 +76,14 @@ pub fn Performance.press(edit self, pad: Pad) -> Stroke {
   claim result.pick.pad == pad and result.pick.chord == @chord() and @last == some(result.pick)
   claim if old @last is some(before) { rules.are_kept(before, result.pick) }
   claim result.pick == old @preview(pad)
+  claim (@progression, @pace, @style) == old (@progression, @pace, @style)
+  claim not @has_paused
+  claim if old @is_change_due() {
+    @position == (old @position + 1) % @progression.chords().size and @count == 1
+  } else {
+    @position == old @position and @count == min(old @count + 1, Size.largest())
+  }
+
   claim every note in result.left_notes { @chord().has(note) }
 
   picked = @preview(pad)

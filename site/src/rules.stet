@@ -1,7 +1,22 @@
 // What must be true of any two presses in a row. Only claims use this file. It has its own numbers,
 // so that a slip in the picker can't change a rule too.
+import ./chords { Chord }
 import ./notes { highest, lowest }
 import ./picker { Pick }
+
+// The rules and the picker share the piano's ends, and `Chord.has`, so both are pinned down here.
+claim lowest == 21 and highest == 108
+
+pub spec fn is_in_chord(note: Int, chord: Chord) -> Bool {
+  above_root = (note - Int(chord.root)).floor_mod(12)
+  match chord.quality {
+    :major => above_root is 0 | 4 | 7
+    :minor => above_root is 0 | 3 | 7
+    :seventh => above_root is 0 | 4 | 7 | 10
+    :major_seventh => above_root is 0 | 4 | 7 | 11
+    :minor_seventh => above_root is 0 | 3 | 7 | 10
+  }
+}
 
 pub spec fn are_kept(before: Pick, after: Pick) -> Bool {
   higher_key_goes_higher(before, after)
