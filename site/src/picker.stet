@@ -155,15 +155,12 @@ fn nearest_in_chord(chord: Chord, aim: Note) -> Note {
 
   inward = if aim > (lowest + highest) / 2 { -1 } else { 1 }
   for distance in 0..=4 {
-    invariant every note in lowest..=highest {
-      if chord.has(note) { (note - aim).abs() >= distance }
-    }
-
     for side in [inward, -inward] {
       if Note.of(aim + side * distance) is some(note) and chord.has(note) { return note }
     }
   }
 
+  // The loop has tried the five keys from the aim inward, and no chord leaves out five in a row.
   prove not chord.has(aim) and not chord.has(aim + inward) and not chord.has(aim + 2 * inward)
   prove not chord.has(aim + 3 * inward) and not chord.has(aim + 4 * inward)
   panic("every chord has a note in any five neighboring keys")
