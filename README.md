@@ -2,39 +2,57 @@
 
 Mash eight keys in any rising or falling shape, and hear it turned into a piano line over changing chords. The page synthesizes its own sound. It's written in Stet, whose pages are experimental, and it has only been tried in Chromium.
 
-    stet run --watch    # serves the page
-    stet test           # runs the tests
-    stet prove          # proves the claims
+    stet run --watch     # serves the page
+    stet test --scripts  # runs the tests, one of which needs Python 3
+    stet prove           # proves the claims
 
 ## Playing
 
 - Pick your chords, and press **A S D F J K L ;** or **1** to **8**. You can also tap the colored keys, or slide along them. **Show me** plays a few bars first.
-- The chord changes after 4, 8 or 16 notes, or after a pause of half a second, as you choose. **Space**, or a tap on a chord, changes it at any time. While you play, every note starts on one of your presses, and that includes the bass.
+- The chord changes after 4, 8 or 16 notes, or after a pause of half a second, as you choose. **Space**, or a tap on a chord, changes it at any time. A chord that you tap during a replay brings its progression with it. While you play, every note starts on one of your presses, and that includes the bass.
 - The bright thread leads to the last note, and carries the four things that were weighed: direction, leap, room and chord. Dotted threads lead to its runners-up, and faint ones to what each key would play next.
 - Your line rises above the piano. Solid beads are notes of the chord, and hollow ones lie between them.
 - **Play it back** and **Save MIDI** keep your timing, except that any wait is cut to four seconds. A reload forgets the line.
 
 ## The rules
 
-These are proved for any two presses in a row, over any chords ([rules.stet](site/src/rules.stet)). **Start over** begins a new line, whose first press follows nothing.
-
 1. **A higher key gives a higher note, and a lower key a lower one,** unless the piano has run out. A step only runs out at the very last key. A large leap runs out when no note of the chord is left that way, and then plays the outermost one, even if that's a little way back. Either way, it's on one of the five keys at that end.
 2. **Repeating a key within one chord repeats its note exactly.** If the chord has changed, the note moves by four semitones at most.
 3. **A large leap always lands on a note of the chord.**
+4. **Timing stays entirely in the player's hands.** A note starts on your press, without waiting for a beat. Nothing else starts one, unless you ask for **Play it back** or **Show me**.
+5. **No key goes dead** because the page's code has panicked.
 
-It's also proved that a press picks the same note that was worked out for that key beforehand, and that the bass notes picked for a press are all in its chord. The proofs cover calls that return, and don't rule out a panic.
+The first three are about any two of your presses in a row, whatever comes between them. Only **Start over** begins a new line, whose first press follows nothing, and **Undo** goes back to the old one.
 
-The rest is only tested: which notes make up each chord, when chords change, that the line keeps to the scale away from the ends, that all 88 notes can be reached, the explanations, the drawings, the handling of keys and fingers, playback, the MIDI file, and that the picked note is the one sent to the speaker. Tests check the pitch and decay of the synthesized waves, but of the Web Audio code that plays them, only that it runs.
+### What's proved, and where each proof stops
+
+| Proved | Where the proof stops |
+|-|-|
+| **Rules 1 to 3,** over any chords ([rules.stet](site/src/rules.stet)). Each kind of chord has the right notes above its root. | The roots and kinds of the chords in each progression, and their names, are only tested. |
+| **The last note is remembered** through a pause, and any change of chord, progression, pace or bass. Only the toolbar can start over ([performance.stet](site/src/performance.stet), [app.stet](site/src/app.stet)). | Code in player.stet could still swap the whole performance for another, as Undo does. That it keeps the right one is only tested, after every event of every page test. |
+| **A press moves to the next chord just when that's due,** by the count of notes or after a pause, and plays the note that was worked out for its key beforehand. | What counts as a pause is only tested. During a replay, the faint threads show what would follow the replay's note, but a press follows your own last note. |
+| **Rule 4.** A note can be started only by way of the keyboard's handler, the eight colored keys, or a replay. Only the toolbar and the invitation can start a replay. A key, a click or a touch has sent its note to the speaker before its handler returns ([app.stet](site/src/app.stet), [keyboard.stet](site/src/keyboard.stet), [pads.stet](site/src/pads.stet)). | It's only tested that a press leaves nothing behind to sound later, that a slide plays, and that letting go ends a note. On a touch screen, the browser may hold back the very first note until the finger lifts. |
+| **The speaker is sent the notes that were picked,** each once, and the bass notes are all in the chord ([player.stet](site/src/player.stet), [stage.stet](site/src/stage.stet)). | Which key or finger means which of the eight is only tested, as is the sound that the speaker makes. |
+| **Rule 5.** Nothing can panic in handling a press, picking its note, making its wave, recording it, or drawing its keys, threads, reasons and bead. Nor can a choice of chords, a replay or writing the MIDI file. Picking a note always ends. | The browser and Stet's runtime aren't covered, so Web Audio could still throw an error, or memory could run out. In app.stet and toolbar.stet, the proof covers the page's own code but not the libraries that it calls, such as the toast that offers Undo. |
+
+The proofs about handlers take it that vars, actions and views behave as Stet's experimental model says. No rule relies on a check at run time.
+
+### What's only tested
+
+- **The sound.** All 88 notes are tuned to equal temperament, and sample waves have the right pitch and decay. [test/sound.py](test/sound.py) plays the built page in Chromium, and measures what Web Audio renders for at least fifty notes of the tune. Each is within a tenth of a semitone of the lit key, and starts within 10 ms of its press, not counting the device's own delay. It also hears that one note is damped when it's let go. It leaves out the bass and the outermost notes, which use the same code.
+- **Rules 1 to 4 on the page itself,** with the controls used between presses ([player.tests](site/src/player.tests)).
+- **The rest:** that the line keeps to the scale away from the ends, that all 88 notes can be reached, the explanations, the drawings, playback, and what's in the MIDI file.
 
 ### Where the spec was open
 
 - "Repeating a key" is read as pressing it twice in a row. Coming back to a key after others may give a new note, which is how eight keys reach eighty-eight.
+- "One chord" is a chord with the scale that goes with it, so Anthem's G and Canon's G are two.
 - A "large leap" is a move of three or more of the eight keys.
 - At an end of the piano, landing a leap in the chord comes before keeping its direction.
 
 ## The code
 
-It's all in site/src, where the eight small keys are called pads.
+The page is all in site/src, where the eight small keys are called pads.
 
 | Job | Files |
 |-|-|
