@@ -40,6 +40,14 @@ test "Space moves on one chord, even just after a button was clicked" {
   expect current_chord(tab) == "G"
 }
 
+test "Space changes the chord while the mouse holds a key down" {
+  tab = open_tab("/")
+  tab.hover("Key 3")
+  tab.pointer_down()
+  tab.press("space")
+  expect current_chord(tab) == "G" and Speaker.played_by(:right) == "G4"
+}
+
 test "Space presses a button that was tabbed to, until the player goes back to playing" {
   tab = open_tab("/")
   tab.press_in("Flamenco", "space")
