@@ -48,6 +48,38 @@ test "Space changes the chord while the mouse holds a key down" {
   expect current_chord(tab) == "G" and Speaker.played_by(:right) == "G4"
 }
 
+// The chord after the current one, as the strip shows them.
+fn following_chord(tab: BrowserTab) -> Text {
+  tab.texts(css(".chord[aria-current=true] + .chord, .chord:first-child")).last() else ""
+}
+
+fn expect_space_changes_chord(tab: BrowserTab) {
+  (following, heard) = (following_chord(tab), copy Speaker.heard)
+  tab.press("space")
+  expect current_chord(tab) == following and Speaker.heard == heard
+}
+
+test "Space changes the chord and plays nothing, whichever button was just clicked or touched" {
+  set_time_limit(120s)
+  tab = open_tab("/")
+  is_touch = each(false, true)
+  for label in [
+    "Key 3", "Save MIDI", "Am", "Canon", "I say so", "Block chords", "Start over", "Undo",
+  ] {
+    if is_touch { tab.tap(label) } else { tab.click(label) }
+    expect_space_changes_chord(tab)
+  }
+}
+
+test "Space changes the chord and plays nothing, on a colored key that was tabbed to" {
+  tab = open_tab("/")
+  for key in 1..=8 {
+    tab.focus("Key {key}")
+    expect_space_changes_chord(tab)
+    expect tab.is_focused("Key {key}")
+  }
+}
+
 test "Space presses a button that was tabbed to, until the player goes back to playing" {
   tab = open_tab("/")
   tab.press_in("Flamenco", "space")
