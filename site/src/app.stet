@@ -61,7 +61,8 @@ view Page() {
     tabindex="-1"
     on.keydown={keyboard.key_down(event)}
     on.keyup={keyboard.key_up(event)}
-    on.pointerup={keyboard.take_focus()}
+    // A touch gives a button the focus after its pointerup, and then sends a mouseup.
+    on.mouseup={keyboard.take_focus()}
   >
     <header>
       <h1>"Eight Keys, " <em>"Whole Piano"</em></h1>

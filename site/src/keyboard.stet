@@ -26,20 +26,26 @@ pub fn key_down(event: KeyEvent) {
   // A Mac reports no key going up while Command is held.
   if event.meta { player.lift_all() }
   if event.ctrl or event.meta or event.alt { return }
-  if event.code == "Space" { press_space(event) }
+  if is_chord_key(event) {
+    event.prevent_default()
+    if not event.repeat { player.skip_to_next_chord() }
+  }
+
   pad = pad_of(event.code) else return
   event.prevent_default()
   take_focus()
   if not event.repeat { player.press(:keyboard(event.code), pad) }
 }
 
-pub fn key_up(event: KeyEvent) { player.lift(:keyboard(event.code)) }
+pub fn key_up(event: KeyEvent) {
+  // A browser clicks a button as Space comes up.
+  if is_chord_key(event) { event.prevent_default() }
+  player.lift(:keyboard(event.code))
+}
 
-// A button that has the focus keeps Space for itself.
-fn press_space(event: KeyEvent) {
-  if not Window.find("button:focus", "").is_empty() { return }
-  event.prevent_default()
-  if not event.repeat { player.skip_to_next_chord() }
+// A button that has the focus keeps Space for itself, unless it's a pad, which Enter plays.
+fn is_chord_key(event: KeyEvent) -> Bool {
+  event.code == "Space" and Window.find("button:focus:not(.pad)", "").is_empty()
 }
 
 // Takes the focus off any button, so that Space changes the chord again.
