@@ -10,15 +10,22 @@ const slots = 88 + 4;
 let audio;
 let isMuted = false;
 
+// A browser allows no sound until a key has been pressed, or a finger has been lifted.
+let isAllowed = true;
+
 window.AudioContext = class extends OfflineAudioContext {
   constructor() {
     super(1, slots * slot * rate, rate);
     audio = this;
   }
 
-  // The page would otherwise restart the clock whenever it's stopped.
-  get state() { return "running"; }
+  get state() { return isAllowed ? "running" : "suspended"; }
+
+  // The page would otherwise restart the clock.
+  async resume() {}
 };
+
+const restartClock = () => OfflineAudioContext.prototype.resume.call(audio);
 
 // The notes on the way to a new one are left unplugged.
 AudioBufferSourceNode.prototype.connect = function (next) {
@@ -49,7 +56,7 @@ let rendered;
 
 async function advanceTo(seconds) {
   const stopped = audio.suspend(seconds);
-  if (rendered) audio.resume(); else rendered = audio.startRendering();
+  if (rendered) restartClock(); else rendered = audio.startRendering();
   await stopped;
 }
 
@@ -83,6 +90,18 @@ async function playEachNoteOnce() {
     }
   }
   return pressedAt;
+}
+
+// Goes from key to key as a visit's first touch does, and gives the time at which sound was allowed.
+async function slideBeforeAllowed(shape) {
+  await advanceTo(++slotsUsed * slot);
+  isAllowed = false;
+  for (const digit of shape) {
+    await key("keydown", `Digit${digit}`);
+    await key("keyup", `Digit${digit}`);
+  }
+  isAllowed = true;
+  return audio.currentTime;
 }
 
 const peakOf = samples => samples.reduce((most, it) => Math.max(most, Math.abs(it)), 0);
@@ -126,7 +145,10 @@ async function measure() {
   const releasedAt = await hold("Digit2", 0.2);
   const heldAt = await hold("Digit2", 2.5);
 
-  audio.resume();
+  await click("Start over");
+  const slidAt = await slideBeforeAllowed("12345678");
+
+  restartClock();
   const sound = (await rendered).getChannelData(0);
   const part = (from, seconds) =>
     sound.subarray(Math.round(from * rate), Math.round((from + seconds) * rate));
@@ -135,6 +157,7 @@ async function measure() {
     level_before_playing: peakOf(part(0, slot - 0.01)),
     released_level: peakOf(part(releasedAt + 2, 0.5)),
     held_level: peakOf(part(heldAt + 2, 0.5)),
+    slide: { lit: litNote(), hertz: pitchOf(part(slidAt, 0.25)) },
     presses: [...pressedAt].map(([lit, at]) => {
       const note = part(at, 0.25);
       const level = peakOf(note);

@@ -79,13 +79,17 @@ def midi_number(name):
     return PITCHES.index(name[:-1]) + 12 * (int(name[-1]) + 1)
 
 
+def tuned_hertz(name):
+    return 440 * 2 ** ((midi_number(name) - 69) / 12)
+
+
 def problems(report):
     if report["level_before_playing"] != 0:
         yield "There was a sound before the first press."
 
     for press in report["presses"]:
         name = press["lit"]
-        tuned = 440 * 2 ** ((midi_number(name) - 69) / 12)
+        tuned = tuned_hertz(name)
         cents = 1200 * math.log2(press["hertz"] / tuned)
         if press["level"] < 0.05:
             yield f"{name} could hardly be heard."
@@ -101,6 +105,10 @@ def problems(report):
 
     if report["released_level"] >= report["held_level"] / 10:
         yield "A note that was let go rang on like one that was held."
+
+    slide = report["slide"]
+    if abs(slide["hertz"] / tuned_hertz(slide["lit"]) - 1) > 0.01:
+        yield f"A first slide ended on {slide['lit']}, but {slide['hertz']:.0f} Hz sounded with it."
 
 
 report = listen()
