@@ -5,13 +5,15 @@ const rate = 48000;
 
 // Each note has this many seconds to itself, so that the one before it has died away.
 const slot = 3;
-const slots = 88 + 4;
+const slots = 88 + 24;
 
 let audio;
 let isMuted = false;
 
-// A browser allows no sound until a key has been pressed, or a finger has been lifted.
-let isAllowed = true;
+// A browser allows no sound until a key has been pressed, or a finger has been lifted. The context
+// is then "starting" for a moment, before it's "running".
+let phase = "running";
+Object.defineProperty(navigator.userActivation, "hasBeenActive", { get: () => phase !== "refused" });
 
 window.AudioContext = class extends OfflineAudioContext {
   constructor() {
@@ -19,7 +21,7 @@ window.AudioContext = class extends OfflineAudioContext {
     audio = this;
   }
 
-  get state() { return isAllowed ? "running" : "suspended"; }
+  get state() { return phase === "running" ? "running" : "suspended"; }
 
   // The page would otherwise restart the clock.
   async resume() {}
@@ -45,12 +47,14 @@ async function key(type, code) {
   await settle();
 }
 
-async function tapSilently(code) {
-  isMuted = true;
+async function tap(code, isSilent) {
+  isMuted = isSilent;
   await key("keydown", code);
   await key("keyup", code);
   isMuted = false;
 }
+
+const tapSilently = code => tap(code, true);
 
 let rendered;
 
@@ -92,16 +96,34 @@ async function playEachNoteOnce() {
   return pressedAt;
 }
 
-// Goes from key to key as a visit's first touch does, and gives the time at which sound was allowed.
-async function slideBeforeAllowed(shape) {
+// Begins a line in silence, and taps all its keys at one instant of the audio's clock, which it gives.
+async function tapAllAtOnce(bass, digits, during, mutedCount = 0) {
   await advanceTo(++slotsUsed * slot);
-  isAllowed = false;
-  for (const digit of shape) {
-    await key("keydown", `Digit${digit}`);
-    await key("keyup", `Digit${digit}`);
-  }
-  isAllowed = true;
+  await click("Start over");
+  await click(bass);
+  await advanceTo(++slotsUsed * slot);
+  phase = during;
+  for (const [i, digit] of [...digits].entries()) await tap(`Digit${digit}`, i < mutedCount);
+  phase = "running";
   return audio.currentTime;
+}
+
+// What's played before the context runs should sound as it would on one that's running. If sound was
+// still refused, that's only the last press.
+async function playEarlyAndOnTime() {
+  const pairs = [];
+  for (const [bass, digits, during] of [
+    ["Rolling", "8765432", "refused"],
+    ["Block chords", "1", "refused"],
+    ["Block chords", "181833333", "refused"],
+    ["Rolling", "135", "starting"],
+  ]) {
+    const earlyAt = await tapAllAtOnce(bass, digits, during);
+    const mutedCount = during === "refused" ? digits.length - 1 : 0;
+    const onTimeAt = await tapAllAtOnce(bass, digits, "running", mutedCount);
+    pairs.push({ digits, during, earlyAt, onTimeAt });
+  }
+  return pairs;
 }
 
 const peakOf = samples => samples.reduce((most, it) => Math.max(most, Math.abs(it)), 0);
@@ -145,8 +167,9 @@ async function measure() {
   const releasedAt = await hold("Digit2", 0.2);
   const heldAt = await hold("Digit2", 2.5);
 
-  await click("Start over");
-  const slidAt = await slideBeforeAllowed("12345678");
+  const slidAt = await tapAllAtOnce("Off", "12345678", "refused");
+  const slidTo = litNote();
+  const pairs = await playEarlyAndOnTime();
 
   restartClock();
   const sound = (await rendered).getChannelData(0);
@@ -157,7 +180,11 @@ async function measure() {
     level_before_playing: peakOf(part(0, slot - 0.01)),
     released_level: peakOf(part(releasedAt + 2, 0.5)),
     held_level: peakOf(part(heldAt + 2, 0.5)),
-    slide: { lit: litNote(), hertz: pitchOf(part(slidAt, 0.25)) },
+    slide: { lit: slidTo, hertz: pitchOf(part(slidAt, 0.25)) },
+    early: pairs.map(({ digits, during, earlyAt, onTimeAt }) => {
+      const [early, onTime] = [part(earlyAt, 0.25), part(onTimeAt, 0.25)];
+      return { digits, during, error: peakOf(early.map((it, i) => it - onTime[i])) / peakOf(onTime) };
+    }),
     presses: [...pressedAt].map(([lit, at]) => {
       const note = part(at, 0.25);
       const level = peakOf(note);

@@ -110,6 +110,10 @@ def problems(report):
     if abs(slide["hertz"] / tuned_hertz(slide["lit"]) - 1) > 0.01:
         yield f"A first slide ended on {slide['lit']}, but {slide['hertz']:.0f} Hz sounded with it."
 
+    for early in report["early"]:
+        if early["error"] > 0.01:
+            yield "Keys {digits}, played while sound was {during}, were {error:.0%} off.".format(**early)
+
 
 report = listen()
 if "error" in report:
