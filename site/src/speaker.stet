@@ -24,6 +24,9 @@ var output: Output? = none
 var waves = Map<Int, AudioBuffer>()
 var voices = Map<(Hand, Int), Voice>()
 
+// The voices of the latest press that came before the browser allowed sound.
+var held_back: List<Voice> = []
+
 pub data WebAudio {}
 
 pub WebAudio is Speaker {
@@ -49,7 +52,27 @@ fn sound(hand: Hand, note: Note, force: F64) {
   opened = opened_output() else return
   wake(opened.context)
   fade_out(hand, note, 100ms)
-  @voices[(hand, note)] = start_voice(opened, note, force)
+  voice = start_voice(opened, note, force)
+  if is_refused(opened.context) { hold_back(hand, voice) }
+  @voices[(hand, note)] = voice
+}
+
+fn is_refused(context: AudioContext) -> Bool {
+  context.state != :running
+    and window.supports("UserActivation")
+    and not window.navigator.user_activation.has_been_active
+}
+
+// The audio's clock stands still until sound is allowed, so a whole slide would then start at once.
+// Each press strikes its tune before its bass, and takes the place of the press before.
+fn hold_back(hand: Hand, voice: Voice) {
+  if hand == :right {
+    for earlier in @held_back { earlier.volume.disconnect() }
+
+    @held_back = []
+  }
+
+  @held_back.push(voice)
 }
 
 // A browser allows sound only after a press. A call before then just waits, so each press has to be
