@@ -98,6 +98,17 @@ test "Undo goes once a new line has begun, so it can't erase that" {
   expect not tab.is_visible("Undo")
 }
 
+test "a key can be played on a phone while Undo is on offer" {
+  tab = open_tab("/")
+  tab.resize(390, 664)
+  play(tab, "12")
+  tab.tap("Start over")
+  wait(1s)
+  expect not tab.bounding_box(css(".toast")).overlaps(tab.bounding_box(css(".pad.pad-6")))
+  tab.tap("Key 7")
+  expect Speaker.played_by(:right) == "C4 D4 C6"
+}
+
 test "a chord that's tapped during a replay is the one that's played next" {
   tab = open_tab("/")
   tab.click("Canon")
