@@ -109,6 +109,25 @@ test "a key can be played on a phone while Undo is on offer" {
   expect Speaker.played_by(:right) == "C4 D4 C6"
 }
 
+// If the toast came up over Start over, a double tap could dismiss it.
+test "on any screen, the offer of Undo shows, and covers neither a key nor Start over" {
+  set_time_limit(120s)
+  tab = open_tab("/")
+  play(tab, "1")
+  tab.click("Start over")
+  wait(1s)
+  for width in [320, 390, 568, 667, 844, 1024, 1280] {
+    for height in [320, 390, 568, 664, 800] {
+      tab.resize(width, height)
+      toast = tab.bounding_box(css(".toast"))
+      expect toast.x >= 0.0 and toast.x + toast.width <= F64(width)
+      expect toast.y >= 0.0 and toast.y + toast.height <= F64(height)
+      expect not toast.overlaps(tab.bounding_box(css(".pads")))
+      expect not toast.overlaps(tab.bounding_box("Start over"))
+    }
+  }
+}
+
 test "a chord that's tapped during a replay is the one that's played next" {
   tab = open_tab("/")
   tab.click("Canon")
