@@ -28,3 +28,7 @@ body {
 .pad-5 { --silk: #ffc857 }
 .pad-6 { --silk: #ff9760 }
 .pad-7 { --silk: #ff7396 }
+
+/* On a phone the keys are at the bottom of the window, so a toast goes over the title instead. */
+.toasts { --toasts-inset: 0.25rem auto auto 0.5rem; width: 19rem }
+.toast { margin-top: 0; padding-block: 0.125rem }

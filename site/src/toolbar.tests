@@ -1,4 +1,4 @@
-import test_tabs { BrowserTab, css, open_tab, wait }
+import test_tabs { BrowserTab, css, open_blank_tab, open_tab, wait }
 import ./helpers { Listener, lit_note, play }
 import ./speaker { Speaker }
 
@@ -112,7 +112,9 @@ test "a key can be played on a phone while Undo is on offer" {
 // If the toast came up over Start over, a double tap could dismiss it.
 test "on any screen, the offer of Undo shows, and covers neither a key nor Start over" {
   set_time_limit(120s)
-  tab = open_tab("/")
+  tab = open_blank_tab()
+  if each(false, true) { tab.add_touch_screen() }
+  tab.visit("/")
   play(tab, "1")
   tab.click("Start over")
   wait(1s)
