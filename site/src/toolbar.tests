@@ -88,6 +88,16 @@ test "starting over clears the line, and can be undone" {
   expect tab.count(css(".bead")) == 9 and tab.texts(css(".chord[aria-current=true]")) == ["G"]
 }
 
+test "Undo brings the line back, and keeps what's been chosen since" {
+  tab = open_tab("/")
+  play(tab, "123")
+  tab.click("Start over")
+  for label in ["Canon", "4 notes", "Off", "Undo"] { tab.click(label) }
+
+  expect tab.count(css(".bead")) == 3
+  expect tab.texts(css("[aria-pressed=true]")) == ["Canon", "4 notes", "Off"]
+}
+
 test "Undo goes once a new line has begun, so it can't erase that" {
   tab = open_tab("/")
   play(tab, "123")
