@@ -145,6 +145,38 @@ test "the rules hold across any mix of controls" (first: Pad, turns: Turns) {
   }
 }
 
+// What's chosen, and the chord that's sounding or is about to.
+fn choices_shown(tab: BrowserTab) -> List<Text> {
+  tab.texts(css("[aria-pressed=true]")) + tab.texts(css(".chord[aria-current=true], .coming"))
+}
+
+test "a choice or a pause comes to the same, whether it's before Undo or after it" {
+  set_time_limit(120s)
+  aside: Aside = each(
+    :set_pace(:every_four),
+    :set_style(:blocks),
+    :choose(:rainfall),
+    :tap_chord(4),
+    :rest,
+    :leave_window,
+  )
+  var outcomes = List<List<Text>>()
+  for is_before in [true, false] {
+    tab = open_tab("/")
+    tab.click("A pause")
+    tab.click("G")
+    play(tab, "12345")
+    tab.click("Start over")
+    if is_before { take_aside(tab, aside) }
+    tab.click("Undo")
+    if not is_before { take_aside(tab, aside) }
+    outcomes.push(choices_shown(tab) + tab.texts(css(".pad small")))
+    tab.close()
+  }
+
+  expect outcomes[0] == outcomes[1]
+}
+
 test "no control, and no wait, starts a note at any pace" {
   set_time_limit(120s)
   tab = open_tab("/")
