@@ -133,3 +133,14 @@ pub fn Performance.choose(edit self, progression: Progression, position: Int = 0
 pub fn Performance.start_over(edit self) {
   self = Performance { progression: @progression, pace: @pace, style: @style }
 }
+
+// Takes on what's been chosen in `newer`, which started over from this performance.
+pub fn Performance.catch_up(edit self, newer: Performance) {
+  claim (@progression, @pace, @style) == (newer.progression, newer.pace, newer.style)
+
+  has_left_start = (newer.progression, newer.position) != (@progression, 0)
+  if has_left_start { @choose(newer.progression, position: newer.position) }
+  @set_pace(newer.pace)
+  @set_style(newer.style)
+  if newer.has_paused { @pause() }
+}

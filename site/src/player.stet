@@ -118,8 +118,9 @@ pub fn start_over() {
 }
 
 pub fn undo_start_over() {
-  before = @cleared.take() else return
+  var before = @cleared.take() else return
   replay.stop()
+  before.0.catch_up(@progress)
   @progress = before.0
   @recorded = before.1
 }
