@@ -1,5 +1,5 @@
-import test_tabs { BrowserTab, css, open_tab }
-import ./helpers { Listener, play }
+import test_tabs { BrowserTab, css, open_tab, wait }
+import ./helpers { Listener, lit_note, play }
 import ./speaker { Speaker }
 
 with test_tabs, Speaker = Listener {}
@@ -31,6 +31,17 @@ test "a key plays the note that its faint thread led to, even as the chord chang
     play(tab, "{pad + 1}")
     expect tab.attribute(css(".played path"), "d") == promised
   }
+}
+
+test "a key plays the note that it shows during a replay" {
+  tab = open_tab("/")
+  play(tab, "1")
+  wait(1s)
+  play(tab, "2345678")
+  tab.click("Play it back")
+  promised = tab.texts(css(".pad small"))[1]
+  play(tab, "2")
+  expect lit_note(tab) == promised
 }
 
 test "a thread meets its pad and its piano key on any screen" {
