@@ -82,10 +82,13 @@ table songbook(symbol: Str) -> [Int] {
 // The same symbol may have another scale in another progression, and then it's another chord.
 data Heard { pad: Int, note: Int, symbol: Text, progression: Text }
 
+// A press plays one note, which is the one that its faint thread led to.
 fn press_and_listen(tab: BrowserTab, pad: Pad) -> Heard {
   notes_before = Speaker.heard.count(it => it.0 == :right)
+  promised = tab.attribute(css(".next.pad-{pad} path"), "d")
   play(tab, "{pad + 1}")
   expect Speaker.heard.count(it => it.0 == :right) == notes_before + 1
+  expect tab.attribute(css(".played path"), "d") == promised
   Heard {
     pad,
     note: Speaker.latest,
