@@ -30,7 +30,7 @@ The first three are about any two of your presses in a row, whatever comes betwe
 |-|-|
 | **Rules 1 to 3,** over any chords ([rules.stet](site/src/rules.stet)). Each kind of chord has the right notes above its root. | The roots and kinds of the chords in each progression, and their names, are only tested. |
 | **The last note is remembered** through a pause, and any change of chord, progression, pace or bass. Only the toolbar can start over ([performance.stet](site/src/performance.stet), [app.stet](site/src/app.stet)). | Code in player.stet could still swap the whole performance for another, as Undo does. That it keeps the right one is only tested, after every event of every page test. |
-| **A press moves to the next chord just when that's due,** by the count of notes or after a pause, and plays the note that was worked out for its key beforehand. | What counts as a pause is only tested. During a replay, the faint threads show what would follow the replay's note, but a press follows your own last note. |
+| **A press moves to the next chord just when that's due,** by the count of notes or after a pause, and plays the note that was worked out for its key beforehand. | What counts as a pause is only tested. So is the drawing of that note as a faint thread. |
 | **Rule 4.** A note can be started only by way of the keyboard's handler, the eight colored keys, or a replay. Only the toolbar and the invitation can start a replay. A key, a click or a touch has sent its note to the speaker before its handler returns ([app.stet](site/src/app.stet), [keyboard.stet](site/src/keyboard.stet), [pads.stet](site/src/pads.stet)). | It's only tested that a press leaves nothing behind to sound later, that a slide plays, and that letting go ends a note. On a touch screen, the browser may hold back the very first note until the finger lifts. |
 | **The speaker is sent the notes that were picked,** each once, and the bass notes are all in the chord ([player.stet](site/src/player.stet), [stage.stet](site/src/stage.stet)). | Which key or finger means which of the eight is only tested, as is the sound that the speaker makes. |
 | **Rule 5.** Nothing can panic in handling a press, picking its note, making its wave, recording it, or drawing its keys, threads, reasons and bead. Nor can a choice of chords, a replay or writing the MIDI file. Picking a note always ends. | The browser and Stet's runtime aren't covered, so Web Audio could still throw an error, or memory could run out. In app.stet and toolbar.stet, the proof covers the page's own code but not the libraries that it calls, such as the toast that offers Undo. |

@@ -53,7 +53,9 @@ live shown = replay.progress else player.progress
 live line = if replay.is_playing { replay.line } else { player.recorded.line }
 
 live down = stage.held.values()
-live previews = List.filled_by(pad_count, pad => @shown.preview(pad))
+
+// A press follows the player's own last note, even during a replay.
+live previews = List.filled_by(pad_count, pad => player.progress.preview(pad))
 
 view Page() {
   <main

@@ -23,7 +23,7 @@ test "a line is played back with its own timing" {
   expect tab.texts(css(".pad.down b")) == ["A"] and tab.count(css(".bead")) == 1
   expect tab.texts(css(".why dd"))[3] == "A line starts inside its chord, so it's C4."
   expect tab.texts(css(".tag"))[3] == "C4 in C"
-  expect tab.texts(css(".pad small"))[..4] == ["C4", "D4", "E4", "E4"]
+  expect tab.texts(css(".pad small"))[..4] == ["C4", "D4", "E4", "G4"]
   wait(1s)
   expect Speaker.played_by(:right) == "C4 D4 C4" and Speaker.held_by(:right) == ""
   wait(100ms)
