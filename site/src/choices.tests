@@ -80,6 +80,15 @@ test "Space changes the chord and plays nothing, on a colored key that was tabbe
   }
 }
 
+test "Space moves on from the chord that a replay is showing" {
+  tab = open_tab("/")
+  tab.click("Show me")
+  wait(4300ms)
+  expect current_chord(tab) == "Am"
+  tab.press("space")
+  expect current_chord(tab) == "F"
+}
+
 test "Space presses a button that was tabbed to, until the player goes back to playing" {
   tab = open_tab("/")
   tab.press_in("Flamenco", "space")
