@@ -89,6 +89,26 @@ test "Space moves on from the chord that a replay is showing" {
   expect current_chord(tab) == "F"
 }
 
+test "Space moves on from the chord on show, at any point of a replay over other chords" {
+  set_time_limit(120s)
+  tab = open_tab("/")
+  tab.click("Canon")
+  for _ in 0..8 {
+    play(tab, "3")
+    tab.press("space")
+    wait(1s)
+  }
+
+  play(tab, "3")
+  for seconds in 0..8 {
+    tab.click("Flamenco")
+    tab.click("Play it back")
+    wait(500ms + 1s * seconds)
+    expect_space_changes_chord(tab)
+    expect tab.texts(css(".chord-bar [aria-pressed=true]")) == ["Canon"]
+  }
+}
+
 test "Space presses a button that was tabbed to, until the player goes back to playing" {
   tab = open_tab("/")
   tab.press_in("Flamenco", "space")
