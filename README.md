@@ -9,7 +9,7 @@ Mash eight keys in any rising or falling shape, and hear it turned into a piano 
 ## Playing
 
 - Pick your chords, and press **A S D F J K L ;** or **1** to **8**. You can also tap the colored keys, or slide along them. **Show me** plays a few bars first.
-- The chord changes after 4, 8 or 16 notes, or after a pause of half a second, as you choose. **Space**, or a tap on a chord, changes it at any time. A chord that you tap during a replay brings its progression with it. While you play, every note starts on one of your presses, and that includes the bass.
+- The chord changes after 4, 8 or 16 notes, or after a pause of half a second, as you choose. **Space**, or a tap on a chord, changes it at any time. During a replay, both go by the chords on show, and bring their progression with them. While you play, every note starts on one of your presses, and that includes the bass.
 - The bright thread leads to the last note, and carries the four things that were weighed: direction, leap, room and chord. Dotted threads lead to its runners-up, and faint ones to what each key would play next.
 - Your line rises above the piano. Solid beads are notes of the chord, and hollow ones lie between them.
 - **Play it back** and **Save MIDI** keep your timing, except that any wait is cut to four seconds. A reload forgets the line.

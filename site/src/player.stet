@@ -97,7 +97,7 @@ pub fn skip_to(progression: Progression, position: Int) {
 }
 
 pub fn skip_to_next_chord() {
-  replay.stop()
+  if replay.progress is some(shown) { skip_to(shown.progression, shown.position) }
   @progress.skip_to_next_chord()
 }
 
