@@ -29,6 +29,16 @@ test "a new progression starts at its first chord, and the line goes on from whe
   expect Speaker.played_by(:right) == "C4 D4 D♯4"
 }
 
+test "a repeated key repeats its note from Anthem's G to Canon's G" {
+  tab = open_tab("/")
+  tab.click("G")
+  play(tab, "34")
+  tab.click("Canon")
+  tab.click(css(".chord:nth-child(5)"))
+  play(tab, "4")
+  expect current_chord(tab) == "G" and Speaker.played_by(:right) == "G4 A4 A4"
+}
+
 test "Space moves on one chord, even just after a button was clicked" {
   tab = open_tab("/")
   tab.click("I say so")
