@@ -79,8 +79,7 @@ table songbook(symbol: Str) -> [Int] {
   else    => []
 }
 
-// The same symbol may have another scale in another progression, and then it's another chord.
-data Heard { pad: Int, note: Int, symbol: Text, progression: Text }
+data Heard { pad: Int, note: Int, symbol: Text }
 
 // A press plays one note, which is the one that its faint thread led to.
 fn press_and_listen(tab: BrowserTab, pad: Pad) -> Heard {
@@ -89,16 +88,11 @@ fn press_and_listen(tab: BrowserTab, pad: Pad) -> Heard {
   play(tab, "{pad + 1}")
   expect Speaker.heard.count(it => it.0 == :right) == notes_before + 1
   expect tab.attribute(css(".played path"), "d") == promised
-  Heard {
-    pad,
-    note: Speaker.latest,
-    symbol: tab.texts(css(".chord[aria-current=true]"))[0],
-    progression: tab.texts(css(".chord-bar [aria-pressed=true]"))[0],
-  }
+  Heard { pad, note: Speaker.latest, symbol: tab.texts(css(".chord[aria-current=true]"))[0] }
 }
 
 fn expect_rules(before: Heard, after: Heard) {
-  is_same_chord = (after.symbol, after.progression) == (before.symbol, before.progression)
+  is_same_chord = after.symbol == before.symbol
   if after.pad > before.pad { expect after.note > before.note or after.note >= 104 }
   if after.pad < before.pad { expect after.note < before.note or after.note <= 25 }
   if after.pad == before.pad { expect (after.note - before.note).abs() <= 4 }

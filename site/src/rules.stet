@@ -50,8 +50,11 @@ spec fn lower_key_goes_lower(before: Pick, after: Pick) -> Bool {
   }
 }
 
+// A player knows a chord by its name, whatever scale goes with it.
 spec fn same_key_repeats(before: Pick, after: Pick) -> Bool {
-  if after.pad == before.pad and after.chord == before.chord { after.note == before.note }
+  is_one_chord =
+    after.chord.root == before.chord.root and after.chord.quality == before.chord.quality
+  if after.pad == before.pad and is_one_chord { after.note == before.note }
 }
 
 spec fn large_leap_lands_in_chord(before: Pick, after: Pick) -> Bool {
