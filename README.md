@@ -46,7 +46,7 @@ The proofs about handlers take it that vars, actions and views behave as Stet's 
 ### Where the spec was open
 
 - "Repeating a key" is read as pressing it twice in a row. Coming back to a key after others may give a new note, which is how eight keys reach eighty-eight.
-- "One chord" is a chord with the scale that goes with it, so Anthem's G and Canon's G are two.
+- "One chord" goes by its name, so Anthem's G and Canon's G are one. A repeated note stays put between them, even if it's outside the new scale.
 - A "large leap" is a move of three or more of the eight keys.
 - At an end of the piano, landing a leap in the chord comes before keeping its direction.
 

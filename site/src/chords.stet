@@ -44,6 +44,11 @@ pub fn Chord.has(self, note: Int) -> Bool {
   interval == 0 or interval == @quality.third or interval == fifth or interval == @quality.top
 }
 
+// Two progressions may give one chord different scales.
+pub fn Chord.is_same_as(self, other: Chord) -> Bool {
+  @root == other.root and @quality == other.quality
+}
+
 pub fn Chord.fit(self, note: Note) -> Fit {
   if @has(note) { return :in_chord }
   if not @mode.steps.has(@interval(note)) { return :outside }

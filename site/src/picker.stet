@@ -50,7 +50,12 @@ pub fn pick(last: Pick?, pad: Pad, chord: Chord) -> Pick {
 
   before = last else return Pick { pad, chord, note: opening_note(pad, chord) }
   if pad != before.pad { return move(before, pad, chord) }
-  note = if chord == before.chord { before.note } else { nearest_in_chord(chord, before.note) }
+  note = if chord.is_same_as(before.chord) {
+    before.note
+  } else {
+    nearest_in_chord(chord, before.note)
+  }
+
   Pick { pad, chord, note, from: before.note }
 }
 
