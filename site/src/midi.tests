@@ -35,3 +35,19 @@ test "a note that two fingers still hold is ended once for each start" {
   tab.click("Save MIDI")
   expect codec.hex(tab.downloads()[0].body[22..]) == "00903c5600803c00".repeat(2) + "00ff2f00"
 }
+
+test "the bass ends in the file when it was turned off" {
+  tab = open_tab("/")
+  tab.press("a")
+  wait(100ms)
+  tab.click("Off")
+  wait(20ms)
+  tab.press("a")
+  tab.click("Save MIDI")
+  expected = [
+    "00903c56 0091243a 0091303a 00803c00",  // C4 is tapped, over C2 and C3.
+    "64812400 00813000",                    // They end 100 ms later.
+    "14903c56 00803c00 00ff2f00",           // After 20 ms more, C4 is tapped alone.
+  ]
+  expect codec.hex(tab.downloads()[0].body[22..]) == expected.join("").replace(" ", "")
+}
