@@ -4,11 +4,12 @@ import ./notes { Note }
 import ./speaker { Hand, Speaker }
 
 // Writes down the name of each note that's struck, and of each that hasn't been damped. `latest` is
-// the tune's last note.
+// the tune's last note, and `bass_before` has the bass that was ringing as each of its notes came.
 pub data Listener {
   heard: List<(Hand, Text)> = [],
   ringing: List<(Hand, Text)> = [],
   latest: Int = 0,
+  bass_before: List<Text> = [],
 }
 
 pub Listener is Speaker {
@@ -16,7 +17,11 @@ pub Listener is Speaker {
 
   fn strike(edit self, hand: Hand, note: Note, _force: Int) {
     @damp(hand, note, 0s)
-    if hand == :right { @latest = note }
+    if hand == :right {
+      @latest = note
+      @bass_before.push(@held_by(:left))
+    }
+
     @heard.push((hand, notes.name(note, :sharps)))
     @ringing.push((hand, notes.name(note, :sharps)))
   }

@@ -142,6 +142,26 @@ test "the rules hold across any mix of controls" (first: Pad, turns: Turns) {
   }
 }
 
+test "a replay has the bass that was heard, whatever was done between the presses" (turns: Turns) {
+  set_time_limit(120s)
+  tab = open_tab("/")
+  play(tab, "1")
+  var played = copy Speaker.bass_before
+  for (asides, pad) in turns {
+    for aside in asides { take_aside(tab, aside) }
+
+    // A press would cut a replay short, and this test is about the player's own bass.
+    if tab.is_visible("Stop") { tab.click("Stop") }
+    play(tab, "{pad + 1}")
+    played.push(Speaker.bass_before.last() else "")
+  }
+
+  already = Speaker.bass_before.size
+  tab.click("Play it back")
+  wait(1m)
+  expect Speaker.bass_before[already..] == played
+}
+
 // What's chosen, and the chord that's sounding or is about to.
 fn choices_shown(tab: BrowserTab) -> List<Text> {
   tab.texts(css("[aria-pressed=true]")) + tab.texts(css(".chord[aria-current=true], .coming"))
