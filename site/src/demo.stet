@@ -1,8 +1,10 @@
 // A few bars that show what to do. They're only presses, and their notes are picked like anyone's.
+import ./gestures { Finger }
 import ./performance { Performance }
 import ./recording { Cue, Recording }
 
 const tick_ms = 165
+const finger = Finger.pointer(0)
 
 // A digit presses that pad for one tick, and each dash holds it for another. A bar has eight
 // presses, so it lasts for one chord.
@@ -26,12 +28,12 @@ pub fn cues(take performance: Performance) -> List<Cue> {
   var recorded = Recording()
   for tick, mark in script.bytes {
     if mark == '-' { continue }
-    if tick > 0 { recorded.add(tick * tick_ms, :pointer(0), :lift) }
+    if tick > 0 { recorded.add(tick * tick_ms, :lift(finger)) }
     stroke = performance.press(Int(mark - '1'))
-    recorded.add(tick * tick_ms, :pointer(0), :press(stroke, copy performance))
+    recorded.add(tick * tick_ms, :press(finger, stroke, copy performance))
   }
 
-  recorded.add(script.size * tick_ms, :pointer(0), :lift)
+  recorded.add(script.size * tick_ms, :lift(finger))
   recorded.cues
 }
 

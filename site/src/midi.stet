@@ -42,8 +42,9 @@ fn track_of(cues: [Cue]) -> List<u8> {
   for cue in cues {
     track.wait_ms = min(track.wait_ms + cue.wait_ms, longest_wait_ms)
     match cue.act {
-      :press(stroke, _) => track.press(cue.finger, stroke)
-      :lift => track.lift(cue.finger)
+      :press(finger, stroke, _) => track.press(finger, stroke)
+      :lift(finger) => track.lift(finger)
+      :lift_left_hand => track.silence(bass)
     }
   }
 

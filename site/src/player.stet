@@ -41,13 +41,13 @@ fn sound(finger: Finger, pad: Pad) {
 
   stroke = @progress.press(pad)
   stage.strike(:player(finger), stroke)
-  @recorded.add(now_ms(), finger, :press(stroke, @progress))
+  @recorded.add(now_ms(), :press(finger, stroke, @progress))
 }
 
 pub fn lift(finger: Finger) {
   if not stage.held.has(:player(finger)) { return }
   stage.lift(:player(finger))
-  @recorded.add(now_ms(), finger, :lift)
+  @recorded.add(now_ms(), :lift(finger))
   if stage.held.is_empty() { listen_for_pause() }
 }
 
@@ -55,6 +55,11 @@ pub fn lift_all() {
   for holder in stage.held.keys() {
     if holder is :player(finger) { lift(finger) }
   }
+}
+
+fn lift_left_hand() {
+  stage.lift_left_hand()
+  @recorded.lift_left_hand(now_ms())
 }
 
 // A key that's let go in another window is never reported.
@@ -85,7 +90,7 @@ pub fn set_pace(pace: Pace) {
 pub fn set_style(style: Style) {
   replay.stop()
   @progress.set_style(style)
-  stage.lift_left_hand()
+  lift_left_hand()
 }
 
 // A replay shows the chords that it was played over, which may not be the player's any more.
@@ -103,6 +108,7 @@ pub fn skip_to_next_chord() {
 
 pub fn play_back() {
   lift_all()
+  lift_left_hand()
   replay.start(@recorded.cues)
 }
 
@@ -111,7 +117,7 @@ pub fn play_demo() { replay.start(demo.cues(@progress)) }
 pub fn start_over() {
   replay.stop()
   lift_all()
-  stage.lift_left_hand()
+  lift_left_hand()
   @cleared = (@progress, @recorded)
   @progress.start_over()
   @recorded = Recording()

@@ -7,35 +7,65 @@ import ./trail { Trail }
 const longest_wait_ms = 4000
 
 // A press comes with the performance as it left it, so that a replay can show that too.
-pub type Act = press(stroke: Stroke, after: Performance) | lift
+pub type Act =
+  | press(finger: Finger, stroke: Stroke, after: Performance)
+  | lift(Finger)
+  | lift_left_hand
 
 // `wait_ms` is the time since the cue before.
-pub data Cue { wait_ms: Int, finger: Finger, act: Act } where 0 <= wait_ms <= longest_wait_ms
+pub data Cue { wait_ms: Int, act: Act } where 0 <= wait_ms <= longest_wait_ms
 
 pub type Recording {
   pub readonly cues: List<Cue> = [],
   pub readonly line: Trail = Trail(),
   last_ms: Int = 0,
+  left_lifted_ms: Int? = none,
 }
 
 pub fn Recording.new() -> Recording { Recording {} }
 
-pub fn Recording.add(edit self, now_ms: Int, finger: Finger, act: Act) {
-  wait_ms = if @cues.is_empty() {
-    0
-  } else {
-    now_ms.saturating_sub(@last_ms).clamp(0, longest_wait_ms)
+pub fn Recording.add(edit self, now_ms: Int, act: Act) {
+  var wait_ms = @wait_until(now_ms)
+  if @left_lifted_ms.take() is some(lifted_ms) {
+    part_ms = min(@wait_until(lifted_ms), wait_ms)
+    @push(Cue { wait_ms: part_ms, act: :lift_left_hand })
+    wait_ms -= part_ms
   }
 
-  cue = Cue { wait_ms, finger, act }
+  @push(Cue { wait_ms, act })
+  @last_ms = now_ms
+}
+
+// This gets its cue along with the next act, as a part of that one's wait. So it never makes a
+// recording any longer.
+pub fn Recording.lift_left_hand(edit self, now_ms: Int) {
+  if not @cues.is_empty() and @left_lifted_ms is none { @left_lifted_ms = now_ms }
+}
+
+fn Recording.wait_until(self, now_ms: Int) -> Int {
+  if @cues.is_empty() { 0 } else { now_ms.saturating_sub(@last_ms).clamp(0, longest_wait_ms) }
+}
+
+fn Recording.push(edit self, cue: Cue) {
   @line.add(cue)
   @cues.push(cue)
-  @last_ms = now_ms
 }
 
 test "a recording starts at its first cue, and keeps every wait but a long one" {
   var recorded = Recording()
-  for now_ms in [9000, 9137, 9137, 60000, 60250] { recorded.add(now_ms, :pointer(1), :lift) }
+  for now_ms in [9000, 9137, 9137, 60000, 60250] { recorded.add(now_ms, :lift(:pointer(1))) }
 
   expect recorded.cues.map(cue => cue.wait_ms) == [0, 137, 0, 4000, 250]
+}
+
+test "lifting the left hand splits a wait, and adds nothing to either end of a recording" {
+  var recorded = Recording()
+  recorded.lift_left_hand(0)
+  for now_ms in [1000, 2000, 60000] {
+    recorded.add(now_ms, :lift(:pointer(1)))
+    recorded.lift_left_hand(now_ms + 300)
+    recorded.lift_left_hand(now_ms + 400)
+  }
+
+  expect recorded.cues.map(cue => cue.wait_ms) == [0, 300, 700, 300, 3700]
 }

@@ -12,7 +12,6 @@ pub live is_playing = @progress is not none
 
 pub fn start(cues: [Cue]) {
   stop()
-  stage.lift_left_hand()
   run(cues)
 }
 
@@ -38,11 +37,12 @@ action run(cues: List<Cue>) {
 
 fn perform(cue: Cue) {
   match cue.act {
-    :press(stroke, after) => {
-      stage.strike(:replay(cue.finger), stroke)
+    :press(finger, stroke, after) => {
+      stage.strike(:replay(finger), stroke)
       @progress = after
     }
-    :lift => stage.lift(:replay(cue.finger))
+    :lift(finger) => stage.lift(:replay(finger))
+    :lift_left_hand => stage.lift_left_hand()
   }
 
   @line.add(cue)

@@ -19,7 +19,7 @@ pub fn Trail.depth(self) -> Size { @beads.first()?.depth else 0 }
 
 pub fn Trail.add(edit self, cue: Cue) {
   @wait_ms = min(@wait_ms + cue.wait_ms, widest_wait_ms)
-  :press(stroke, _) = cue.act else return
+  :press(_, stroke, _) = cue.act else return
   gap = 6 + @wait_ms / 30
   @beads.insert(0, Bead { depth: @depth().plus_capped(gap), gap, stroke })
   @beads.truncate(most_beads)
