@@ -12,7 +12,10 @@ const home_row = ["KeyA", "KeyS", "KeyD", "KeyF", "KeyJ", "KeyK", "KeyL", "Semic
 const digits = ["1", "2", "3", "4", "5", "6", "7", "8"]
 
 fn pad_of(code: Str) -> Pad? {
-  if code.strip_prefix("Digit") is some(digit) { return Pad.of(try digits.find(digit)) }
+  for place in ["Digit", "Numpad"] {
+    if code.strip_prefix(place) is some(digit) { return Pad.of(try digits.find(digit)) }
+  }
+
   Pad.of(try home_row.find(code))
 }
 
