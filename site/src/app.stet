@@ -33,6 +33,7 @@ claim never uses Speaker.strike except [stage.strike]
 claim never uses stage.strike except [player.sound, replay.run]
 claim never uses player.sound except [player.press]
 claim never uses player.press except [keyboard.key_down, Pads]
+claim never uses keyboard.key_down except [Page]
 claim never uses replay.run except [replay.start, replay.stop]
 claim never uses replay.start except [player.play_back, player.play_demo]
 claim never uses player.play_back except [Toolbar]
