@@ -6,13 +6,25 @@ Mash eight keys in any rising or falling shape, and hear it turned into a piano 
     stet test --scripts  # runs the tests, one of which needs Python 3
     stet prove           # proves the claims
 
+## Questions for the owner
+
+The spec doesn't settle these. Each says what the page does today.
+
+1. **Should a line be harder to lose?** A reload forgets it without warning. After **Start over**, Undo lasts for ten seconds or until the next press, even a stray one. The page could keep lines in the browser instead.
+2. **Should a long wait be kept?** Play it back and Save MIDI cut any rest or held note to four seconds between one press or release and the next, though the spec leaves timing to the player.
+3. **May a large leap go the wrong way at an end of the piano?** If no note of the chord is left ahead, it goes back as far as three semitones to land on one: a leap down from A0 over C plays C1. Keeping its direction would mean landing outside the chord.
+4. **Does "repeating a key" mean twice in a row?** It does here. Keys 1, 2, 3, 1 may end on a new note within one chord, which is how eight keys reach eighty-eight.
+5. **Should a touch screen ask for a tap first?** A browser allows no sound until the first finger lifts. So a visit's first tap sounds late, and a first slide is silent but for its last note.
+6. **Should the keys' letters follow the keyboard's layout?** They're always QWERTY's, and keys go by their places. On a French keyboard, the one that's shown as A is marked Q.
+
 ## Playing
 
 - Pick your chords, and press **A S D F J K L ;** or **1** to **8**. You can also tap the colored keys, or slide along them. **Show me** plays a few bars first.
-- The chord changes after 4, 8 or 16 notes, or after a pause of half a second, as you choose. **Space**, or a tap on a chord, changes it at any time. During a replay, both go by the chords on show, and bring their progression with them. While you play, every note starts on one of your presses, and that includes the bass.
+- The chord changes after 4, 8 or 16 notes, or after a pause of half a second, as you choose. **Space**, or a tap on a chord, changes it at any time, except that Space presses a control that you've tabbed to. (On a colored key, use Enter.) During a replay, Space and a tap go by the chords on show, and bring their progression with them. While you play, every note starts on one of your presses, and that includes the bass.
 - The bright thread leads to the last note, and carries the four things that were weighed: direction, leap, room and chord. Dotted threads lead to its runners-up, and faint ones to what each key would play next.
 - Your line rises above the piano. Solid beads are notes of the chord, and hollow ones lie between them.
 - **Play it back** and **Save MIDI** keep your timing, except that any wait is cut to four seconds. A reload forgets the line.
+- **Undo** brings back the line that **Start over** cleared, and keeps any chords, pace or bass that you've chosen since.
 
 ## The rules
 
@@ -28,27 +40,25 @@ The first three are about any two of your presses in a row, whatever comes betwe
 
 | Proved | Where the proof stops |
 |-|-|
-| **Rules 1 to 3,** over any chords ([rules.stet](site/src/rules.stet)). Each kind of chord has the right notes above its root. | The roots and kinds of the chords in each progression, and their names, are only tested. |
+| **Rules 1 to 3,** over any chords ([rules.stet](site/src/rules.stet)). Each kind of chord has the right notes above its root. | The proof would let a small step cross the piano, since how far a note moves is only tested. The roots, kinds and names of the chords in each progression are only tested too. |
 | **The last note is remembered** through a pause, and any change of chord, progression, pace or bass. Only the toolbar can start over ([performance.stet](site/src/performance.stet), [app.stet](site/src/app.stet)). | Code in player.stet could still swap the whole performance for another, as Undo does. That it keeps the right one is only tested, after every event of every page test. |
 | **A press moves to the next chord just when that's due,** by the count of notes or after a pause, and plays the note that was worked out for its key beforehand. | What counts as a pause is only tested. So is the drawing of that note as a faint thread. |
-| **Rule 4.** A note can be started only by way of the keyboard's handler, the eight colored keys, or a replay. Only the toolbar and the invitation can start a replay. A key, a click or a touch has sent its note to the speaker before its handler returns ([app.stet](site/src/app.stet), [keyboard.stet](site/src/keyboard.stet), [pads.stet](site/src/pads.stet)). | It's only tested that a press leaves nothing behind to sound later, that a slide plays, and that letting go ends a note. On a touch screen, the browser may hold back the very first note until the finger lifts. |
-| **The speaker is sent the notes that were picked,** each once, and the bass notes are all in the chord ([player.stet](site/src/player.stet), [stage.stet](site/src/stage.stet)). | Which key or finger means which of the eight is only tested, as is the sound that the speaker makes. |
+| **Rule 4.** A note can be started only by way of the keyboard's handler, the eight colored keys, or a replay. Only the toolbar and the invitation can start a replay. A key, a click or a touch has sent its note to the speaker before its handler returns ([app.stet](site/src/app.stet), [keyboard.stet](site/src/keyboard.stet), [pads.stet](site/src/pads.stet)). | It's only tested that a press plays just one note of the tune and leaves nothing behind to sound later, that the handlers play nothing on any other event, that a slide plays, and that letting go ends a note. On a touch screen, the browser holds back all sound until the first finger lifts. |
+| **The speaker is sent the notes that were picked,** and the bass notes are all in the chord ([player.stet](site/src/player.stet), [stage.stet](site/src/stage.stet)). | Which key or finger means which of the eight is only tested, as is the sound that the speaker makes. |
 | **Rule 5.** Nothing can panic in handling a press, picking its note, making its wave, recording it, or drawing its keys, threads, reasons and bead. Nor can a choice of chords, a replay or writing the MIDI file. Picking a note always ends. | The browser and Stet's runtime aren't covered, so Web Audio could still throw an error, or memory could run out. In app.stet and toolbar.stet, the proof covers the page's own code but not the libraries that it calls, such as the toast that offers Undo. |
 
 The proofs about handlers take it that vars, actions and views behave as Stet's experimental model says. No rule relies on a check at run time.
 
 ### What's only tested
 
-- **The sound.** All 88 notes are tuned to equal temperament, and sample waves have the right pitch and decay. [test/sound.py](test/sound.py) plays the built page in Chromium, and measures what Web Audio renders for at least fifty notes of the tune. Each is within a tenth of a semitone of the lit key, and starts within 10 ms of its press, not counting the device's own delay. It also hears that one note is damped when it's let go. It leaves out the bass and the outermost notes, which use the same code.
+- **The sound.** All 88 notes are tuned to equal temperament, and sample waves have the right pitch and decay. [test/sound.py](test/sound.py) plays the built page in Chromium, and measures what Web Audio renders for at least fifty notes of the tune. Each is within a tenth of a semitone of the lit key, and starts within 10 ms of its press, not counting the device's own delay. It leaves out the pitch of the bass and the outermost notes, which use the same code. It also hears that one note is damped when it's let go, and that presses don't pile up before the browser allows sound.
 - **Rules 1 to 4 on the page itself,** with the controls used between presses ([player.tests](site/src/player.tests)).
-- **The rest:** that the line keeps to the scale away from the ends, that all 88 notes can be reached, the explanations, the drawings, playback, and what's in the MIDI file.
+- **The rest:** that a move keeps to the scale away from the ends, that all 88 notes can be reached, the explanations, the drawings, playback, and what's in the MIDI file.
 
 ### Where the spec was open
 
-- "Repeating a key" is read as pressing it twice in a row. Coming back to a key after others may give a new note, which is how eight keys reach eighty-eight.
 - "One chord" goes by its name, so Anthem's G and Canon's G are one. A repeated note stays put between them, even if it's outside the new scale.
 - A "large leap" is a move of three or more of the eight keys.
-- At an end of the piano, landing a leap in the chord comes before keeping its direction.
 
 ## The code
 
