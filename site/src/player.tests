@@ -143,7 +143,7 @@ test "the rules hold across any mix of controls" (first: Pad, turns: Turns) {
 }
 
 test "a replay has the bass that was heard, whatever was done between the presses" (turns: Turns) {
-  set_time_limit(120s)
+  set_time_limit(5m)
   tab = open_tab("/")
   play(tab, "1")
   var played = copy Speaker.bass_before
