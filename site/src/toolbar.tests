@@ -166,3 +166,18 @@ test "each Start over has its own Undo, even after one has lapsed" {
   tab.click("Undo")
   expect tab.count(css(".bead")) == 2
 }
+
+test "the keys stay put on a narrow phone when a replay starts and stops" {
+  tab = open_tab("/")
+  tab.resize(320, 640)
+  for key in ["1", "4", "6"] {
+    play(tab, key)
+    wait(300ms)
+  }
+
+  before = tab.bounding_box(css(".pads"))
+  tab.click("Play it back")
+  expect tab.is_visible("Stop") and tab.bounding_box(css(".pads")) == before
+  wait(1s)
+  expect tab.is_visible("Play it back") and tab.bounding_box(css(".pads")) == before
+}
