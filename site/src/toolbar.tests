@@ -1,4 +1,4 @@
-import test_tabs { BrowserTab, css, open_blank_tab, open_tab, wait }
+import test_tabs { BoundingBox, BrowserTab, css, open_blank_tab, open_tab, wait }
 import ./helpers { Listener, lit_note, play }
 import ./speaker { Speaker }
 
@@ -180,4 +180,39 @@ test "the keys stay put on a narrow phone when a replay starts and stops" {
   expect tab.is_visible("Stop") and tab.bounding_box(css(".pads")) == before
   wait(1s)
   expect tab.is_visible("Play it back") and tab.bounding_box(css(".pads")) == before
+}
+
+// Where the keys are in windows of many sizes. A tall one has room to spare, which the roll takes.
+fn places_of_keys(tab: BrowserTab) -> List<(Int, Int, BoundingBox)> {
+  var places = List<(Int, Int, BoundingBox)>()
+  for width in [280, 320, 340, 390, 480, 568, 600, 640, 667, 768, 844, 1024, 1280] {
+    for height in [390, 640, 1366] {
+      tab.resize(width, height)
+      places.push((width, height, tab.bounding_box(css(".pads"))))
+    }
+  }
+
+  places
+}
+
+fn expect_keys_at(tab: BrowserTab, places: [(Int, Int, BoundingBox)]) {
+  for i, place in places_of_keys(tab) { expect place == places[i] }
+}
+
+test "on any screen, no replay moves the keys" {
+  set_time_limit(120s)
+  tab = open_tab("/")
+  places = places_of_keys(tab)
+  tab.click("Show me")
+  expect_keys_at(tab, places)
+
+  // The replay begins on other chords than the line ends on, and with shorter reasons.
+  play(tab, "1")
+  wait(1s)
+  tab.click("Daydream")
+  play(tab, "2345678181234567828")
+  expect_keys_at(tab, places)
+  tab.click("Play it back")
+  expect tab.is_visible("Stop")
+  expect_keys_at(tab, places)
 }
