@@ -1,5 +1,8 @@
 .tools { display: flex; flex-wrap: wrap; gap: 0.25rem }
 
+/* It's as wide with either label, so the header wraps the same way and the keys stay put. */
+.replay { width: 8.5em; white-space: nowrap }
+
 .invitation {
   display: grid;
   gap: 0.7rem;

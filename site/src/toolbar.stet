@@ -21,7 +21,7 @@ pub view Toolbar() {
 
   <div class="tools">
     <button
-      class="ghost small"
+      class="ghost small replay"
       disabled={is_empty and not replay.is_playing}
       on.click={if replay.is_playing { replay.stop() } else { player.play_back() }}
     >
