@@ -46,3 +46,34 @@ pub fn play(tab: BrowserTab, keys: Str) {
 
 // The one key of the piano that's lit.
 pub fn lit_note(tab: BrowserTab) -> Text? { tab.attribute(css(".key.lit"), "data-note") }
+
+// Presses Save MIDI, and gives the file.
+pub fn saved_midi(tab: BrowserTab) -> List<u8> {
+  tab.click("Save MIDI")
+  tab.downloads().last()?.body else panic("nothing was saved")
+}
+
+// The notes of one hand in a saved file, each with the milliseconds at which it starts and ends.
+pub fn notes_in(file: [u8], hand: Hand) -> List<(Text, Int, Int)> {
+  channel: u8 = if hand == :right { 0 } else { 1 }
+  var found = List<(Text, Int, Int)>(), at = 22, now_ms = 0
+  while at < file.size {
+    var wait_ms = 0
+    loop {
+      wait_ms = wait_ms * 128 + Int(file[at] & 0x7F)
+      at += 1
+      if file[at - 1] < 0x80 { break }
+    }
+
+    now_ms += wait_ms
+    if file[at] == 0x90 + channel { found.push((notes.name(file[at + 1], :sharps), now_ms, -1)) }
+    if file[at] == 0x80 + channel {
+      name = notes.name(file[at + 1], :sharps)
+      found[found.find_last_where(it => it.0 == name) else panic("it never started")].2 = now_ms
+    }
+
+    at += 3
+  }
+
+  found
+}

@@ -1,6 +1,6 @@
 import codec
 import test_tabs { open_tab, wait }
-import ./helpers { Listener }
+import ./helpers { Listener, notes_in, play, saved_midi }
 import ./speaker { Speaker }
 
 with test_tabs, Speaker = Listener {}
@@ -50,4 +50,33 @@ test "the bass ends in the file when it was turned off" {
     "14903c56 00803c00 00ff2f00",           // After 20 ms more, C4 is tapped alone.
   ]
   expect codec.hex(tab.downloads()[0].body[22..]) == expected.join("").replace(" ", "")
+}
+
+test "a rest of up to thirty seconds is kept whole, and a longer one counts as four" {
+  (rest, kept) = each((12s, 12s), (30s, 30s), (31s, 4s))
+  tab = open_tab("/")
+  tab.click("Off")
+  play(tab, "1")
+  wait(rest)
+  play(tab, "3")
+  expect notes_in(saved_midi(tab), :right) == [("C4", 0, 0), ("E4", kept.ms(), kept.ms())]
+  tab.click("Play it back")
+  wait(kept - 1ms)
+  expect Speaker.played_by(:right) == "C4 E4 C4"
+  wait(1ms)
+  expect Speaker.played_by(:right) == "C4 E4 C4 E4"
+}
+
+test "a key that's held for six seconds lasts for six" {
+  tab = open_tab("/")
+  tab.click("Off")
+  tab.key_down("1")
+  wait(6s)
+  tab.key_up("1")
+  expect notes_in(saved_midi(tab), :right) == [("C4", 0, 6000)]
+  tab.click("Play it back")
+  wait(5999ms)
+  expect Speaker.held_by(:right) == "C4"
+  wait(1ms)
+  expect Speaker.held_by(:right) == ""
 }
