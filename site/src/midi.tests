@@ -80,3 +80,34 @@ test "a key that's held for six seconds lasts for six" {
   wait(1ms)
   expect Speaker.held_by(:right) == ""
 }
+
+// Waits gather around a whole number of seconds, so that both sides of a limit are tried.
+type Seconds = Int where 1 <= it <= 40
+type Nudge = Int where -1 <= it <= 1
+type Wait { seconds: Seconds, nudge_ms: Nudge }
+type Rhythm = List<(Wait, Wait, Bool)> where it.size <= 4
+
+// Gives how many milliseconds the wait should count for.
+fn sit_through(span: Wait) -> Int {
+  ms = 1000 * span.seconds + span.nudge_ms
+  wait(Duration.from_ms(ms))
+  if ms > 30_000 { 4000 } else { ms }
+}
+
+test "the file has any rhythm as it was played, but for its breaks" (rhythm: Rhythm) {
+  set_time_limit(120s)
+  tab = open_tab("/")
+  tab.set_frame_rate(1)
+  var expected = List<(Text, Int, Int)>(), now_ms = 0
+  for (hold, rest, ends_bass) in rhythm {
+    tab.key_down("1")
+    held_ms = sit_through(hold)
+    tab.key_up("1")
+    expected.push(("C4", now_ms, now_ms + held_ms))
+    now_ms += held_ms + sit_through(rest)
+    if ends_bass { tab.click("Rolling") }
+  }
+
+  play(tab, "1")
+  expect notes_in(saved_midi(tab), :right) == expected + [("C4", now_ms, now_ms)]
+}

@@ -24,7 +24,17 @@ pub type Recording {
 
 pub fn Recording.new() -> Recording { Recording {} }
 
+spec fn length_ms(cues: [Cue]) -> Int { cues.sum(cue => cue.wait_ms) }
+
 pub fn Recording.add(edit self, now_ms: Int, act: Act) {
+  // A wait of up to 30 seconds is kept whole, and a longer one counts as four.
+  spec waited_ms = now_ms - old @last_ms
+  claim if not (old @cues).is_empty() and waited_ms >= 0 {
+    length_ms(@cues) - length_ms(old @cues) == if waited_ms <= 30_000 { waited_ms } else { 4000 }
+  }
+
+  claim @last_ms == now_ms
+
   var wait_ms = @wait_until(now_ms)
   if @left_lifted_ms.take() is some(lifted_ms) {
     part_ms = min(@wait_until(lifted_ms), wait_ms)
