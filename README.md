@@ -11,11 +11,10 @@ Mash eight keys in any rising or falling shape, and hear it turned into a piano 
 The spec doesn't settle these. Each says what the page does today.
 
 1. **Should a line be harder to lose?** A reload forgets it without warning. After **Start over**, Undo lasts for ten seconds or until the next press, even a stray one. The page could keep lines in the browser instead.
-2. **Should a long wait be kept?** Play it back and Save MIDI cut any rest or held note to four seconds between one press or release and the next, though the spec leaves timing to the player.
-3. **May a large leap go the wrong way at an end of the piano?** If no note of the chord is left ahead, it goes back as far as three semitones to land on one: a leap down from A0 over C plays C1. Keeping its direction would mean landing outside the chord.
-4. **Does "repeating a key" mean twice in a row?** It does here. Keys 1, 2, 3, 1 may end on a new note within one chord, which is how eight keys reach eighty-eight.
-5. **Should a touch screen ask for a tap first?** A browser allows no sound until the first finger lifts. So a visit's first tap sounds late, and a first slide is silent but for its last note.
-6. **Should the keys' letters follow the keyboard's layout?** They're always QWERTY's, and keys go by their places. On a French keyboard, the one that's shown as A is marked Q.
+2. **May a large leap go the wrong way at an end of the piano?** If no note of the chord is left ahead, it goes back as far as three semitones to land on one: a leap down from A0 over C plays C1. Keeping its direction would mean landing outside the chord.
+3. **Does "repeating a key" mean twice in a row?** It does here. Keys 1, 2, 3, 1 may end on a new note within one chord, which is how eight keys reach eighty-eight.
+4. **Should a touch screen ask for a tap first?** A browser allows no sound until the first finger lifts. So a visit's first tap sounds late, and a first slide is silent but for its last note.
+5. **Should the keys' letters follow the keyboard's layout?** They're always QWERTY's, and keys go by their places. On a French keyboard, the one that's shown as A is marked Q.
 
 ## Playing
 
@@ -23,7 +22,7 @@ The spec doesn't settle these. Each says what the page does today.
 - The chord changes after 4, 8 or 16 notes, or after a pause of half a second, as you choose. **Space**, or a tap on a chord, changes it at any time, except that Space presses a control that you've tabbed to. (On a colored key, use Enter.) During a replay, Space and a tap go by the chords on show, and bring their progression with them. While you play, every note starts on one of your presses, and that includes the bass.
 - The bright thread leads to the last note, and carries the four things that were weighed: direction, leap, room and chord. Dotted threads lead to its runners-up, and faint ones to what each key would play next.
 - Your line rises above the piano. Solid beads are notes of the chord, and hollow ones lie between them.
-- **Play it back** and **Save MIDI** keep your timing, except that any wait is cut to four seconds. A reload forgets the line.
+- **Play it back** and **Save MIDI** keep every wait of up to 30 seconds whole, between one press or release and the next. A longer one is a break, and counts as four seconds. A reload forgets the line.
 - **Undo** brings back the line that **Start over** cleared, and keeps any chords, pace or bass that you've chosen since.
 
 ## The rules

@@ -158,7 +158,9 @@ test "a replay has the bass that was heard, whatever was done between the presse
 
   already = Speaker.bass_before.size
   tab.click("Play it back")
-  wait(1m)
+
+  // No aside takes longer than a rest.
+  wait(5s * turns.sum(turn => turn.0.size))
   expect Speaker.bass_before[already..] == played
 }
 

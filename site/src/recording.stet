@@ -3,8 +3,9 @@ import ./gestures { Finger }
 import ./performance { Performance, Stroke }
 import ./trail { Trail }
 
-// Every note has died away by then, so a longer wait is cut down to this.
-const longest_wait_ms = 4000
+// A longer wait than this is a break, which always counts for the same time.
+const longest_wait_ms = 30_000
+const break_ms = 4000
 
 // A press comes with the performance as it left it, so that a replay can show that too.
 pub type Act =
@@ -53,7 +54,9 @@ pub fn Recording.lift_left_hand(edit self, now_ms: Int) {
 }
 
 fn Recording.wait_until(self, now_ms: Int) -> Int {
-  if @cues.is_empty() { 0 } else { now_ms.saturating_sub(@last_ms).clamp(0, longest_wait_ms) }
+  if @cues.is_empty() { return 0 }
+  wait_ms = max(now_ms.saturating_sub(@last_ms), 0)
+  if wait_ms > longest_wait_ms { break_ms } else { wait_ms }
 }
 
 fn Recording.push(edit self, cue: Cue) {
