@@ -1,7 +1,7 @@
 // Uses every control between presses, and checks the rules by ear.
 import test_tabs { BrowserTab, css, open_tab, wait }
 import ./gestures { Pad }
-import ./helpers { Listener, play }
+import ./helpers { Listener, notes_in, play, saved_midi }
 import ./left_hand { Style }
 import ./performance { Pace }
 import ./progressions { Progression }
@@ -23,6 +23,7 @@ type Aside =
   | play_back
   | undo_start_over
   | watch_demo_and_undo
+  | reload
 
 fn take_aside(tab: BrowserTab, aside: Aside) {
   match aside {
@@ -49,6 +50,13 @@ fn take_aside(tab: BrowserTab, aside: Aside) {
       tab.click("Show me")
       wait(400ms)
       tab.click("Undo")
+    }
+    :reload => {
+      wait(1s)
+      tab.reload()
+
+      // The page that was left makes no more sound.
+      for note in 21..=108 { Speaker.damp(:left, note, 0s) }
     }
   }
 }
@@ -121,6 +129,7 @@ test "nothing between two presses makes the line forget its last note" {
       :play_back,
       :undo_start_over,
       :watch_demo_and_undo,
+      :reload,
     ),
   )
   expect_rules(before, press_and_listen(tab, 6))
@@ -162,6 +171,35 @@ test "a replay has the bass that was heard, whatever was done between the presse
   // No aside takes longer than a rest.
   wait(5s * turns.sum(turn => turn.0.size))
   expect Speaker.bass_before[already..] == played
+}
+
+type Visits = List<(Asides, Pad)> where it.size <= 3
+
+// All that's shown after each time away, and then the notes in the file. A break doesn't end the
+// bass as a reload does, so only its starts are given.
+fn outcome_of(visits: Visits, is_reloading: Bool) -> List<Text> {
+  tab = open_tab("/", browser: "{is_reloading}")
+  tab.set_frame_rate(1)
+  var outcome = List<Text>()
+  play(tab, "4")
+  for (asides, pad) in visits {
+    for aside in asides { take_aside(tab, aside) }
+
+    if is_reloading { take_aside(tab, :reload) } else { wait(31s) }
+    outcome += [tab.screen()] + choices_shown(tab) + ["{tab.count(css(".pips .used"))}"]
+    play(tab, "{pad + 1}")
+  }
+
+  file = saved_midi(tab)
+  tab.close()
+  outcome
+    + notes_in(file, :right).map(note => "{note.0} {note.1} {note.2}")
+    + notes_in(file, :left).map(note => "{note.0} {note.1}")
+}
+
+test "whatever came before it, a reload comes to the same as a break" (visits: Visits) {
+  set_time_limit(5m)
+  expect outcome_of(visits, true) == outcome_of(visits, false)
 }
 
 // What's chosen, and the chord that's sounding or is about to.
@@ -212,6 +250,7 @@ test "no control, and no wait, starts a note at any pace" {
     :choose(:canon),
     :set_pace(:every_four),
     :undo_start_over,
+    :reload,
   ]
   for aside in asides {
     take_aside(tab, aside)
