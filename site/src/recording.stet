@@ -13,50 +13,87 @@ pub type Act =
   | lift(Finger)
   | lift_left_hand
 
-// `wait_ms` is the time since the cue before.
-pub data Cue { wait_ms: Int, act: Act } where 0 <= wait_ms <= longest_wait_ms
+pub type Wait = Int where 0 <= it <= longest_wait_ms
 
+// `wait_ms` is the time since the cue before.
+pub data Cue { wait_ms: Wait, act: Act }
+
+// `last_ms` is when the last act came, if that was in this visit. The `endings` get their cues
+// along with the next act, as parts of its wait, so they never make a recording any longer. Until
+// then they're in order, and each is timed from the last act.
 pub type Recording {
   pub readonly cues: List<Cue> = [],
   pub readonly line: Trail = Trail(),
-  last_ms: Int = 0,
-  left_lifted_ms: Int? = none,
+  last_ms: Int? = none,
+  endings: List<Cue> = [],
 }
 
 pub fn Recording.new() -> Recording { Recording {} }
 
+// Takes up an earlier visit's recording. Whatever was still held ends halfway through the break.
+pub fn Recording.resumed(take cues: List<Cue>, left_lifted_ms: Wait?) -> Recording {
+  claim result.last_ms is none
+
+  var recorded = Recording(), held = Set<Finger>()
+  if cues.is_empty() { return recorded }
+  for cue in take cues {
+    match cue.act {
+      :press(finger, _, _) => _ = held.add(finger)
+      :lift(finger) => _ = held.swap_remove(finger)
+      :lift_left_hand => {}
+    }
+
+    recorded.push(cue)
+  }
+
+  for finger in held {
+    recorded.endings.push(Cue { wait_ms: break_ms / 2, act: :lift(finger) })
+  }
+
+  recorded.endings.push(Cue { wait_ms: left_lifted_ms else (break_ms / 2), act: :lift_left_hand })
+  recorded.endings.sort_by(ending => ending.wait_ms)
+  recorded
+}
+
 spec fn length_ms(cues: [Cue]) -> Int { cues.sum(cue => cue.wait_ms) }
 
 pub fn Recording.add(edit self, now_ms: Int, act: Act) {
-  // A wait of up to 30 seconds is kept whole, and a longer one counts as four.
-  spec waited_ms = now_ms - old @last_ms
-  claim if not (old @cues).is_empty() and waited_ms >= 0 {
-    length_ms(@cues) - length_ms(old @cues) == if waited_ms <= 30_000 { waited_ms } else { 4000 }
+  // A wait of up to 30 seconds is kept whole. A longer one, or one across a reload, counts as four.
+  claim if not (old @cues).is_empty() {
+    length_ms(@cues) - length_ms(old @cues) == match old @last_ms {
+      some(last_ms) if now_ms - last_ms <= 30_000 => max(now_ms - last_ms, 0)
+      else => 4000
+    }
   }
 
   claim @last_ms == now_ms
 
-  var wait_ms = @wait_until(now_ms)
-  if @left_lifted_ms.take() is some(lifted_ms) {
-    part_ms = min(@wait_until(lifted_ms), wait_ms)
-    @push(Cue { wait_ms: part_ms, act: :lift_left_hand })
-    wait_ms -= part_ms
+  wait_ms = @wait_until(now_ms)
+  var spent_ms: Wait = 0
+  for ending in replace(edit @endings, []) {
+    at_ms = ending.wait_ms.clamp(spent_ms, wait_ms)
+    @push(Cue { wait_ms: at_ms - spent_ms, act: ending.act })
+    spent_ms = at_ms
   }
 
-  @push(Cue { wait_ms, act })
+  @push(Cue { wait_ms: wait_ms - spent_ms, act })
   @last_ms = now_ms
 }
 
-// This gets its cue along with the next act, as a part of that one's wait. So it never makes a
-// recording any longer.
 pub fn Recording.lift_left_hand(edit self, now_ms: Int) {
-  if not @cues.is_empty() and @left_lifted_ms is none { @left_lifted_ms = now_ms }
+  if @cues.is_empty() or @left_lifted_ms() is not none { return }
+  @endings.push(Cue { wait_ms: @wait_until(now_ms), act: :lift_left_hand })
 }
 
-fn Recording.wait_until(self, now_ms: Int) -> Int {
+// How long after the last act the left hand was lifted, if it has been.
+pub fn Recording.left_lifted_ms(self) -> Wait? {
+  @endings.first_where(ending => ending.act is :lift_left_hand)?.wait_ms
+}
+
+fn Recording.wait_until(self, now_ms: Int) -> Wait {
   if @cues.is_empty() { return 0 }
-  wait_ms = max(now_ms.saturating_sub(@last_ms), 0)
-  if wait_ms > longest_wait_ms { break_ms } else { wait_ms }
+  last_ms = @last_ms else return break_ms
+  Wait.of(max(now_ms.saturating_sub(last_ms), 0)) else break_ms
 }
 
 fn Recording.push(edit self, cue: Cue) {
@@ -81,4 +118,23 @@ test "lifting the left hand splits a wait, and adds nothing to either end of a r
   }
 
   expect recorded.cues.map(cue => cue.wait_ms) == [0, 300, 700, 300, 3700]
+}
+
+test "a resumed recording goes on after a break, in which whatever was held ends" {
+  var performance = Performance(), left = Recording()
+  for finger in [1, 2] {
+    stroke = performance.press(finger)
+    left.add(finger * 100, :press(:pointer(finger), stroke, copy performance))
+  }
+
+  left.add(250, :lift(:pointer(2)))
+  left.lift_left_hand(550)
+  var resumed = Recording.resumed(left.cues, left.left_lifted_ms())
+  expect resumed.cues == left.cues and resumed.line == left.line
+  resumed.add(7, :lift(:pointer(3)))
+  expect resumed.cues[3..] == [
+    Cue { wait_ms: 300, act: :lift_left_hand },
+    Cue { wait_ms: 1700, act: :lift(:pointer(1)) },
+    Cue { wait_ms: 2000, act: :lift(:pointer(3)) },
+  ]
 }
