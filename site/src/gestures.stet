@@ -1,4 +1,5 @@
 // What the player's hand did, and how far along the piano that asks the line to move.
+import json { Json }
 import ./notes { Note, highest, lowest }
 
 // The eight small keys are called pads in the code, to tell them from the piano's keys.
@@ -7,6 +8,7 @@ pub type Pad = Int where 0 <= it < pad_count
 
 // Whatever is holding a pad down. Several can hold the same one.
 pub type Finger = keyboard(code: Text) | pointer(id: Int)
+pub Finger is Json { tag = :untagged }
 
 // A move of this many pads or more is a large leap.
 const large_leap = 3

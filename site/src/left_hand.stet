@@ -1,4 +1,5 @@
 // The accompaniment. It only ever plays along with a press, so the timing stays the player's.
+import json { Json }
 import ./chords { Chord, fifth }
 import ./notes { Note, octave }
 
@@ -10,6 +11,8 @@ pub table Style | label: Str {
   blocks        | "Block chords"
   off           | "Off"
 }
+
+pub Style is Json
 
 // What goes with a press, if `beat` presses have already been made in this chord.
 pub fn Style.notes(self, chord: Chord, beat: Int) -> List<Note> {

@@ -1,5 +1,6 @@
 // Where a player is in a progression, and what they last played. There's no clock here, since
 // chords only change when the player does something.
+import json { Json }
 import ./chords { Chord }
 import ./gestures { Pad }
 import ./left_hand { Style }
@@ -16,6 +17,18 @@ pub table Pace  | label: Str | notes: Int? {
   on_pause      | "A pause"  | none
   by_hand       | "I say so" | none
 }
+
+pub Pace is Json
+
+// What's been chosen, and how far it has got.
+pub data Place { progression: Progression, pace: Pace, style: Style, position: Int, count: Size }
+  where 0 <= position < progression.chords().size
+
+pub Place is Json
+
+pub fn Place.chord(self) -> Chord { @progression.chords()[@position] }
+
+pub fn Place.one_note_on(self) -> Place { Place { ..self, count: @count.plus_capped(1) } }
 
 // All that one press plays.
 pub data Stroke { pick: Pick, left_notes: List<Note>, starts_chord: Bool }
@@ -35,6 +48,18 @@ pub type Performance {
   claim every method except [press, start_over] { @last == old @last }
 
 pub fn Performance.new() -> Performance { Performance {} }
+
+pub fn Performance.at(place: Place, take last: Pick?) -> Performance {
+  Place { progression, pace, style, position, count } = place
+  Performance { progression, pace, style, position, count, last }
+}
+
+pub fn Performance.place(self) -> Place {
+  // With the last note, that's all there is to keep, since time away is a pause in any case.
+  claim Performance { ..Performance.at(result, @last), has_paused: @has_paused } == self
+
+  Place { progression: @progression, pace: @pace, style: @style, position: @position, count: @count }
+}
 
 fn Performance.chord_at(self, position: Int) -> Chord {
   require 0 <= position < @progression.chords().size

@@ -1,4 +1,5 @@
 // The chord progressions that a player can choose from.
+import json { Json }
 import ./chords { Chord, Mode, Quality }
 import ./notes { Pitch }
 
@@ -10,6 +11,8 @@ pub table Progression | title: Str {
   daydream            | "Daydream"
   late_night          | "Late night"
 }
+
+pub Progression is Json
 
 pub fn Progression.chords(self) -> List<Chord> {
   claim result.size >= 1
