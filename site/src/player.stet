@@ -1,6 +1,7 @@
 // What the player does, and the performance that comes of it.
 import ./demo
 import ./gestures { Finger, Pad }
+import ./keeper
 import ./left_hand { Style }
 import ./performance { Pace, Performance }
 import ./progressions { Progression }
@@ -21,6 +22,19 @@ pub live can_undo = @cleared is not none
 
 // The next press follows the last note that the player played, whatever has happened since.
 tested claim @progress.last == @recorded.line.beads.first()?.stroke.pick
+
+task reopen {
+  left = keeper.open() else return
+  @progress = left.0
+  @recorded = left.1
+}
+
+// This follows the vars, so no way of changing them is left out, and it runs after a note has sounded.
+task keep {
+  restart on @progress, @recorded.cues.size, @recorded.left_lifted_ms()
+
+  keeper.save(@progress, @recorded)
+}
 
 fn now_ms() -> Int { (Clock.monotonic() - @opened).ms() }
 
@@ -121,6 +135,7 @@ pub fn start_over() {
   @cleared = (@progress, @recorded)
   @progress.start_over()
   @recorded = Recording()
+  keeper.change_line()
 }
 
 pub fn undo_start_over() {
@@ -129,4 +144,5 @@ pub fn undo_start_over() {
   before.0.catch_up(@progress)
   @progress = before.0
   @recorded = before.1
+  keeper.change_line()
 }

@@ -219,7 +219,7 @@ test "a choice or a pause comes to the same, whether it's before Undo or after i
   )
   var outcomes = List<List<Text>>()
   for is_before in [true, false] {
-    tab = open_tab("/")
+    tab = open_tab("/", browser: "{is_before}")
     tab.click("A pause")
     tab.click("G")
     play(tab, "12345")

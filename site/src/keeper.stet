@@ -1,0 +1,68 @@
+// Keeps the line in the browser. It's only read back as the page opens, so no other tab can change
+// this one. That's why it isn't in a `storage.slot`.
+must not panic
+
+import page
+import ./kept { Earlier }
+import ./performance { Performance, Place }
+import ./picker { Pick }
+import ./recording { Recording, Wait }
+
+const earlier_key = "eight-keys.earlier"
+const latest_key = "eight-keys.latest"
+
+// The two texts of this tab's line. The browser may have another tab's by now.
+var earlier = Earlier()
+var latest: Text? = none
+
+// What was last read or saved. Every press and choice changes `place` or `last`. The other two can
+// change as a note ends, which the player may not have asked for.
+data Mark { place: Place, last: Pick?, cue_count: Size, left_lifted_ms: Wait? }
+
+var saved = mark_of(Performance(), Recording())
+
+fn mark_of(progress: Performance, recorded: Recording) -> Mark {
+  Mark {
+    place: progress.place(),
+    last: progress.last,
+    cue_count: recorded.cues.size,
+    left_lifted_ms: recorded.left_lifted_ms(),
+  }
+}
+
+pub fn open() -> (Performance, Recording)? {
+  claim Storage.set never called
+
+  @latest = Storage.get(:local, latest_key)
+  opened = try kept.read(try Storage.get(:local, earlier_key), @latest)
+  @earlier = opened.earlier
+  @saved = mark_of(opened.progress, opened.recorded)
+  (opened.progress, opened.recorded)
+}
+
+// The line that's saved next won't be a longer version of the last.
+pub fn change_line() { @earlier = Earlier() }
+
+pub fn save(progress: Performance, recorded: Recording) {
+  mark = mark_of(progress, recorded)
+  if mark == @saved { return }
+  is_players_change = (mark.place, mark.last) != (@saved.place, @saved.last)
+  @saved = mark
+  has_earlier = Storage.get(:local, earlier_key) == @earlier.text
+  if not is_players_change and not (has_earlier and Storage.get(:local, latest_key) == @latest) {
+    return
+  }
+
+  _ = if has_earlier and not @earlier.is_behind(recorded) {
+    set_latest(@earlier.latest(progress, recorded))
+  } else {
+    @earlier.catch_up(page.uuid(), progress, recorded)
+    Storage.set(:local, earlier_key, @earlier.text) and set_latest(none)
+  }
+}
+
+fn set_latest(take text: Text?) -> Bool {
+  if not Storage.set(:local, latest_key, text) { return false }
+  @latest = text
+  true
+}
