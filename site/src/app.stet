@@ -8,6 +8,7 @@ import ./demo
 import ./gestures { pad_count }
 import ./keyboard
 import ./notes
+import ./notice { Notice }
 import ./pads { Pads }
 import ./performance { Performance }
 import ./piano { Piano }
@@ -75,6 +76,7 @@ view Page() {
     if @line.beads.is_empty() { <Invitation/> } else { <Roll line={@line}/> }
     <Piano chord={@shown.chord()} last={@shown.last} down={@down} left_notes={stage.left_notes}/>
     <Threads previews={@previews} last={@shown.last}/>
+    <Notice/>
     <Pads previews={@previews} down={@down}/>
     <Why last={@shown.last}/>
     <PaceChoices chosen={player.progress.pace}/>

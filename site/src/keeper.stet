@@ -11,6 +11,10 @@ import ./recording { Recording, Wait }
 const earlier_key = "eight-keys.earlier"
 const latest_key = "eight-keys.latest"
 
+// It lasts until a save succeeds.
+pub type Trouble = refused | unreadable
+pub var trouble: Trouble? = none
+
 // The two texts of this tab's line. The browser may have another tab's by now.
 var earlier = Earlier()
 var latest: Text? = none
@@ -33,8 +37,14 @@ fn mark_of(progress: Performance, recorded: Recording) -> Mark {
 pub fn open() -> (Performance, Recording)? {
   claim Storage.set never called
 
+  earlier_text = Storage.get(:local, earlier_key)
   @latest = Storage.get(:local, latest_key)
-  opened = try kept.read(try Storage.get(:local, earlier_key), @latest)
+  if earlier_text is none and @latest is none { return none }
+  opened = kept.read(earlier_text else "", @latest) else {
+    @trouble = :unreadable
+    return none
+  }
+
   @earlier = opened.earlier
   @saved = mark_of(opened.progress, opened.recorded)
   (opened.progress, opened.recorded)
@@ -53,12 +63,14 @@ pub fn save(progress: Performance, recorded: Recording) {
     return
   }
 
-  _ = if has_earlier and not @earlier.is_behind(recorded) {
+  is_kept = if has_earlier and not @earlier.is_behind(recorded) {
     set_latest(@earlier.latest(progress, recorded))
   } else {
     @earlier.catch_up(page.uuid(), progress, recorded)
     Storage.set(:local, earlier_key, @earlier.text) and set_latest(none)
   }
+
+  @trouble = if is_kept { none } else { :refused }
 }
 
 fn set_latest(take text: Text?) -> Bool {
