@@ -6,6 +6,8 @@ import widgets/toasts
 import ./choices { ChordBar, LeftHandChoices, PaceChoices }
 import ./demo
 import ./gestures { pad_count }
+import ./keeper
+import ./kept
 import ./keyboard
 import ./notes
 import ./notice { Notice }
@@ -26,6 +28,12 @@ with Speaker = WebAudio {}
 // Only Start over has a performance forget its last note. The demo does that to a copy.
 claim never uses Performance.start_over except [player.start_over, demo.cues]
 claim never uses player.start_over except [Toolbar]
+
+// A kept line is only taken up as the page opens, so no other tab can change this one.
+claim never uses Storage except [keeper.open, keeper.save]
+claim never uses Performance.at except [kept.read]
+claim never uses kept.read except [keeper.open]
+claim never uses keeper.open except [player.reopen]
 
 // Timing stays in the player's hands. A note starts only on a press or in a replay, a press comes
 // only from the keyboard or the pads, and a replay only from its two buttons. Stopping a replay

@@ -140,3 +140,103 @@ test "on any screen, neither message covers or moves the keys" {
     expect box.x >= 0.0 and box.x + box.width <= F64(width) and box.y + box.height <= F64(height)
   }
 }
+
+test "a new tab gets the line of the tab that was last played in" {
+  first = open_tab("/")
+  play(first, "12")
+  second = open_tab("/")
+  expect beads(second) == 2
+  play(second, "3")
+  expect beads(first) == 2
+  play(first, "11")
+  wait(2s)
+  second.close()
+  expect tune(open_tab("/")) == "C4 D4 C4 C4"
+}
+
+test "a note that ends in one tab doesn't replace what's been played in another since" {
+  first = open_tab("/")
+  first.key_down("1")
+  second = open_tab("/")
+  play(second, "23")
+  wait(1s)
+  if each(false, true) { first.hide() } else { first.click("Play it back") }
+  wait(2s)
+  first.close()
+  expect tune(open_tab("/")) == "C4 D4 E4"
+}
+
+test "a bass that was ended before a reload still ends then" {
+  tab = open_tab("/")
+  play(tab, "1")
+  wait(300ms)
+  tab.click(each("Off", "Rolling", "Play it back"))
+  reload(tab)
+  play(tab, "1")
+  expect notes_in(saved_midi(tab), :left) == [("C2", 0, 300), ("C3", 0, 300)]
+}
+
+test "two tabs' lines aren't mixed when they grow past a part, or start over" {
+  set_time_limit(120s)
+  first = open_tab("/")
+  play(first, "1234")
+  second = open_tab("/")
+  play(first, "1357".repeat(30))
+  expect state_of(open_tab("/")) == state_of(first)
+  play(second, "86")
+  expect state_of(open_tab("/")) == state_of(second)
+  first.click("Start over")
+  second.click("Canon")
+  first.click("Undo")
+  play(first, "2")
+  expect state_of(open_tab("/")) == state_of(first)
+}
+
+type Deed = play | hold | space | start_over | undo | replay | leave | reload
+type Deeds = List<(Bool, Deed)> where it.size <= 6
+
+// The line and the choices, as they show when nothing is being replayed.
+fn state_of(tab: BrowserTab) -> (List<Text>, Int, List<u8>) {
+  if tab.is_visible("Stop") { tab.click("Stop") }
+  file = if tab.is_disabled("Save MIDI") { [] } else { saved_midi(tab) }
+  (chosen(tab) + [chord(tab)], tab.count(css(".pips .used")), file)
+}
+
+// Gives whether the player changed something.
+fn carry_out(tab: BrowserTab, deed: Deed, key: Str) -> Bool {
+  match deed {
+    :play => play(tab, key)
+    :hold => tab.key_down(key)
+    :space => tab.press("space")
+    :start_over if tab.is_enabled("Start over") => tab.click("Start over")
+    :undo if tab.is_visible("Undo") => tab.click("Undo")
+    :start_over | :undo => return false
+    :replay => tab.click(if beads(tab) == 0 { "Show me" } else { "Play it back" })
+    :leave => {
+      tab.hide()
+      tab.show()
+    }
+    :reload => tab.reload()
+  }
+
+  deed is not (:replay | :leave | :reload)
+}
+
+test "whatever two tabs do, each keeps its own line, and a new one gets the last changed" (
+  deeds: Deeds,
+) {
+  set_time_limit(5m)
+  tabs = [open_tab("/"), open_tab("/")]
+  var left = state_of(tabs[0])
+  for i, (is_first, deed) in deeds {
+    (tab, other) = if is_first { (tabs[0], tabs[1]) } else { (tabs[1], tabs[0]) }
+    others = state_of(other)
+    has_changed = carry_out(tab, deed, "{i + 1}")
+    now = state_of(tab)
+    if has_changed { left = now }
+    if deed == :reload { expect now == left }
+    expect state_of(other) == others
+  }
+
+  expect state_of(open_tab("/")) == left
+}
