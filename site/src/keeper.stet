@@ -50,20 +50,18 @@ pub fn open() -> (Performance, Recording)? {
   (opened.progress, opened.recorded)
 }
 
-// The line that's saved next won't be a longer version of the last.
-pub fn change_line() { @earlier = Earlier() }
-
+// It has to be called after every change, since it only knows a new line by its starting out empty.
 pub fn save(progress: Performance, recorded: Recording) {
   mark = mark_of(progress, recorded)
   if mark == @saved { return }
   is_players_change = (mark.place, mark.last) != (@saved.place, @saved.last)
   @saved = mark
-  has_earlier = Storage.get(:local, earlier_key) == @earlier.text
+  has_earlier = Storage.get(:local, earlier_key) is some(stored) and @earlier.is_same_as(stored)
   if not is_players_change and not (has_earlier and Storage.get(:local, latest_key) == @latest) {
     return
   }
 
-  is_kept = if has_earlier and not @earlier.is_behind(recorded) {
+  is_kept = if has_earlier and @earlier.is_close_behind(recorded) {
     set_latest(@earlier.latest(progress, recorded))
   } else {
     @earlier.catch_up(page.uuid(), progress, recorded)

@@ -35,7 +35,7 @@ Entry is Json {
 
 // `place` and `left_lifted_ms` are how things stood after the last entry. The latest part only
 // counts if it has the stamp of the one before it, so two tabs' parts are never joined.
-data Part { stamp: Text, entries: List<Entry>, place: Place, left_lifted_ms: Wait? }
+data Part { entries: List<Entry>, place: Place, left_lifted_ms: Wait?, stamp: Text }
 Part is Json { is_saved = true }
 
 // The earlier parts, which hold a line's first `cue_count` cues.
@@ -43,23 +43,32 @@ pub type Earlier { pub readonly text: Text = "", stamp: Text = "", cue_count: Si
 
 pub fn Earlier.new() -> Earlier { Earlier {} }
 
-// Whether the rest of the line is too long for a latest part, or has nothing to follow.
-pub fn Earlier.is_behind(self, recorded: Recording) -> Bool {
-  @text.is_empty() or recorded.cues.size - @cue_count > most_cues_in_latest
+// The stamp at the end is enough to tell, and comparing all of a long line would slow each press.
+pub fn Earlier.is_same_as(self, stored: Str) -> Bool {
+  stored.ends_with("{json.encode(@stamp)}}\n")
+}
+
+// Whether a latest part is enough to bring these up to date.
+pub fn Earlier.is_close_behind(self, recorded: Recording) -> Bool {
+  not @text.is_empty() and 0 <= recorded.cues.size - @cue_count <= most_cues_in_latest
 }
 
 // The part that has the rest of the line.
 pub fn Earlier.latest(self, progress: Performance, recorded: Recording) -> Text {
+  require @cue_count <= recorded.cues.size
+
   json.encode(Part {
-    stamp: @stamp,
     entries: entries_of(recorded.cues[@cue_count..]),
     place: progress.place(),
     left_lifted_ms: recorded.left_lifted_ms(),
+    stamp: @stamp,
   })
 }
 
 // Takes in the rest of the line. No tab may have used the stamp before.
 pub fn Earlier.catch_up(edit self, stamp: Str, progress: Performance, recorded: Recording) {
+  has_started_over = recorded.cues.size < @cue_count
+  if has_started_over { self = Earlier() }
   @stamp = stamp
   @text += "{@latest(progress, recorded)}\n"
   @cue_count = recorded.cues.size
@@ -93,7 +102,7 @@ pub fn read(earlier_text: Str, latest_text: Str?) -> Opened? {
   earlier = Earlier {
     text: earlier_text,
     stamp: try parts.last()?.stamp,
-    cue_count: parts.sum(part => part.entries.size),
+    cue_count: try Size.of(parts.sum(part => part.entries.size)),
   }
 
   if latest_text is some(text) {

@@ -38,6 +38,9 @@ test "any line reads back as it was, wherever its parts divide" (steps: List<(u1
   progress.pause()
   resumed = Recording.resumed(recorded.cues, recorded.left_lifted_ms())
   expect opened == Opened { earlier, progress, recorded: resumed }
+  before = copy earlier
+  earlier.catch_up("last", progress, recorded)
+  expect earlier.is_same_as(earlier.text) and not earlier.is_same_as(before.text)
 }
 
 // Players' browsers hold texts like these, so every later version has to read them.

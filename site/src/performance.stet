@@ -58,7 +58,13 @@ pub fn Performance.place(self) -> Place {
   // With the last note, that's all there is to keep, since time away is a pause in any case.
   claim Performance { ..Performance.at(result, @last), has_paused: @has_paused } == self
 
-  Place { progression: @progression, pace: @pace, style: @style, position: @position, count: @count }
+  Place {
+    progression: @progression,
+    pace: @pace,
+    style: @style,
+    position: @position,
+    count: @count,
+  }
 }
 
 fn Performance.chord_at(self, position: Int) -> Chord {

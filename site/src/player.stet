@@ -29,7 +29,8 @@ task reopen {
   @recorded = left.1
 }
 
-// This follows the vars, so no way of changing them is left out, and it runs after a note has sounded.
+// This follows the vars, so no way of changing them is left out, and it runs after a note has
+// sounded.
 task keep {
   restart on @progress, @recorded.cues.size, @recorded.left_lifted_ms()
 
@@ -135,7 +136,6 @@ pub fn start_over() {
   @cleared = (@progress, @recorded)
   @progress.start_over()
   @recorded = Recording()
-  keeper.change_line()
 }
 
 pub fn undo_start_over() {
@@ -144,5 +144,4 @@ pub fn undo_start_over() {
   before.0.catch_up(@progress)
   @progress = before.0
   @recorded = before.1
-  keeper.change_line()
 }
