@@ -4,75 +4,13 @@
 The page tests put a fake in the speaker's place, so this is the only check of the real one.
 listen.js plays and measures, and this file serves it with the page and judges what it heard.
 """
-import http.server
-import json
 import math
-import os
-import pathlib
-import queue
-import shutil
-import signal
-import subprocess
 import sys
-import tempfile
-import threading
 
-SITE = pathlib.Path(os.environ["SITE"])
-LISTENER = pathlib.Path(__file__).with_name("listen.js")
+sys.dont_write_bytecode = True
+import chromium
+
 PITCHES = ["C", "C♯", "D", "D♯", "E", "F", "F♯", "G", "G♯", "A", "A♯", "B"]
-
-reports = queue.Queue()
-
-
-class Handler(http.server.SimpleHTTPRequestHandler):
-    def __init__(self, *args):
-        super().__init__(*args, directory=SITE)
-
-    def do_GET(self):
-        if self.path == "/":
-            page = (SITE / "index.html").read_bytes()
-            ahead = b'<script src="/listen.js"></script><script'
-            self.reply("text/html", page.replace(b"<script", ahead, 1))
-        elif self.path == "/listen.js":
-            self.reply("text/javascript", LISTENER.read_bytes())
-        else:
-            super().do_GET()
-
-    def do_POST(self):
-        report = json.loads(self.rfile.read(int(self.headers["Content-Length"])))
-        self.reply("text/plain", b"")
-        reports.put(report)
-
-    def reply(self, content_type, body):
-        self.send_response(200)
-        self.send_header("Content-Type", f"{content_type}; charset=utf-8")
-        self.end_headers()
-        self.wfile.write(body)
-
-    def log_message(self, *args):
-        pass
-
-
-def listen():
-    chromium = os.environ.get("CHROME_PATH") or os.environ.get("CHROME") or shutil.which("chromium")
-    if not chromium:
-        sys.exit("Chromium wasn't found. Put it on PATH, or name it in CHROME_PATH.")
-    server = http.server.ThreadingHTTPServer(("127.0.0.1", 0), Handler)
-    threading.Thread(target=server.serve_forever, daemon=True).start()
-    with tempfile.TemporaryDirectory(ignore_cleanup_errors=True) as profile:
-        command = [chromium, "--headless", f"--user-data-dir={profile}"]
-        command.append("--disable-background-networking")
-        if os.geteuid() == 0:
-            command.append("--no-sandbox")  # Chromium won't start as root without this.
-        command.append(f"http://127.0.0.1:{server.server_port}/")
-        browser = subprocess.Popen(command, stderr=subprocess.DEVNULL, start_new_session=True)
-        try:
-            return reports.get(timeout=240)
-        except queue.Empty:
-            sys.exit("The page never reported what it played.")
-        finally:
-            os.killpg(browser.pid, signal.SIGKILL)
-            browser.wait()
 
 
 def midi_number(name):
@@ -115,7 +53,4 @@ def problems(report):
             yield "Keys {digits}, played while sound was {during}, were {error:.0%} off.".format(**early)
 
 
-report = listen()
-if "error" in report:
-    sys.exit(report["error"])
-sys.exit("\n".join(problems(report)) or 0)
+sys.exit("\n".join(problems(chromium.report_of("listen.js"))) or 0)

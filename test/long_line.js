@@ -1,0 +1,70 @@
+// long_line.py puts this ahead of the page's own script. It plays a long line, reloads, and plays on.
+const noteCount = 10000;
+
+// Nothing here listens, and a browser would hold back the sound of every note.
+delete window.AudioContext;
+
+let written = 0;
+const setItem = Storage.prototype.setItem;
+Storage.prototype.setItem = function (key, value) {
+  written += value.length;
+  setItem.call(this, key, value);
+};
+
+let download;
+URL.createObjectURL = file => (download = file, "#");
+HTMLAnchorElement.prototype.click = () => {};
+
+const settle = () => new Promise(done => setTimeout(done));
+
+async function click(label) {
+  [...document.querySelectorAll("button")].find(it => it.textContent.trim() === label).click();
+  await settle();
+}
+
+// Taps keys in no pattern. It gives the middle one's time, and the most that nearly any of them wrote.
+async function play(count) {
+  const times = [], sizes = [];
+  for (let i = 0; i < count; i++) {
+    const code = `Digit${1 + (i * i + (i >> 3)) % 8}`;
+    const start = performance.now();
+    written = 0;
+    for (const type of ["keydown", "keyup"]) {
+      document.getElementById("instrument").dispatchEvent(new KeyboardEvent(type, { code, bubbles: true }));
+      await Promise.resolve();
+    }
+    times.push(performance.now() - start);
+    sizes.push(written);
+
+    // Drawing a frame for every note would take minutes.
+    if (i % 100 === 0) await settle();
+  }
+  const ranked = (list, share) => list.sort((a, b) => a - b)[Math.floor(count * share)];
+  return { ms: ranked(times, 0.5), slowest_ms: Math.max(...times), written: ranked(sizes, 0.97) };
+}
+
+async function savedFile() {
+  await click("Save MIDI");
+  return [...new Uint8Array(await download.arrayBuffer())];
+}
+
+async function measure() {
+  while (!document.getElementById("instrument")) await settle();
+  const opened_ms = performance.now();
+  if (!window.name) {
+    await click("4 notes");
+    await click("Block chords");
+    const short = await play(500);
+    await play(noteCount - 500);
+    window.name = JSON.stringify({ short, before: await savedFile() });
+    location.reload();
+    return;
+  }
+
+  const found = { ...JSON.parse(window.name), opened_ms, after: await savedFile(), long: await play(500) };
+  report({ ...found, kept: Object.values(localStorage).join("").length });
+}
+
+const report = found => fetch("/report", { method: "POST", body: JSON.stringify(found) });
+
+addEventListener("load", () => measure().catch(error => report({ error: error.stack })));

@@ -1,0 +1,34 @@
+#!/usr/bin/env python3
+"""Plays 10,000 notes on the built page in Chromium, and reloads it.
+
+Times depend on the machine, so they're only printed. What's judged is how much a press writes.
+"""
+import sys
+
+sys.dont_write_bytecode = True
+import chromium
+
+
+def notes_in(file):
+    """Counts the starts of the tune's notes. Each event is a wait, and then three bytes."""
+    at, count = 22, 0
+    while at < len(file):
+        while file[at] >= 0x80:
+            at += 1
+        count += file[at + 1] == 0x90
+        at += 4
+    return count
+
+
+def problems(report):
+    if notes_in(report["after"]) != 10_000:
+        yield f"Of 10,000 notes, {notes_in(report['after'])} came back."
+    if report["after"] != report["before"]:
+        yield "Save MIDI gave another file after the reload."
+    if report["long"]["written"] > 1.5 * report["short"]["written"]:
+        yield "A press writes more on a long line than on a short one."
+
+
+report = chromium.report_of("long_line.js")
+print({name: report[name] for name in ["short", "long", "opened_ms", "kept"]})
+sys.exit("\n".join(problems(report)) or 0)
