@@ -52,8 +52,12 @@ async function measure() {
   while (!document.getElementById("instrument")) await settle();
   const opened_ms = performance.now();
   if (!window.name) {
+    await play(1);
     await click("4 notes");
     await click("Block chords");
+
+    // With no wait here, the page's tasks never see an empty line between the two.
+    click("Start over");
     const short = await play(500);
     await play(noteCount - 500);
     window.name = JSON.stringify({ short, before: await savedFile() });

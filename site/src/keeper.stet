@@ -50,7 +50,7 @@ pub fn open() -> (Performance, Recording)? {
   (opened.progress, opened.recorded)
 }
 
-// It has to be called after every change, since it only knows a new line by its starting out empty.
+// It only knows a new line from the last by being given it while it's still empty.
 pub fn save(progress: Performance, recorded: Recording) {
   mark = mark_of(progress, recorded)
   if mark == @saved { return }

@@ -136,6 +136,9 @@ pub fn start_over() {
   @cleared = (@progress, @recorded)
   @progress.start_over()
   @recorded = Recording()
+
+  // The keeper has to see the empty line, and a task may only see the last of several changes.
+  keeper.save(@progress, @recorded)
 }
 
 pub fn undo_start_over() {
