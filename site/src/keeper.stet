@@ -2,7 +2,6 @@
 // this one. That's why it isn't in a `storage.slot`.
 must not panic
 
-import page
 import ./kept { Earlier }
 import ./performance { Performance, Place }
 import ./picker { Pick }
@@ -64,7 +63,7 @@ pub fn save(progress: Performance, recorded: Recording) {
   is_kept = if has_earlier and @earlier.is_close_behind(recorded) {
     set_latest(@earlier.latest(progress, recorded))
   } else {
-    @earlier.catch_up(page.uuid(), progress, recorded)
+    @earlier.catch_up(progress, recorded)
     Storage.set(:local, earlier_key, @earlier.text) and set_latest(none)
   }
 

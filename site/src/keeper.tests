@@ -192,6 +192,14 @@ test "two tabs' lines aren't mixed when they grow past a part, or start over" {
   expect state_of(open_tab("/")) == state_of(first)
 }
 
+test "two tabs that were both opened empty don't share their first notes" {
+  (first, second) = (open_tab("/"), open_tab("/"))
+  first.key_down("1")
+  second.key_down("2")
+  first.key_down("3")
+  expect tune(open_tab("/")) == "C4 E4"
+}
+
 type Deed = play | hold | space | start_over | undo | replay | leave | reload
 type Deeds = List<(Bool, Deed)> where it.size <= 6
 

@@ -4,6 +4,7 @@
 // line.
 must not panic
 
+import fnv
 import json { Json }
 import ./gestures { Finger, Gesture, Pad }
 import ./notes { Note }
@@ -35,18 +36,16 @@ Entry is Json {
 
 // `place` and `left_lifted_ms` are how things stood after the last entry. The latest part only
 // counts if it has the stamp of the one before it, so two tabs' parts are never joined.
-data Part { entries: List<Entry>, place: Place, left_lifted_ms: Wait?, stamp: Text }
+data Part { entries: List<Entry>, place: Place, left_lifted_ms: Wait?, stamp: u32 }
 Part is Json { is_saved = true }
 
-// The earlier parts, which hold a line's first `cue_count` cues.
-pub type Earlier { pub readonly text: Text = "", stamp: Text = "", cue_count: Size = 0 }
+// The earlier parts, which hold a line's first `cue_count` cues. The stamp is a hash of them all.
+pub type Earlier { pub readonly text: Text = "", stamp: u32 = 0, cue_count: Size = 0 }
 
 pub fn Earlier.new() -> Earlier { Earlier {} }
 
 // The stamp at the end is enough to tell, and comparing all of a long line would slow each press.
-pub fn Earlier.is_same_as(self, stored: Str) -> Bool {
-  stored.ends_with("{json.encode(@stamp)}}\n")
-}
+pub fn Earlier.is_same_as(self, stored: Str) -> Bool { stored.ends_with(":{@stamp}}\n") }
 
 // Whether a latest part is enough to bring these up to date.
 pub fn Earlier.is_close_behind(self, recorded: Recording) -> Bool {
@@ -65,11 +64,11 @@ pub fn Earlier.latest(self, progress: Performance, recorded: Recording) -> Text 
   })
 }
 
-// Takes in the rest of the line. No tab may have used the stamp before.
-pub fn Earlier.catch_up(edit self, stamp: Str, progress: Performance, recorded: Recording) {
+// Takes in the rest of the line.
+pub fn Earlier.catch_up(edit self, progress: Performance, recorded: Recording) {
   has_started_over = recorded.cues.size < @cue_count
   if has_started_over { self = Earlier() }
-  @stamp = stamp
+  @stamp = fnv.hash_32(@latest(progress, recorded))
   @text += "{@latest(progress, recorded)}\n"
   @cue_count = recorded.cues.size
 }

@@ -15,7 +15,7 @@ type Step =
 
 test "any line reads back as it was, wherever its parts divide" (steps: List<(u16, Step)>) {
   var progress = Performance(), recorded = Recording(), earlier = Earlier(), now_ms = 0
-  earlier.catch_up("first", progress, recorded)
+  earlier.catch_up(progress, recorded)
   for (wait_ms, step) in steps {
     now_ms += wait_ms
     match step {
@@ -30,7 +30,7 @@ test "any line reads back as it was, wherever its parts divide" (steps: List<(u1
       :set_style(style) => progress.set_style(style)
       :skip => progress.skip_to_next_chord()
       :pause => progress.pause()
-      :catch_up => earlier.catch_up("{now_ms}", progress, recorded)
+      :catch_up => earlier.catch_up(progress, recorded)
     }
   }
 
@@ -39,7 +39,7 @@ test "any line reads back as it was, wherever its parts divide" (steps: List<(u1
   resumed = Recording.resumed(recorded.cues, recorded.left_lifted_ms())
   expect opened == Opened { earlier, progress, recorded: resumed }
   before = copy earlier
-  earlier.catch_up("last", progress, recorded)
+  earlier.catch_up(progress, recorded)
   expect earlier.is_same_as(earlier.text) and not earlier.is_same_as(before.text)
 }
 
@@ -47,14 +47,14 @@ test "any line reads back as it was, wherever its parts divide" (steps: List<(u1
 const canon = `{"progression":"canon","pace":"every_four","style":"off","position":0,"count":1}`
 
 const first_part =
-  `{"stamp":"a","entries":[{"p":[0,"KeyA",0,62,[],[],` + canon + `]}],"place":` + canon + "}\n"
+  `{"entries":[{"p":[0,"KeyA",0,62,[],[],` + canon + `]}],"place":` + canon + `,"stamp":41}` + "\n"
 
-const second_part = `{"stamp":"a","entries":[{"l":[90,"KeyA"]},{"b":5}],"place":` + canon + "}"
+const second_part = `{"entries":[{"l":[90,"KeyA"]},{"b":5}],"place":` + canon + `,"stamp":41}`
 
 test "a latest part only follows the earlier ones that it was written for" {
   waits = read(first_part, second_part)?.recorded.cues.map(cue => cue.wait_ms)
   expect waits == [0, 90, 5] and read(first_part, none)?.progress.last?.note == 62
-  expect read(first_part, second_part.replace(`"a"`, `"b"`)) == read(first_part, none)
+  expect read(first_part, second_part.replace("41", "42")) == read(first_part, none)
 }
 
 test "nonsense in either text is refused" {
