@@ -13,13 +13,23 @@ Mash eight keys in any rising or falling shape, and hear it turned into a piano 
 - The bright thread leads to the last note, and carries the four things that were weighed: direction, leap, room and chord. Dotted threads lead to its runners-up, and faint ones to what each key would play next.
 - Your line rises above the piano. Solid beads are notes of the chord, and hollow ones lie between them.
 - **Play it back** and **Save MIDI** keep your timing, with rests and held notes of up to 30 seconds. The eight keys stay put when a replay starts or stops.
-- **The page comes back as you left it** when it's reloaded or opened again: the line, the progression, the place in it, the count of notes in that chord, the pace and the bass. It comes back silent, and time away counts as a pause. In the line, a note or bass that was still held ends halfway through the break. Show me is never kept.
+- **The page comes back as you left it** when it's reloaded or opened again: the line, the progression, the place in it, the count of notes in that chord, the pace, the bass and your song. It comes back silent, and time away counts as a pause. In the line, a note or bass that was still held ends halfway through the break. Show me is never kept.
 - **Undo** brings back the line that **Start over** cleared, and keeps any chords, pace or bass that you've chosen since. It's on offer for ten seconds, or until a press or a reload.
+
+## My song
+
+- **My song** opens a field for your own chords. **Use these chords** starts at the first of them, and your line goes on. **Cancel** or Escape throws away what you've typed. From then on, My song chooses them like any progression, and **Edit** reopens the text that you last used. Opening the field lets go of any key and stops a replay, and no key plays or changes the chord until it closes.
+- **A song has 1 to 64 chords,** parted by white space, commas, hyphens or `|`. A chord is a letter from A to G in either case, an optional #, ♯, b or ♭, and a kind, whose case matters: none, m, 7, maj7, m7, 6, add9, sus2, sus4, 7sus4, dim, aug, or m7b5 (or m7♭5). The page takes all of your chords or none. It quotes the first word that isn't a chord, or else gives the limit.
+- **A slash and a note,** as in D/F#, start the bass on that note. It plays nothing lower, and otherwise keeps to the chord. The tune ignores the slash, and so does the song's key.
+- **A song has one key:** the major scale that has the most of its chords' notes, counting each chord as often as it's typed. If scales tie, the key has only the notes that they share. Away from the piano's ends, a step lands in the chord or the key. Where a chord has a note outside the key, steps avoid that note's two neighbors, unless they're in the chord. So `G B C Cm` is in G major, and over its B the tune has D♯, but no D or E.
+- **Chords show as typed,** with a capital, ♯ and ♭. A chord's black notes are named from its root, so B♭aug has B♭ and F♯. Other black notes are flats if the chords write more of the key's notes as flats than as sharps. A white note always has its plain name.
+- **A long song scrolls sideways,** and the current chord and the next stay in view.
+- **Your song outlasts** a reload, Start over and Undo, whichever progression is chosen. A note keeps the chord that it was played over. While a replay shows an earlier version, Space or a tap plays on over that version, and My song goes back to the latest.
 
 ## The rules
 
-1. **A higher key gives a higher note, and a lower key a lower one,** unless the piano has run out. A step only runs out at the very last key. A large leap runs out when no note of the chord is left that way, and then plays the outermost one, even if that's up to three semitones back: a leap down from A0 over C plays C1. Either way, it's on one of the five keys at that end.
-2. **Repeating a key within one chord repeats its note exactly.** That means twice in a row, so keys 1, 2, 3, 1 may end on a new note. If the chord has changed, the note moves by four semitones at most. A chord goes by its name, so a repeated note stays put from Anthem's G to Canon's G, even if it's outside the new scale.
+1. **A higher key gives a higher note, and a lower key a lower one,** unless the piano has run out. A step only runs out at the very last key. A large leap runs out when no note of the chord is left that way, and then plays the outermost one, even if that's up to four semitones back, or five over dim: a leap down from A0 over C plays C1. Either way, it's on one of the five keys at that end, or six over dim.
+2. **Repeating a key within one chord repeats its note exactly.** That means twice in a row, so keys 1, 2, 3, 1 may end on a new note. If the chord has changed, the note moves by four semitones at most. (So on the piano's very last key it stays put, if a dim chord has no note that near.) A chord goes by its root and kind, so a repeated note stays put from C to C/E, from C♯ to D♭, and from Anthem's G to Canon's G, even if it's outside the new scale.
 3. **A large leap always lands on a note of the chord.** That's a move of three or more of the eight keys.
 4. **Timing stays entirely in the player's hands.** A note starts on your press, without waiting for a beat. Nothing else starts one, unless you ask for **Play it back** or **Show me**.
 5. **No key goes dead** because the page's code has panicked.
@@ -51,7 +61,7 @@ The proofs about handlers take it that vars, actions and views behave as Stet's 
 ## Limits
 
 - **A long wait is a break.** Play it back and Save MIDI keep every wait of up to 30 seconds whole, between one press or release and the next. A longer wait, or one across a reload, counts as four seconds.
-- **A browser keeps one line.** An open tab never changes because of another. A page that opens gets all that was left by the tab where you last changed something, never a mix of two, so a change in one tab replaces what another had kept. Opening or closing a tab, a replay, or the end of a note replaces nothing.
+- **A browser keeps one line.** An open tab never changes because of another. A page that opens gets all that was left by the tab where you last changed something, never a mix of two, so a change in one tab replaces what another had kept. That includes your song, even if this tab has an older one or none. Opening or closing a tab, a replay, or the end of a note replaces nothing.
 - **The browser decides how much it keeps,** which in Chromium is about 60,000 notes. If it won't keep the line, the page says so, and playing and Save MIDI still work. A reload then brings back the last that it did keep. A browser that crashes or is killed may lose its last minute or so.
 - **If what was kept can't be read,** the page opens empty and says so. Your next change replaces it.
 - **A touch screen doesn't ask for a tap first.** A browser allows no sound until the first finger lifts, so a visit's first tap sounds late, and a first slide is silent but for its last note.
