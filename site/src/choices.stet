@@ -29,7 +29,7 @@ view ChordStrip(shown: Performance) {
         aria-current={is_current}
         on.click={player.skip_to(shown.progression, position)}
       >
-        {chord.symbol()}
+        {chord.symbol}
         if is_current and shown.pace.notes is some(notes) {
           <span class="pips">
             for pip in 0..notes { <i class.used={pip < shown.count}></i> }

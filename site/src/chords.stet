@@ -1,5 +1,5 @@
 // Chords, and how well each note sits over one.
-import ./notes { Note, Pitch, Spelling, octave }
+import ./notes { Note, Pitch, Pitches, Spelling, octave }
 import ./rules
 
 // The columns are semitones above the root. Every chord has a fifth too, and one that has no
@@ -26,7 +26,21 @@ pub table Mode | degree: Int | steps: [Int] {
   aeolian      | 9           | [0, 2, 3, 5, 7, 8, 10]
 }
 
-pub data Chord { root: Pitch, quality: Quality, mode: Mode }
+// While the chord is playing, steps keep to `scale`, and the black notes in `flats` are named as
+// flats.
+pub data Chord { root: Pitch, quality: Quality, scale: Pitches, flats: Pitches, symbol: Text }
+
+pub fn in_mode(root: Pitch, quality: Quality, mode: Mode) -> Chord {
+  major_key = notes.pitch_of(Int(root) - mode.degree)
+  spelling: Spelling = if major_key is :f | :as | :ds | :gs | :cs { :flats } else { :sharps }
+  Chord {
+    root,
+    quality,
+    scale: Pitches.those(note => mode.steps.has((note - Int(root)).floor_mod(octave))),
+    flats: Pitches.those(_ => spelling == :flats),
+    symbol: "{root.spelled(spelling)}{quality.suffix}",
+  }
+}
 
 // Passing and tense notes are both in the scale. A tense one is a semitone above a note of the
 // chord, and rubs against it.
@@ -51,16 +65,11 @@ pub fn Chord.is_same_as(self, other: Chord) -> Bool {
 
 pub fn Chord.fit(self, note: Note) -> Fit {
   if @has(note) { return :in_chord }
-  if not @mode.steps.has(@interval(note)) { return :outside }
+  if not @scale.has(note) { return :outside }
   if @has(note - 1) { :tense } else { :passing }
 }
 
-fn Chord.spelling(self) -> Spelling {
-  major_key = notes.pitch_of(Int(@root) - @mode.degree)
-  if major_key is :f | :as | :ds | :gs | :cs { :flats } else { :sharps }
-}
-
-pub fn Chord.symbol(self) -> Text { "{@root.spelled(@spelling())}{@quality.suffix}" }
-
 // What a note is called while this chord is playing.
-pub fn Chord.name_of(self, note: Note) -> Text { notes.name(note, @spelling()) }
+pub fn Chord.name_of(self, note: Note) -> Text {
+  notes.name(note, if @flats.has(note) { :flats } else { :sharps })
+}

@@ -9,7 +9,7 @@ fn names(chord: Chord, fit: Fit) -> Text {
 }
 
 test "each note of an octave has its place over C major" {
-  chord = Chord { root: :c, quality: :major, mode: :ionian }
+  chord = in_mode(:c, :major, :ionian)
   expect names(chord, :in_chord) == "C4 E4 G4"
   expect names(chord, :passing) == "D4 A4 B4"
   expect names(chord, :tense) == "F4"
@@ -18,14 +18,14 @@ test "each note of an octave has its place over C major" {
 
 test "each kind of chord has the notes that a songbook gives it" {
   (chord, symbol, expected) = each(
-    (Chord { root: :e, quality: :major, mode: :spanish }, "E", "E4 G♯4 B4"),
-    (Chord { root: :gs, quality: :major, mode: :lydian }, "A♭", "C4 E♭4 A♭4"),
-    (Chord { root: :fs, quality: :minor, mode: :phrygian }, "F♯m", "C♯4 F♯4 A4"),
-    (Chord { root: :c, quality: :seventh, mode: :mixolydian }, "C7", "C4 E4 G4 B♭4"),
-    (Chord { root: :f, quality: :major_seventh, mode: :ionian }, "Fmaj7", "C4 E4 F4 A4"),
-    (Chord { root: :g, quality: :minor_seventh, mode: :dorian }, "Gm7", "D4 F4 G4 B♭4"),
+    (in_mode(:e, :major, :spanish), "E", "E4 G♯4 B4"),
+    (in_mode(:gs, :major, :lydian), "A♭", "C4 E♭4 A♭4"),
+    (in_mode(:fs, :minor, :phrygian), "F♯m", "C♯4 F♯4 A4"),
+    (in_mode(:c, :seventh, :mixolydian), "C7", "C4 E4 G4 B♭4"),
+    (in_mode(:f, :major_seventh, :ionian), "Fmaj7", "C4 E4 F4 A4"),
+    (in_mode(:g, :minor_seventh, :dorian), "Gm7", "D4 F4 G4 B♭4"),
   )
-  expect chord.symbol() == symbol
+  expect chord.symbol == symbol
   expect names(chord, :in_chord) == expected
 }
 

@@ -34,7 +34,7 @@ pub fn Style.notes(self, chord: Chord, beat: Int) -> List<Note> {
   }
 }
 
-const g_minor_seventh = Chord { root: :g, quality: :minor_seventh, mode: :dorian }
+const g_minor_seventh = chords.in_mode(:g, :minor_seventh, :dorian)
 
 expect Style.blocks.notes(g_minor_seventh, 8) == [43, 50, 53, 58]
 expect Style.rolling.notes(g_minor_seventh, 14) == [53]

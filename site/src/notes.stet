@@ -32,6 +32,21 @@ pub fn Pitch.spelled(self, spelling: Spelling) -> Text {
 
 pub fn pitch_of(note: Int) -> Pitch { Pitch.all[note.floor_mod(octave)] }
 
+// A set of pitches, such as a scale. It has a bit for each.
+pub type Pitches { bits: u16 }
+
+// The pitches of the notes from 0 to 11 that pass the test.
+pub fn Pitches.those(is_in: fn(Int) -> Bool) -> Pitches {
+  var bits: u16 = 0
+  for note in 0..octave {
+    if is_in(note) { bits |= 1 << note }
+  }
+
+  Pitches { bits }
+}
+
+pub fn Pitches.has(self, note: Int) -> Bool { ((@bits >> note.floor_mod(octave)) & 1) == 1 }
+
 pub fn is_black(note: Note) -> Bool { pitch_of(note) is :cs | :ds | :fs | :gs | :as }
 
 pub fn name(note: Note, spelling: Spelling) -> Text {

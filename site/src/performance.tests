@@ -1,7 +1,7 @@
 // Presses one pad so many times, and gives the chord that each note was played over.
 fn chords_heard(edit performance: Performance, presses: Int) -> Text {
   var symbols = List<Text>()
-  for _ in 0..presses { symbols.push(performance.press(3).pick.chord.symbol()) }
+  for _ in 0..presses { symbols.push(performance.press(3).pick.chord.symbol) }
 
   symbols.join(" ")
 }

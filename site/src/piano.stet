@@ -7,7 +7,7 @@ import ./notes { Note, highest, lowest }
 import ./picker { Pick }
 
 pub view Piano(chord: Chord, last: Pick?, down: [Pick], left_notes: [Note]) {
-  <div class="piano" role="img" aria-label="A piano, with the notes of {chord.symbol()} marked">
+  <div class="piano" role="img" aria-label="A piano, with the notes of {chord.symbol} marked">
     for note in lowest..=highest {
       pressed = down.last_where(pick => pick.note == note)?.pad
       <PianoKey

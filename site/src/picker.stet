@@ -109,7 +109,8 @@ fn cheapest_first(before: Pick, gesture: Gesture, chord: Chord) -> List<Note> {
   (from, aim) = (before.note, gesture.aim(before.note))
 
   // A chord pulls harder when it has just arrived, or when the line has already strayed from it.
-  pull: u8 = if chord != before.chord or not chord.has(from) { 3 } else { 1 }
+  is_new = not chord.is_same_as(before.chord) or chord.scale != before.chord.scale
+  pull: u8 = if is_new or not chord.has(from) { 3 } else { 1 }
 
   // Of two notes that cost the same, the nearer one wins, which saves room.
   var ranked = allowed_notes(from, gesture, chord)

@@ -1,7 +1,7 @@
 import ./progressions { Progression }
 
-const c_major = Chord { root: :c, quality: :major, mode: :ionian }
-const g_major = Chord { root: :g, quality: :major, mode: :mixolydian }
+const c_major = chords.in_mode(:c, :major, :ionian)
+const g_major = chords.in_mode(:g, :major, :mixolydian)
 
 // Plays the keys, which are numbered from 1, over C major.
 fn line(keys: Str) -> Text {
@@ -53,7 +53,7 @@ test "a leap passes over the note that it aimed for, to land in the chord" {
 }
 
 test "a step uses the very last key, even one outside the scale, before the piano runs out" {
-  d_major = Chord { root: :d, quality: :major, mode: :ionian }
+  d_major = chords.in_mode(:d, :major, :ionian)
   expect after(107, 1, d_major).note == 108 and not after(107, 1, d_major).has_run_out()
   expect after(108, 1, d_major).note == 108 and after(108, 1, d_major).has_run_out()
   expect after(21, -2, d_major).note == 21 and after(21, -2, d_major).has_run_out()

@@ -287,7 +287,7 @@ test "a mouse that passes over the keys plays nothing, even while its notes are 
 test "every chord on offer has a songbook's notes" {
   for chord in each(Progression.all).chords() {
     for note in 21..=108 {
-      expect chord.has(note) == songbook(chord.symbol()).has(note % 12)
+      expect chord.has(note) == songbook(chord.symbol).has(note % 12)
     }
   }
 }

@@ -1,7 +1,6 @@
 // The chord progressions that a player can choose from.
 import json { Json }
-import ./chords { Chord, Mode, Quality }
-import ./notes { Pitch }
+import ./chords { Chord, in_mode }
 
 pub table Progression | title: Str {
   anthem              | "Anthem"
@@ -14,59 +13,69 @@ pub table Progression | title: Str {
 
 pub Progression is Json
 
-pub fn Progression.chords(self) -> List<Chord> {
+const anthem = [
+  in_mode(:c, :major, :ionian),
+  in_mode(:g, :major, :mixolydian),
+  in_mode(:a, :minor, :aeolian),
+  in_mode(:f, :major, :lydian),
+]
+
+const canon = [
+  in_mode(:d, :major, :ionian),
+  in_mode(:a, :major, :mixolydian),
+  in_mode(:b, :minor, :aeolian),
+  in_mode(:fs, :minor, :phrygian),
+  in_mode(:g, :major, :lydian),
+  in_mode(:d, :major, :ionian),
+  in_mode(:g, :major, :lydian),
+  in_mode(:a, :major, :mixolydian),
+]
+
+const rainfall = [
+  in_mode(:c, :minor, :aeolian),
+  in_mode(:gs, :major, :lydian),
+  in_mode(:ds, :major, :ionian),
+  in_mode(:g, :minor, :phrygian),
+]
+
+const flamenco = [
+  in_mode(:a, :minor, :aeolian),
+  in_mode(:g, :major, :mixolydian),
+  in_mode(:f, :major, :lydian),
+  in_mode(:e, :major, :spanish),
+]
+
+const daydream = [
+  in_mode(:a, :major_seventh, :lydian),
+  in_mode(:gs, :minor_seventh, :phrygian),
+  in_mode(:fs, :minor_seventh, :dorian),
+  in_mode(:e, :major_seventh, :ionian),
+]
+
+const late_night = [
+  in_mode(:g, :minor_seventh, :dorian),
+  in_mode(:c, :seventh, :mixolydian),
+  in_mode(:f, :major_seventh, :ionian),
+  in_mode(:d, :minor_seventh, :aeolian),
+]
+
+pub fn Progression.chords(self) -> [Chord] {
   claim result.size >= 1
 
   match self {
-    :anthem => [
-      chord(:c, :major, :ionian),
-      chord(:g, :major, :mixolydian),
-      chord(:a, :minor, :aeolian),
-      chord(:f, :major, :lydian),
-    ]
-    :canon => [
-      chord(:d, :major, :ionian),
-      chord(:a, :major, :mixolydian),
-      chord(:b, :minor, :aeolian),
-      chord(:fs, :minor, :phrygian),
-      chord(:g, :major, :lydian),
-      chord(:d, :major, :ionian),
-      chord(:g, :major, :lydian),
-      chord(:a, :major, :mixolydian),
-    ]
-    :rainfall => [
-      chord(:c, :minor, :aeolian),
-      chord(:gs, :major, :lydian),
-      chord(:ds, :major, :ionian),
-      chord(:g, :minor, :phrygian),
-    ]
-    :flamenco => [
-      chord(:a, :minor, :aeolian),
-      chord(:g, :major, :mixolydian),
-      chord(:f, :major, :lydian),
-      chord(:e, :major, :spanish),
-    ]
-    :daydream => [
-      chord(:a, :major_seventh, :lydian),
-      chord(:gs, :minor_seventh, :phrygian),
-      chord(:fs, :minor_seventh, :dorian),
-      chord(:e, :major_seventh, :ionian),
-    ]
-    :late_night => [
-      chord(:g, :minor_seventh, :dorian),
-      chord(:c, :seventh, :mixolydian),
-      chord(:f, :major_seventh, :ionian),
-      chord(:d, :minor_seventh, :aeolian),
-    ]
+    :anthem => anthem
+    :canon => canon
+    :rainfall => rainfall
+    :flamenco => flamenco
+    :daydream => daydream
+    :late_night => late_night
   }
 }
-
-fn chord(root: Pitch, quality: Quality, mode: Mode) -> Chord { Chord { root, quality, mode } }
 
 test "every chord's scale has all of the chord's notes" {
   for played in each(Progression.all).chords() {
     for note in 60..72 {
-      if played.has(note) { expect played.mode.steps.has(played.interval(note)) }
+      if played.has(note) { expect played.scale.has(note) }
     }
   }
 }

@@ -38,7 +38,7 @@ fn explain_repeat(pick: Pick, from: Note) -> List<Reason> {
   outcome = if pick.note != from {
     "{pick.chord.name_of(from)} isn't in the new chord, so it slips to {pick.name()}."
   } else if pick.chord.has(from) {
-    "{pick.name()} is in the {pick.chord.symbol()} chord, so it's played again."
+    "{pick.name()} is in the {pick.chord.symbol} chord, so it's played again."
   } else {
     "The chord hasn't changed, so it's {pick.name()} again."
   }
@@ -98,7 +98,7 @@ fn room(pick: Pick, from: Note) -> Reason {
 }
 
 fn harmony(pick: Pick, from: Note) -> Reason {
-  (name, chord) = (pick.name(), "the {pick.chord.symbol()} chord")
+  (name, chord) = (pick.name(), "the {pick.chord.symbol} chord")
   if pick.has_run_out() {
     limit = if pick.gesture.is_large_leap() { chord } else { "the piano" }
     return chord_reason(pick, "{name} is the last note of {limit}.")
@@ -119,5 +119,5 @@ fn harmony(pick: Pick, from: Note) -> Reason {
 
 fn chord_reason(pick: Pick, sentence: Str) -> Reason {
   place = if pick.chord.has(pick.note) { "in" } else { "over" }
-  reason(:chord, "{pick.name()} {place} {pick.chord.symbol()}", sentence)
+  reason(:chord, "{pick.name()} {place} {pick.chord.symbol}", sentence)
 }

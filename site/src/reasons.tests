@@ -1,8 +1,8 @@
 import ./chords { Chord }
 import ./gestures { Gesture, Pad }
 
-const c_major = Chord { root: :c, quality: :major, mode: :ionian }
-const d_major = Chord { root: :d, quality: :major, mode: :ionian }
+const c_major = chords.in_mode(:c, :major, :ionian)
+const d_major = chords.in_mode(:d, :major, :ionian)
 
 // What's said of a press that follows `from`, which `before` played over C major.
 fn said(from: Note, before: Pad, pad: Pad, chord: Chord = c_major) -> List<Text> {

@@ -29,7 +29,7 @@ view Row(bead: Bead) {
   <g class="pad-{pick.pad}" transform="translate(0 {bead.depth})">
     if bead.stroke.starts_chord {
       <line class="bar" x2="100%"/>
-      <text x="2" y="-5">{pick.chord.symbol()}</text>
+      <text x="2" y="-5">{pick.chord.symbol}</text>
     }
     for note in bead.stroke.left_notes {
       <circle class="bass" cx="{layout.center(note)}%" r="3.5"/>
