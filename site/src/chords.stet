@@ -2,17 +2,23 @@
 import ./notes { Note, Pitch, Pitches, Spelling, octave }
 import ./rules
 
-// The columns are semitones above the root. Every chord has a fifth too, and one that has no
-// seventh doubles its root at the top.
-pub table Quality | suffix: Str | third: Int | top: Int {
-  major           | ""          | 4          | 12
-  minor           | "m"         | 3          | 12
-  seventh         | "7"         | 4          | 10
-  major_seventh   | "maj7"      | 4          | 11
-  minor_seventh   | "m7"        | 3          | 10
+// The columns are semitones above the root. A suspended chord has a second or a fourth in place of
+// its third, and a chord of three notes doubles its root at the top.
+pub table Quality   | suffix: Str | third: Int | fifth: Int | top: Int {
+  major             | ""          | 4          | 7          | 12
+  minor             | "m"         | 3          | 7          | 12
+  seventh           | "7"         | 4          | 7          | 10
+  major_seventh     | "maj7"      | 4          | 7          | 11
+  minor_seventh     | "m7"        | 3          | 7          | 10
+  sixth             | "6"         | 4          | 7          | 9
+  added_ninth       | "add9"      | 4          | 7          | 14
+  suspended_second  | "sus2"      | 2          | 7          | 12
+  suspended_fourth  | "sus4"      | 5          | 7          | 12
+  suspended_seventh | "7sus4"     | 5          | 7          | 10
+  diminished        | "dim"       | 3          | 6          | 12
+  augmented         | "aug"       | 4          | 8          | 12
+  half_diminished   | "m7♭5"      | 3          | 6          | 10
 }
-
-pub const fifth = 7
 
 // The scale that a line walks along between a chord's notes. `degree` is how far the chord's root
 // is above the major key whose sharps or flats it's written with.
@@ -55,7 +61,10 @@ pub fn Chord.has(self, note: Int) -> Bool {
   claim result == rules.is_in_chord(note, self)
 
   interval = @interval(note)
-  interval == 0 or interval == @quality.third or interval == fifth or interval == @quality.top
+  interval == 0
+    or interval == @quality.third
+    or interval == @quality.fifth
+    or interval == @quality.top % octave
 }
 
 // Two progressions may give one chord different scales.

@@ -24,6 +24,14 @@ test "each kind of chord has the notes that a songbook gives it" {
     (in_mode(:c, :seventh, :mixolydian), "C7", "C4 E4 G4 B♭4"),
     (in_mode(:f, :major_seventh, :ionian), "Fmaj7", "C4 E4 F4 A4"),
     (in_mode(:g, :minor_seventh, :dorian), "Gm7", "D4 F4 G4 B♭4"),
+    (in_mode(:as, :sixth, :ionian), "B♭6", "D4 F4 G4 B♭4"),
+    (in_mode(:c, :added_ninth, :ionian), "Cadd9", "C4 D4 E4 G4"),
+    (in_mode(:d, :suspended_second, :ionian), "Dsus2", "D4 E4 A4"),
+    (in_mode(:d, :suspended_fourth, :ionian), "Dsus4", "D4 G4 A4"),
+    (in_mode(:a, :suspended_seventh, :dorian), "A7sus4", "D4 E4 G4 A4"),
+    (in_mode(:b, :diminished, :phrygian), "Bdim", "D4 F4 B4"),
+    (in_mode(:c, :augmented, :ionian), "Caug", "C4 E4 G♯4"),
+    (in_mode(:fs, :half_diminished, :phrygian), "F♯m7♭5", "C4 E4 F♯4 A4"),
   )
   expect chord.symbol == symbol
   expect names(chord, :in_chord) == expected

@@ -1,6 +1,6 @@
 // The accompaniment. It only ever plays along with a press, so the timing stays the player's.
 import json { Json }
-import ./chords { Chord, fifth }
+import ./chords { Chord }
 import ./notes { Note, octave }
 
 const lowest_bass = 36
@@ -25,9 +25,9 @@ pub fn Style.notes(self, chord: Chord, beat: Int) -> List<Note> {
   // The third goes up an octave, since it's muddy next to a low root.
   tenth = bass + octave + chord.quality.third
   match (self, beat % pattern_length) {
-    (:blocks, 0) => [bass, bass + fifth, bass + chord.quality.top, tenth]
+    (:blocks, 0) => [bass, bass + chord.quality.fifth, bass + chord.quality.top, tenth]
     (:rolling, 0) => [bass, bass + octave]
-    (:rolling, 2) => [bass + fifth]
+    (:rolling, 2) => [bass + chord.quality.fifth]
     (:rolling, 4) => [tenth]
     (:rolling, 6) => [bass + chord.quality.top]
     else => []

@@ -11,7 +11,10 @@ import ./rules
 const below_opening = 57
 
 // No chord has more semitones than this from one of its notes to the next.
-const widest_gap = 5
+const widest_gap = 6
+
+// A repeated pad's note moves no further than this to get into a new chord.
+const widest_slip = 4
 
 const cost_per_semitone_missed = 4
 const most_runners_up = 2
@@ -50,13 +53,22 @@ pub fn pick(last: Pick?, pad: Pad, chord: Chord) -> Pick {
 
   before = last else return Pick { pad, chord, note: opening_note(pad, chord) }
   if pad != before.pad { return move(before, pad, chord) }
-  note = if chord.is_same_as(before.chord) {
+  note = if chord.is_same_as(before.chord) or is_out_of_reach(chord, before.note) {
     before.note
   } else {
     nearest_in_chord(chord, before.note)
   }
 
   Pick { pad, chord, note, from: before.note }
+}
+
+// This only happens over dim, on the piano's very last key.
+pub fn is_out_of_reach(chord: Chord, from: Note) -> Bool {
+  claim if result {
+    chord.quality == :diminished and (from == lowest or from == highest)
+  }
+
+  (nearest_in_chord(chord, from) - from).abs() > widest_slip
 }
 
 fn opening_note(pad: Pad, chord: Chord) -> Note {
@@ -154,20 +166,21 @@ fn runners_up(ranked: [Note], chord: Chord) -> List<Note> {
 // Of two notes that are as near, this takes the one toward the middle of the piano, so that a pad
 // that's repeated through many chords doesn't drift to an end.
 fn nearest_in_chord(chord: Chord, aim: Note) -> Note {
-  claim chord.has(result) and (result - aim).abs() <= 4
+  claim chord.has(result) and (result - aim).abs() < widest_gap
   claim every note in lowest..=highest {
     if chord.has(note) { (result - aim).abs() <= (note - aim).abs() }
   }
 
   inward = if aim > (lowest + highest) / 2 { -1 } else { 1 }
-  for distance in 0..=4 {
+  for distance in 0..widest_gap {
     for side in [inward, -inward] {
       if Note.of(aim + side * distance) is some(note) and chord.has(note) { return note }
     }
   }
 
-  // The loop has tried the five keys from the aim inward, and no chord leaves out five in a row.
+  // The loop has tried the six keys from the aim inward, and no chord leaves out six in a row.
   prove not chord.has(aim) and not chord.has(aim + inward) and not chord.has(aim + 2 * inward)
   prove not chord.has(aim + 3 * inward) and not chord.has(aim + 4 * inward)
-  panic("every chord has a note in any five neighboring keys")
+  prove not chord.has(aim + 5 * inward)
+  panic("every chord has a note in any six neighboring keys")
 }

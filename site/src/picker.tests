@@ -64,6 +64,19 @@ test "a leap with no chord note ahead of it takes the outermost one" {
   expect after(22, -3, c_major).note == 24 and after(22, -3, c_major).has_run_out()
 }
 
+const c_sharp_dim = chords.in_mode(:cs, :diminished, :phrygian)
+const d_dim = chords.in_mode(:d, :diminished, :ionian)
+
+test "over dim, a leap that runs out can go back five semitones" {
+  expect after(108, 3, c_sharp_dim).name() == "G7" and after(21, -3, d_dim).name() == "D1"
+}
+
+test "a repeated key stays on the last key if it would have to slip five semitones into dim" {
+  expect pick(Pick { pad: 2, chord: c_major, note: 108 }, 2, c_sharp_dim).note == 108
+  expect pick(Pick { pad: 2, chord: c_major, note: 21 }, 2, d_dim).note == 21
+  expect pick(Pick { pad: 2, chord: c_major, note: 107 }, 2, c_sharp_dim).note == 103
+}
+
 test "away from the ends, a line stays in the scale and lands near its aim" {
   set_time_limit(120s)
   for chord in each(Progression.all).chords() {

@@ -39,6 +39,8 @@ fn explain_repeat(pick: Pick, from: Note) -> List<Reason> {
     "{pick.chord.name_of(from)} isn't in the new chord, so it slips to {pick.name()}."
   } else if pick.chord.has(from) {
     "{pick.name()} is in the {pick.chord.symbol} chord, so it's played again."
+  } else if picker.is_out_of_reach(pick.chord, from) {
+    "The {pick.chord.symbol} chord has no note near enough, so it's {pick.name()} again."
   } else {
     "The chord hasn't changed, so it's {pick.name()} again."
   }

@@ -55,4 +55,6 @@ test "a repeat says whether the chord moved it" {
   expect said(62, 1, 1)[3] == "The chord hasn't changed, so it's D4 again."
   expect said(62, 1, 1, chord: d_major)[3] == "D4 is in the D chord, so it's played again."
   expect said(67, 1, 1, chord: d_major)[3] == "G4 isn't in the new chord, so it slips to F♯4."
+  expect said(108, 1, 1, chord: chords.in_mode(:cs, :diminished, :phrygian))[3]
+    == "The C♯dim chord has no note near enough, so it's C8 again."
 }

@@ -15,6 +15,14 @@ pub spec fn is_in_chord(note: Int, chord: Chord) -> Bool {
     :seventh => above_root is 0 | 4 | 7 | 10
     :major_seventh => above_root is 0 | 4 | 7 | 11
     :minor_seventh => above_root is 0 | 3 | 7 | 10
+    :sixth => above_root is 0 | 4 | 7 | 9
+    :added_ninth => above_root is 0 | 2 | 4 | 7
+    :suspended_second => above_root is 0 | 2 | 7
+    :suspended_fourth => above_root is 0 | 5 | 7
+    :suspended_seventh => above_root is 0 | 5 | 7 | 10
+    :diminished => above_root is 0 | 3 | 6
+    :augmented => above_root is 0 | 4 | 8
+    :half_diminished => above_root is 0 | 3 | 6 | 10
   }
 }
 
@@ -62,11 +70,12 @@ spec fn large_leap_lands_in_chord(before: Pick, after: Pick) -> Bool {
 }
 
 // The last two aren't in the spec. They're what a player would take for a broken piano, whatever
-// "run out" is taken to mean: a line that disobeys anywhere but on the outermost five keys, and a
-// repeated key that flies off when the chord changes.
+// "run out" is taken to mean: a line that disobeys anywhere but on the outermost five keys, or six for
+// a leap over dim, and a repeated key that flies off when the chord changes.
 spec fn only_sticks_at_the_ends(before: Pick, after: Pick) -> Bool {
-  (if after.pad > before.pad and after.note <= before.note { after.note >= 104 })
-    and (if after.pad < before.pad and after.note >= before.note { after.note <= 25 })
+  most_back = if is_large_leap(before, after) and after.chord.quality == :diminished { 5 } else { 4 }
+  (if after.pad > before.pad and after.note <= before.note { after.note >= 108 - most_back })
+    and (if after.pad < before.pad and after.note >= before.note { after.note <= 21 + most_back })
 }
 
 spec fn same_key_never_jumps(before: Pick, after: Pick) -> Bool {
