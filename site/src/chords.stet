@@ -33,8 +33,15 @@ pub table Mode | degree: Int | steps: [Int] {
 }
 
 // While the chord is playing, steps keep to `scale`, and the black notes in `flats` are named as
-// flats.
-pub data Chord { root: Pitch, quality: Quality, scale: Pitches, flats: Pitches, symbol: Text }
+// flats. `bass` is the root, unless the chord has a slash.
+pub data Chord {
+  root: Pitch,
+  quality: Quality,
+  bass: Pitch,
+  scale: Pitches,
+  flats: Pitches,
+  symbol: Text,
+}
 
 pub fn in_mode(root: Pitch, quality: Quality, mode: Mode) -> Chord {
   major_key = notes.pitch_of(Int(root) - mode.degree)
@@ -42,6 +49,7 @@ pub fn in_mode(root: Pitch, quality: Quality, mode: Mode) -> Chord {
   Chord {
     root,
     quality,
+    bass: root,
     scale: Pitches.those(note => mode.steps.has((note - Int(root)).floor_mod(octave))),
     flats: Pitches.those(_ => spelling == :flats),
     symbol: "{root.spelled(spelling)}{quality.suffix}",
@@ -67,7 +75,7 @@ pub fn Chord.has(self, note: Int) -> Bool {
     or interval == @quality.top % octave
 }
 
-// Two progressions may give one chord different scales.
+// One chord may come with different scales, names and basses.
 pub fn Chord.is_same_as(self, other: Chord) -> Bool {
   @root == other.root and @quality == other.quality
 }

@@ -115,7 +115,9 @@ pub fn Performance.press(edit self, pad: Pad) -> Stroke {
     @position == old @position and @count == min(old @count + 1, Size.largest())
   }
 
-  claim every note in result.left_notes { @chord().has(note) }
+  claim every note in result.left_notes {
+    @chord().has(note) or notes.pitch_of(note) == @chord().bass
+  }
 
   picked = @preview(pad)
   if @is_change_due() { @skip_to_next_chord() }

@@ -1,3 +1,5 @@
+import ./chords { Quality }
+import ./notes { Pitch }
 import ./progressions { Progression }
 
 const c_major = chords.in_mode(:c, :major, :ionian)
@@ -126,5 +128,11 @@ test "away from the ends, the notes on offer from the eight pads are in order" {
     last = Pick { pad: 3, chord, note: from, gesture }
     offered = List.filled_by(8, pad => pick(last, pad, chord).note)
     expect offered == offered.sorted()
+  }
+}
+
+test "the tune ignores a chord's bass" (last: Pick, pad: Pad, quality: Quality, bass: Pitch) {
+  for plain in [last.chord, Chord { ..last.chord, quality }] {
+    expect pick(last, pad, Chord { ..plain, bass }).note == pick(last, pad, plain).note
   }
 }
