@@ -20,6 +20,10 @@ pub table Quality   | suffix: Str | third: Int | fifth: Int | top: Int {
   half_diminished   | "m7♭5"      | 3          | 6          | 10
 }
 
+pub fn Quality.has(self, interval: Int) -> Bool {
+  interval == 0 or interval == @third or interval == @fifth or interval == @top % octave
+}
+
 // The scale that a line walks along between a chord's notes. `degree` is how far the chord's root
 // is above the major key whose sharps or flats it's written with.
 pub table Mode | degree: Int | steps: [Int] {
@@ -30,6 +34,10 @@ pub table Mode | degree: Int | steps: [Int] {
   lydian       | 5           | [0, 2, 4, 6, 7, 9, 11]
   mixolydian   | 7           | [0, 2, 4, 5, 7, 9, 10]
   aeolian      | 9           | [0, 2, 3, 5, 7, 8, 10]
+}
+
+pub fn Mode.scale_on(self, root: Pitch) -> Pitches {
+  Pitches.those(note => @steps.has(root.interval_to(note)))
 }
 
 // While the chord is playing, steps keep to `scale`, and the black notes in `flats` are named as
@@ -50,7 +58,7 @@ pub fn in_mode(root: Pitch, quality: Quality, mode: Mode) -> Chord {
     root,
     quality,
     bass: root,
-    scale: Pitches.those(note => mode.steps.has((note - Int(root)).floor_mod(octave))),
+    scale: mode.scale_on(root),
     flats: Pitches.those(_ => spelling == :flats),
     symbol: "{root.spelled(spelling)}{quality.suffix}",
   }
@@ -60,19 +68,10 @@ pub fn in_mode(root: Pitch, quality: Quality, mode: Mode) -> Chord {
 // chord, and rubs against it.
 pub type Fit = in_chord | passing | tense | outside
 
-// How many semitones the note is above the nearest root at or below it.
-pub fn Chord.interval(self, note: Int) -> Int {
-  (note.floor_mod(octave) - Int(@root)).floor_mod(octave)
-}
-
 pub fn Chord.has(self, note: Int) -> Bool {
   claim result == rules.is_in_chord(note, self)
 
-  interval = @interval(note)
-  interval == 0
-    or interval == @quality.third
-    or interval == @quality.fifth
-    or interval == @quality.top % octave
+  @quality.has(@root.interval_to(note))
 }
 
 // One chord may come with different scales, names and basses.

@@ -30,16 +30,21 @@ pub fn Pitch.spelled(self, spelling: Spelling) -> Text {
   if spelling == :flats { @flat_name } else { @sharp_name }
 }
 
+// How many semitones the note is above the nearest of this pitch at or below it.
+pub fn Pitch.interval_to(self, note: Int) -> Int {
+  (note.floor_mod(octave) - Int(self)).floor_mod(octave)
+}
+
 pub fn pitch_of(note: Int) -> Pitch { Pitch.all[note.floor_mod(octave)] }
 
 // A set of pitches, such as a scale. It has a bit for each.
 pub type Pitches { bits: u16 }
 
-// The pitches of the notes from 0 to 11 that pass the test.
-pub fn Pitches.those(is_in: fn(Int) -> Bool) -> Pitches {
+// It asks about each note of one octave.
+pub fn Pitches.those(is_in: fn(Note) -> Bool) -> Pitches {
   var bits: u16 = 0
-  for note in 0..octave {
-    if is_in(note) { bits |= 1 << note }
+  for pitch in 0..octave {
+    if is_in(middle_c + pitch) { bits |= 1 << pitch }
   }
 
   Pitches { bits }

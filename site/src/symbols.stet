@@ -31,6 +31,8 @@ pub fn Symbol.text(self) -> Text {
   "{@root.text()}{@quality.suffix}{slash}"
 }
 
+pub fn Symbol.has(self, note: Int) -> Bool { @quality.has(@root.pitch().interval_to(note)) }
+
 // How many letters above its root a note of a chord is written.
 table letters_up(semitones: Int) -> Int {
   0     => 0
@@ -44,9 +46,9 @@ table letters_up(semitones: Int) -> Int {
 
 // Whether a note of this chord is written as a flat, which it is if it's below its letter.
 pub fn Symbol.flattens(self, note: Int) -> Bool {
-  above_root = notes.pitch_of(note.floor_mod(octave) - Int(@root.pitch()))
-  letter = Letter.all[(Int(@root.letter) + letters_up(Int(above_root))) % Letter.all.size]
-  Int(notes.pitch_of(note.floor_mod(octave) - Int(letter.pitch))) > octave / 2
+  above_root = @root.pitch().interval_to(note)
+  letter = Letter.all[(Int(@root.letter) + letters_up(above_root)) % Letter.all.size]
+  letter.pitch.interval_to(note) > octave / 2
 }
 
 pub fn read(word: Str) -> Symbol? {
