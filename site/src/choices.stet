@@ -4,14 +4,17 @@ must not panic
 import ./left_hand { Style }
 import ./performance { Pace, Performance }
 import ./player
-import ./progressions { Progression }
+import ./progressions { Preset }
 
 pub view ChordBar(shown: Performance) {
   <div class="chord-bar">
     <Choices title="Pick your chords">
-      for progression in Progression.all {
-        <Choice is_chosen={progression == shown.progression} on.choose={player.choose(progression)}>
-          {progression.title}
+      for preset in Preset.all {
+        <Choice
+          is_chosen={shown.progression == :preset(preset)}
+          on.choose={player.choose(:preset(preset))}
+        >
+          {preset.title}
         </Choice>
       }
     </Choices>

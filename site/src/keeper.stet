@@ -2,10 +2,11 @@
 // this one. That's why it isn't in a `storage.slot`.
 must not panic
 
-import ./kept { Earlier }
+import ./kept { Earlier, Opened }
 import ./performance { Performance, Place }
 import ./picker { Pick }
 import ./recording { Recording, Wait }
+import ./songs { Song }
 
 const earlier_key = "eight-keys.earlier"
 const latest_key = "eight-keys.latest"
@@ -18,22 +19,23 @@ pub var trouble: Trouble? = none
 var earlier = Earlier()
 var latest: Text? = none
 
-// What was last read or saved. Every press and choice changes `place` or `last`. The other two can
-// change as a note ends, which the player may not have asked for.
-data Mark { place: Place, last: Pick?, cue_count: Size, left_lifted_ms: Wait? }
+// What was last read or saved. Every press and choice changes `place`, `last` or `song`. The other
+// two can change as a note ends, which the player may not have asked for.
+data Mark { place: Place, last: Pick?, song: Frozen<Song>?, cue_count: Size, left_lifted_ms: Wait? }
 
-var saved = mark_of(Performance(), Recording())
+var saved = mark_of(Performance(), Recording(), none)
 
-fn mark_of(progress: Performance, recorded: Recording) -> Mark {
+fn mark_of(progress: Performance, recorded: Recording, song: Frozen<Song>?) -> Mark {
   Mark {
     place: progress.place(),
     last: progress.last,
+    song,
     cue_count: recorded.cues.size,
     left_lifted_ms: recorded.left_lifted_ms(),
   }
 }
 
-pub fn open() -> (Performance, Recording)? {
+pub fn open() -> Opened? {
   claim Storage.set never called
 
   earlier_text = Storage.get(:local, earlier_key)
@@ -45,15 +47,15 @@ pub fn open() -> (Performance, Recording)? {
   }
 
   @earlier = opened.earlier
-  @saved = mark_of(opened.progress, opened.recorded)
-  (opened.progress, opened.recorded)
+  @saved = mark_of(opened.progress, opened.recorded, opened.song)
+  opened
 }
 
 // It only knows a new line from the last by being given it while it's still empty.
-pub fn save(progress: Performance, recorded: Recording) {
-  mark = mark_of(progress, recorded)
+pub fn save(progress: Performance, recorded: Recording, song: Frozen<Song>?) {
+  mark = mark_of(progress, recorded, song)
   if mark == @saved { return }
-  is_players_change = (mark.place, mark.last) != (@saved.place, @saved.last)
+  is_players_change = (mark.place, mark.last, mark.song) != (@saved.place, @saved.last, @saved.song)
   @saved = mark
   has_earlier = Storage.get(:local, earlier_key) is some(stored) and @earlier.is_same_as(stored)
   if not is_players_change and not (has_earlier and Storage.get(:local, latest_key) == @latest) {
@@ -61,9 +63,9 @@ pub fn save(progress: Performance, recorded: Recording) {
   }
 
   is_kept = if has_earlier and @earlier.is_close_behind(recorded) {
-    set_latest(@earlier.latest(progress, recorded))
+    set_latest(@earlier.latest(progress, recorded, song))
   } else {
-    @earlier.catch_up(progress, recorded)
+    @earlier.catch_up(progress, recorded, song)
     Storage.set(:local, earlier_key, @earlier.text) and set_latest(none)
   }
 

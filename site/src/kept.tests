@@ -1,12 +1,12 @@
-import ./left_hand { Style }
-import ./performance { Pace }
-import ./progressions { Progression }
+import ./symbols { Symbol }
 
 type Step =
   | press(Finger, Pad)
   | lift(Finger)
   | lift_left_hand
-  | choose(Progression)
+  | choose(Preset)
+  | use_song(Symbol, Symbol)
+  | choose_version(u8)
   | set_pace(Pace)
   | set_style(Style)
   | skip
@@ -15,7 +15,8 @@ type Step =
 
 test "any line reads back as it was, wherever its parts divide" (steps: List<(u16, Step)>) {
   var progress = Performance(), recorded = Recording(), earlier = Earlier(), now_ms = 0
-  earlier.catch_up(progress, recorded)
+  var versions = List<Frozen<Song>>()
+  earlier.catch_up(progress, recorded, none)
   for (wait_ms, step) in steps {
     now_ms += wait_ms
     match step {
@@ -25,21 +26,29 @@ test "any line reads back as it was, wherever its parts divide" (steps: List<(u1
       }
       :lift(finger) => recorded.add(now_ms, :lift(finger))
       :lift_left_hand => recorded.lift_left_hand(now_ms)
-      :choose(progression) => progress.choose(progression)
+      :choose(preset) => progress.choose(:preset(preset))
+      :use_song(first, second) => {
+        song = Frozen.of(songs.read("{first.text()},\n{second.text()}"))
+        versions.push(song)
+        progress.choose(:song(song))
+      }
+      :choose_version(n) => if not versions.is_empty() {
+        progress.choose(:song(versions[n % versions.size]))
+      }
       :set_pace(pace) => progress.set_pace(pace)
       :set_style(style) => progress.set_style(style)
       :skip => progress.skip_to_next_chord()
       :pause => progress.pause()
-      :catch_up => earlier.catch_up(progress, recorded)
+      :catch_up => earlier.catch_up(progress, recorded, versions.last())
     }
   }
 
-  opened = read(earlier.text, earlier.latest(progress, recorded))
+  opened = read(earlier.text, earlier.latest(progress, recorded, versions.last()))
   progress.pause()
   resumed = Recording.resumed(recorded.cues, recorded.left_lifted_ms())
-  expect opened == Opened { earlier, progress, recorded: resumed }
+  expect opened == Opened { earlier, progress, recorded: resumed, song: versions.last() }
   before = copy earlier
-  earlier.catch_up(progress, recorded)
+  earlier.catch_up(progress, recorded, versions.last())
   expect earlier.is_same_as(earlier.text) and not earlier.is_same_as(before.text)
 }
 
@@ -57,6 +66,36 @@ test "a latest part only follows the earlier ones that it was written for" {
   expect read(first_part, second_part.replace("41", "42")) == read(first_part, none)
 }
 
+// Its note was played over the F of an earlier version, and it was left on the latest one's G.
+const own = `{"pace":"by_hand","style":"off","position":1,"count":1}`
+
+const song_part = `{"entries":[{"v":"Am F"},{"p":[0,1,0,60,[],[],`
+  + own
+  + `]},{"v":"d, g"}],"place":`
+  + own
+  + `,"song":"d, g","stamp":41}`
+  + "\n"
+
+test "a part gives the player's song, and each version that was played over" {
+  opened = read(song_part, none) else panic("it wasn't read")
+  expect opened.progress.last?.chord.symbol == "F" and opened.progress.chord().symbol == "G"
+  expect opened.song?.text == "d, g"
+}
+
+test "a song's text is written once, however long the line gets" {
+  song = Frozen.of(songs.read("C G Am F"))
+  var progress = Performance(), recorded = Recording(), earlier = Earlier()
+  progress.choose(:song(song))
+  for i in 0..100 {
+    stroke = progress.press(i % 8)
+    recorded.add(i, :press(:pointer(1), stroke, copy progress))
+    if i % 30 == 0 { earlier.catch_up(progress, recorded, song) }
+  }
+
+  expect (earlier.text + earlier.latest(progress, recorded, song)).split_text(song.text).list().size
+    == 2
+}
+
 test "nonsense in either text is refused" {
   nonsense = each(
     "",
@@ -68,6 +107,10 @@ test "nonsense in either text is refused" {
     first_part.replace("62", "109"),
     first_part.replace("[0,", "[30001,"),
     first_part.replace(`"position":0`, `"position":8`),
+    first_part.replace(`"progression":"canon",`, ""),
+    song_part.replace("Am F", "Am"),
+    song_part.replace("Am F", "Am H"),
+    song_part.replace(`"song":"d, g"`, `"song":""`),
   )
   expect read(nonsense, none) is none and read(first_part, nonsense) is none
 }

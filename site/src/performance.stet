@@ -24,8 +24,6 @@ pub Pace is Json
 pub data Place { progression: Progression, pace: Pace, style: Style, position: Int, count: Size }
   where 0 <= position < progression.chords().size
 
-pub Place is Json
-
 pub fn Place.chord(self) -> Chord { @progression.chords()[@position] }
 
 pub fn Place.one_note_on(self) -> Place { Place { ..self, count: @count.plus_capped(1) } }
@@ -35,7 +33,7 @@ pub data Stroke { pick: Pick, left_notes: List<Note>, starts_chord: Bool }
 
 // `count` is how many notes have been played in the chord at `position`.
 pub type Performance {
-  pub readonly progression: Progression = :anthem,
+  pub readonly progression: Progression = :preset(:anthem),
   pub readonly pace: Pace = :every_eight,
   pub readonly style: Style = :rolling,
   pub readonly position: Int = 0,

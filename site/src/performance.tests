@@ -44,16 +44,16 @@ test "a quicker pace ends a chord that has already had its share" {
 }
 
 test "a shorter progression starts from its first chord" {
-  var performance = Performance { progression: :canon, position: 7 }
-  performance.choose(:flamenco)
+  var performance = Performance { progression: :preset(:canon), position: 7 }
+  performance.choose(:preset(:flamenco))
   expect chords_heard(edit performance, 1) == "Am"
 }
 
 test "starting over forgets the line and keeps the choices" {
-  var performance = Performance { progression: :canon, pace: :every_four, style: :off }
+  var performance = Performance { progression: :preset(:canon), pace: :every_four, style: :off }
   _ = chords_heard(edit performance, 6)
   performance.start_over()
-  expect performance == Performance { progression: :canon, pace: :every_four, style: :off }
+  expect performance == Performance { progression: :preset(:canon), pace: :every_four, style: :off }
 }
 
 // The lowest and highest notes from playing a shape over and over. Its keys are numbered from 1.
@@ -70,7 +70,7 @@ fn range_of(shape: Str, progression: Progression) -> (Int, Int) {
 }
 
 test "a shape that's played over and over travels for octaves, and stops short of the end" {
-  progression = each(Progression.all)
+  progression = Progression.preset(each(progressions.Preset.all))
   expect 90 < range_of("12345678", progression).1 < 104
   expect 25 < range_of("87654321", progression).0 < 40
 }

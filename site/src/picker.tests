@@ -1,6 +1,6 @@
 import ./chords { Quality }
 import ./notes { Pitch }
-import ./progressions { Progression }
+import ./progressions { Preset }
 
 const c_major = chords.in_mode(:c, :major, :ionian)
 const g_major = chords.in_mode(:g, :major, :mixolydian)
@@ -81,7 +81,7 @@ test "a repeated key stays on the last key if it would have to slip five semiton
 
 test "away from the ends, a line stays in the scale and lands near its aim" {
   set_time_limit(120s)
-  for chord in each(Progression.all).chords() {
+  for chord in each(Preset.all).chords() {
     for from in 26..=103 {
       for pads in [-7, -3, -2, -1, 1, 2, 3, 7] {
         picked = after(from, pads, chord)
@@ -96,8 +96,8 @@ test "away from the ends, a line stays in the scale and lands near its aim" {
 test "a player can get to all eighty-eight notes" {
   set_time_limit(120s)
   var heard = Set<Int>()
-  for progression in Progression.all {
-    for chord in progression.chords() {
+  for preset in Preset.all {
+    for chord in preset.chords() {
       for note in reachable_notes(chord) { heard.add(note) }
     }
   }
@@ -122,7 +122,7 @@ fn reachable_notes(chord: Chord) -> List<Int> {
 
 test "away from the ends, the notes on offer from the eight pads are in order" {
   set_time_limit(120s)
-  chord = each(Progression.all.flat_map(it => it.chords()))
+  chord = each(Preset.all.flat_map(it => it.chords()))
   gesture = each(Gesture {}, Gesture { pads: 1, run: 2 }, Gesture { pads: -1, run: 2 })
   for from in 26..=103 {
     last = Pick { pad: 3, chord, note: from, gesture }

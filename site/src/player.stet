@@ -3,6 +3,7 @@ import ./demo
 import ./gestures { Finger, Pad }
 import ./keeper
 import ./left_hand { Style }
+import ./my_song
 import ./performance { Pace, Performance }
 import ./progressions { Progression }
 import ./recording { Recording }
@@ -25,16 +26,17 @@ tested claim @progress.last == @recorded.line.beads.first()?.stroke.pick
 
 task reopen {
   left = keeper.open() else return
-  @progress = left.0
-  @recorded = left.1
+  @progress = left.progress
+  @recorded = left.recorded
+  if left.song is some(song) { my_song.set(song) }
 }
 
 // This follows the vars, so no way of changing them is left out, and it runs after a note has
 // sounded.
 task keep {
-  restart on @progress, @recorded.cues.size, @recorded.left_lifted_ms()
+  restart on @progress, @recorded.cues.size, @recorded.left_lifted_ms(), my_song.latest
 
-  keeper.save(@progress, @recorded)
+  keeper.save(@progress, @recorded, my_song.latest)
 }
 
 fn now_ms() -> Int { (Clock.monotonic() - @opened).ms() }
@@ -138,7 +140,7 @@ pub fn start_over() {
   @recorded = Recording()
 
   // The keeper has to see the empty line, and a task may only see the last of several changes.
-  keeper.save(@progress, @recorded)
+  keeper.save(@progress, @recorded, my_song.latest)
 }
 
 pub fn undo_start_over() {

@@ -4,7 +4,7 @@ import ./gestures { Pad }
 import ./helpers { Listener, notes_in, play, saved_midi }
 import ./left_hand { Style }
 import ./performance { Pace }
-import ./progressions { Progression }
+import ./progressions { Preset }
 import ./speaker { Speaker }
 
 with test_tabs, Speaker = Listener {}
@@ -15,7 +15,7 @@ type Place = Int where 1 <= it <= 4
 type Aside =
   | set_pace(Pace)
   | set_style(Style)
-  | choose(Progression)
+  | choose(Preset)
   | tap_chord(Place)
   | space
   | rest
@@ -29,7 +29,7 @@ fn take_aside(tab: BrowserTab, aside: Aside) {
   match aside {
     :set_pace(pace) => tab.click(pace.label)
     :set_style(style) => tab.click(style.label)
-    :choose(progression) => tab.click(progression.title)
+    :choose(preset) => tab.click(preset.title)
     :tap_chord(place) => tab.click(css(".chord:nth-child({place})"))
     :space => tab.press("space")
     :rest => wait(5s)
@@ -285,7 +285,7 @@ test "a mouse that passes over the keys plays nothing, even while its notes are 
 }
 
 test "every chord on offer has a songbook's notes" {
-  for chord in each(Progression.all).chords() {
+  for chord in each(Preset.all).chords() {
     for note in 21..=108 {
       expect chord.has(note) == songbook(chord.symbol).has(note % 12)
     }

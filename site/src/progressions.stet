@@ -1,17 +1,21 @@
 // The chord progressions that a player can choose from.
 import json { Json }
 import ./chords { Chord, in_mode }
+import ./songs { Song }
 
-pub table Progression | title: Str {
-  anthem              | "Anthem"
-  canon               | "Canon"
-  rainfall            | "Rainfall"
-  flamenco            | "Flamenco"
-  daydream            | "Daydream"
-  late_night          | "Late night"
+pub table Preset | title: Str {
+  anthem         | "Anthem"
+  canon          | "Canon"
+  rainfall       | "Rainfall"
+  flamenco       | "Flamenco"
+  daydream       | "Daydream"
+  late_night     | "Late night"
 }
 
-pub Progression is Json
+pub Preset is Json
+
+// A song is one version of the player's own. Every note that's played over it shares that version.
+pub type Progression = preset(Preset) | song(Frozen<Song>)
 
 const anthem = [
   in_mode(:c, :major, :ionian),
@@ -59,7 +63,7 @@ const late_night = [
   in_mode(:d, :minor_seventh, :aeolian),
 ]
 
-pub fn Progression.chords(self) -> [Chord] {
+pub fn Preset.chords(self) -> [Chord] {
   claim result.size >= 1
 
   match self {
@@ -72,8 +76,17 @@ pub fn Progression.chords(self) -> [Chord] {
   }
 }
 
+pub fn Progression.chords(self) -> [Chord] {
+  claim result.size >= 1
+
+  match self {
+    :preset(preset) => preset.chords()
+    :song(song) => song.chords
+  }
+}
+
 test "every chord's scale has all of the chord's notes" {
-  for played in each(Progression.all).chords() {
+  for played in each(Preset.all).chords() {
     for note in 60..72 {
       if played.has(note) { expect played.scale.has(note) }
     }

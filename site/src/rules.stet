@@ -70,10 +70,15 @@ spec fn large_leap_lands_in_chord(before: Pick, after: Pick) -> Bool {
 }
 
 // The last two aren't in the spec. They're what a player would take for a broken piano, whatever
-// "run out" is taken to mean: a line that disobeys anywhere but on the outermost five keys, or six for
-// a leap over dim, and a repeated key that flies off when the chord changes.
+// "run out" is taken to mean: a line that disobeys anywhere but on the outermost five keys, or six
+// for a leap over dim, and a repeated key that flies off when the chord changes.
 spec fn only_sticks_at_the_ends(before: Pick, after: Pick) -> Bool {
-  most_back = if is_large_leap(before, after) and after.chord.quality == :diminished { 5 } else { 4 }
+  most_back = if is_large_leap(before, after) and after.chord.quality == :diminished {
+    5
+  } else {
+    4
+  }
+
   (if after.pad > before.pad and after.note <= before.note { after.note >= 108 - most_back })
     and (if after.pad < before.pad and after.note >= before.note { after.note <= 21 + most_back })
 }

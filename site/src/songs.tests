@@ -1,7 +1,7 @@
 import ./chords { Quality }
 import ./gestures { Gesture }
 import ./picker { Pick }
-import ./progressions { Progression }
+import ./progressions { Preset }
 
 fn shown(text: Str) -> Text { read(text).chords.map(chord => chord.symbol).join(" ") }
 
@@ -75,7 +75,7 @@ test "the key's other black notes are named as its chords name them" {
 }
 
 test "Anthem's chords come out as Anthem" {
-  expect read("C G Am F").chords == Progression.anthem.chords()
+  expect read("C G Am F").chords == Preset.anthem.chords()
 }
 
 // A slow model of the ticket's words. Notes are semitones above C.
