@@ -9,6 +9,7 @@ import ./gestures { pad_count }
 import ./keeper
 import ./kept
 import ./keyboard
+import ./my_song
 import ./notes
 import ./notice { Notice }
 import ./pads { Pads }
@@ -17,6 +18,7 @@ import ./piano { Piano }
 import ./player
 import ./replay
 import ./roll { Roll }
+import ./song_field { SongField }
 import ./speaker { Speaker, WebAudio }
 import ./stage
 import ./threads { Threads }
@@ -34,6 +36,10 @@ claim never uses Storage except [keeper.open, keeper.save]
 claim never uses Performance.at except [kept.read]
 claim never uses kept.read except [keeper.open]
 claim never uses keeper.open except [player.reopen]
+
+// Only the field changes the player's song, once the page has opened with the one that was kept.
+claim never uses my_song.set except [player.use_song, player.reopen]
+claim never uses player.use_song except [SongField]
 
 // Timing stays in the player's hands. A note starts only on a press or in a replay, a press comes
 // only from the keyboard or the pads, and a replay only from its two buttons. Stopping a replay
@@ -71,10 +77,10 @@ view Page() {
   <main
     id="instrument"
     tabindex="-1"
-    on.keydown={keyboard.key_down(event)}
+    on.keydown={if not song_field.is_open { keyboard.key_down(event) }}
     on.keyup={keyboard.key_up(event)}
     // A touch gives a button the focus after its pointerup, and then sends a mouseup.
-    on.mouseup={keyboard.take_focus()}
+    on.mouseup={if not song_field.is_open { keyboard.take_focus() }}
   >
     <header>
       <h1>"Eight Keys, " <em>"Whole Piano"</em></h1>
@@ -89,6 +95,7 @@ view Page() {
     <Why last={@shown.last}/>
     <PaceChoices chosen={player.progress.pace}/>
     <LeftHandChoices chosen={player.progress.style}/>
+    if song_field.is_open { <SongField/> }
     <toasts.ToastList/>
   </main>
 }

@@ -25,6 +25,12 @@ h2 {
 .choice { padding: 0.3rem 0.75rem; border-radius: 1rem; font-size: 0.8125rem }
 .choice[aria-pressed="true"] { border-color: var(--ivory); background: var(--ivory); color: var(--night) }
 
+.own { display: flex }
+.edit { padding: 0.3rem 0.5rem; color: var(--brass); font-size: 0.8125rem; text-decoration: underline; cursor: pointer }
+
+/* Edit has its room before there's a song, so it can't move the keys by wrapping the row. */
+.edit.unused { visibility: hidden }
+
 .strip { display: flex; flex: 1 1 22rem; gap: 0.3rem; min-width: 0; max-width: 32rem }
 
 .chord {

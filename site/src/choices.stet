@@ -2,9 +2,11 @@
 must not panic
 
 import ./left_hand { Style }
+import ./my_song
 import ./performance { Pace, Performance }
 import ./player
 import ./progressions { Preset }
+import ./song_field
 
 pub view ChordBar(shown: Performance) {
   <div class="chord-bar">
@@ -17,8 +19,20 @@ pub view ChordBar(shown: Performance) {
           {preset.title}
         </Choice>
       }
+      <SongChoice is_chosen={shown.progression is :song(_)}/>
     </Choices>
     <ChordStrip shown={shown}/>
+  </div>
+}
+
+view SongChoice(is_chosen: Bool) {
+  fn choose() {
+    if my_song.latest is some(song) { player.choose(:song(song)) } else { song_field.open() }
+  }
+
+  <div class="own">
+    <Choice is_chosen={is_chosen} on.choose={choose()}>"My song"</Choice>
+    <button class="plain edit" class.unused={my_song.latest is none} on.click={song_field.open()}>"Edit"</button>
   </div>
 }
 

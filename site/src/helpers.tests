@@ -44,6 +44,15 @@ pub fn play(tab: BrowserTab, keys: Str) {
   for key in keys.chars { tab.press("{key}") }
 }
 
+// Opens the field, with My song the first time and Edit after that.
+pub fn open_field(tab: BrowserTab) { tab.click(if tab.is_visible("Edit") { "Edit" } else { "My song" }) }
+
+pub fn use_chords(tab: BrowserTab, text: Str) {
+  open_field(tab)
+  tab.type(css("textarea"), text)
+  tab.click("Use these chords")
+}
+
 // The one key of the piano that's lit.
 pub fn lit_note(tab: BrowserTab) -> Text? { tab.attribute(css(".key.lit"), "data-note") }
 

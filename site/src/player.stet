@@ -8,6 +8,7 @@ import ./performance { Pace, Performance }
 import ./progressions { Progression }
 import ./recording { Recording }
 import ./replay
+import ./songs
 import ./speaker { Speaker }
 import ./stage
 
@@ -74,6 +75,11 @@ pub fn lift_all() {
   }
 }
 
+pub fn stop_playing() {
+  replay.stop()
+  lift_all()
+}
+
 fn lift_left_hand() {
   stage.lift_left_hand()
   @recorded.lift_left_hand(now_ms())
@@ -97,6 +103,16 @@ action listen_for_pause() {
 pub fn choose(progression: Progression) {
   replay.stop()
   @progress.choose(progression)
+}
+
+// It fails, and changes nothing, unless the text is a song.
+pub fn use_song(text: Str) {
+  claim if fails { my_song.set never called and choose never called }
+  claim before my_song.set(song) { songs.read(text: text) returned song.value }
+
+  song = Frozen.of(songs.read(text))
+  my_song.set(song)
+  choose(:song(song))
 }
 
 pub fn set_pace(pace: Pace) {
