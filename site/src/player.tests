@@ -1,7 +1,7 @@
 // Uses every control between presses, and checks the rules by ear.
 import test_tabs { BrowserTab, css, open_tab, wait }
 import ./gestures { Pad }
-import ./helpers { Listener, notes_in, play, saved_midi }
+import ./helpers { Listener, notes_in, play, saved_midi, use_chords }
 import ./left_hand { Style }
 import ./performance { Pace }
 import ./progressions { Preset }
@@ -11,11 +11,20 @@ with test_tabs, Speaker = Listener {}
 
 type Place = Int where 1 <= it <= 4
 
+// Between them, these have every kind of chord, and one chord under several names.
+table Typed   | text: Str {
+  slashes     | "C/E C#dim Db C#/G# Caug"
+  suspensions | "Dsus2 Dsus4 A7sus4 Cadd9"
+  refused     | "C G H"
+  jazz        | "f#m7b5 bb6 Gm7 C7 Fmaj7 Am"
+}
+
 // What a player can do between two presses, without beginning a new line.
 type Aside =
   | set_pace(Pace)
   | set_style(Style)
   | choose(Preset)
+  | type_song(Typed)
   | tap_chord(Place)
   | space
   | rest
@@ -30,6 +39,10 @@ fn take_aside(tab: BrowserTab, aside: Aside) {
     :set_pace(pace) => tab.click(pace.label)
     :set_style(style) => tab.click(style.label)
     :choose(preset) => tab.click(preset.title)
+    :type_song(typed) => {
+      use_chords(tab, typed.text)
+      if typed == :refused { tab.click("Cancel") }
+    }
     :tap_chord(place) => tab.click(css(".chord:nth-child({place})"))
     :space => tab.press("space")
     :rest => wait(5s)
@@ -63,28 +76,37 @@ fn take_aside(tab: BrowserTab, aside: Aside) {
 
 // A chord's notes as a songbook gives them, in semitones from C.
 table songbook(symbol: Str) -> [Int] {
-  "C"     => [0, 4, 7]
-  "Cm"    => [0, 3, 7]
-  "C7"    => [0, 4, 7, 10]
-  "D"     => [2, 6, 9]
-  "Dm7"   => [2, 5, 9, 0]
-  "E♭"    => [3, 7, 10]
-  "E"     => [4, 8, 11]
-  "Emaj7" => [4, 8, 11, 3]
-  "F"     => [5, 9, 0]
-  "Fmaj7" => [5, 9, 0, 4]
-  "F♯m"   => [6, 9, 1]
-  "F♯m7"  => [6, 9, 1, 4]
-  "G"     => [7, 11, 2]
-  "Gm"    => [7, 10, 2]
-  "Gm7"   => [7, 10, 2, 5]
-  "G♯m7"  => [8, 11, 3, 6]
-  "A♭"    => [8, 0, 3]
-  "A"     => [9, 1, 4]
-  "Am"    => [9, 0, 4]
-  "Amaj7" => [9, 1, 4, 8]
-  "Bm"    => [11, 2, 6]
-  else    => []
+  "C"      => [0, 4, 7]
+  "Cm"     => [0, 3, 7]
+  "C7"     => [0, 4, 7, 10]
+  "D"      => [2, 6, 9]
+  "Dm7"    => [2, 5, 9, 0]
+  "E♭"     => [3, 7, 10]
+  "E"      => [4, 8, 11]
+  "Emaj7"  => [4, 8, 11, 3]
+  "F"      => [5, 9, 0]
+  "Fmaj7"  => [5, 9, 0, 4]
+  "F♯m"    => [6, 9, 1]
+  "F♯m7"   => [6, 9, 1, 4]
+  "G"      => [7, 11, 2]
+  "Gm"     => [7, 10, 2]
+  "Gm7"    => [7, 10, 2, 5]
+  "G♯m7"   => [8, 11, 3, 6]
+  "A♭"     => [8, 0, 3]
+  "A"      => [9, 1, 4]
+  "Am"     => [9, 0, 4]
+  "Amaj7"  => [9, 1, 4, 8]
+  "Bm"     => [11, 2, 6]
+  "C♯"     => [1, 5, 8]
+  "C♯dim"  => [1, 4, 7]
+  "Caug"   => [0, 4, 8]
+  "Cadd9"  => [0, 2, 4, 7]
+  "Dsus2"  => [2, 4, 9]
+  "Dsus4"  => [2, 7, 9]
+  "F♯m7♭5" => [6, 9, 0, 4]
+  "A7sus4" => [9, 2, 4, 7]
+  "B♭6"    => [10, 2, 5, 7]
+  else     => []
 }
 
 data Heard { pad: Int, note: Int, symbol: Text }
@@ -96,13 +118,21 @@ fn press_and_listen(tab: BrowserTab, pad: Pad) -> Heard {
   play(tab, "{pad + 1}")
   expect Speaker.heard.count(it => it.0 == :right) == notes_before + 1
   expect tab.attribute(css(".played path"), "d") == promised
-  Heard { pad, note: Speaker.latest, symbol: tab.texts(css(".chord[aria-current=true]"))[0] }
+  symbol = tab.texts(css(".chord[aria-current=true]"))[0]
+  Heard { pad, note: Speaker.latest, symbol: symbol.cut('/').0.replace("D♭", "C♯") }
 }
 
 fn expect_rules(before: Heard, after: Heard) {
   is_same_chord = after.symbol == before.symbol
-  if after.pad > before.pad { expect after.note > before.note or after.note >= 104 }
-  if after.pad < before.pad { expect after.note < before.note or after.note <= 25 }
+  most_back = if after.symbol.ends_with("dim") { 5 } else { 4 }
+  if after.pad > before.pad {
+    expect after.note > before.note or after.note >= 108 - most_back
+  }
+
+  if after.pad < before.pad {
+    expect after.note < before.note or after.note <= 21 + most_back
+  }
+
   if after.pad == before.pad { expect (after.note - before.note).abs() <= 4 }
   if after.pad == before.pad and is_same_chord { expect after.note == before.note }
   if (after.pad - before.pad).abs() >= 3 { expect songbook(after.symbol).has(after.note % 12) }
@@ -122,6 +152,7 @@ test "nothing between two presses makes the line forget its last note" {
       :set_pace(:on_pause),
       :set_style(:off),
       :choose(:rainfall),
+      :type_song(:slashes),
       :tap_chord(3),
       :space,
       :rest,
@@ -213,6 +244,7 @@ test "a choice or a pause comes to the same, whether it's before Undo or after i
     :set_pace(:every_four),
     :set_style(:blocks),
     :choose(:rainfall),
+    :type_song(:jazz),
     :tap_chord(4),
     :rest,
     :leave_window,
@@ -248,6 +280,7 @@ test "no control, and no wait, starts a note at any pace" {
     :tap_chord(4),
     :leave_window,
     :choose(:canon),
+    :type_song(:slashes),
     :set_pace(:every_four),
     :undo_start_over,
     :reload,
