@@ -1,5 +1,6 @@
+import codec
 import test_tabs { BrowserTab, css, open_tab, role, wait }
-import ./helpers { Listener, notes_in, play, saved_midi }
+import ./helpers { Listener, notes_in, play, saved_midi, use_chords }
 import ./speaker { Speaker }
 
 with test_tabs, Speaker = Listener {}
@@ -77,6 +78,106 @@ test "Undo is kept" {
   tab.click("Undo")
   reload(tab)
   expect beads(tab) == 3 and saved_midi(tab) == file
+}
+
+fn strip(tab: BrowserTab) -> Text { tab.texts(css(".chord")).join(" ") }
+
+// The text that Edit opens with, if there's a song.
+fn song_text(tab: BrowserTab) -> Text? {
+  if not tab.is_visible("Edit") { return none }
+  tab.click("Edit")
+  text = tab.value(css("textarea"))
+  tab.click("Cancel")
+  text
+}
+
+test "notes keep their chords through an edit and a reload, and a replay can go back to those" {
+  tab = open_tab("/")
+  use_chords(tab, "Am F")
+  tab.click("4 notes")
+  for _ in 0..5 {
+    play(tab, "1")
+    wait(1s)
+  }
+
+  file = saved_midi(tab)
+  use_chords(tab, "D G")
+  expect saved_midi(tab) == file
+  play(tab, "1")
+  expect Speaker.played_by(:right) == "C4 C4 C4 C4 C4 D4" and chord(tab) == "D"
+  reload(tab)
+  tab.click("Play it back")
+  wait(500ms)
+  for over in ["Am", "Am", "Am", "Am", "F"] {
+    expect strip(tab) == "Am F" and chord(tab) == over
+    wait(1s)
+  }
+
+  expect Speaker.played_by(:right) == "C4 C4 C4 C4 C4 D4 C4 C4 C4 C4 C4 D4"
+  expect tab.texts(css(".roll text")).reversed() == ["Am", "F", "D"]
+  tab.click("Play it back")
+  if each(false, true) { tab.click(css(".chord", text: "F")) } else { tab.press("space") }
+  play(tab, "1")
+  if each(false, true) { reload(tab) }
+  expect strip(tab) == "Am F" and chord(tab) == "F" and tab.texts(css(".tag"))[3] == "C4 in F"
+  expect chosen(tab)[0] == "My song" and song_text(tab) == "D G" and strip(tab) == "Am F"
+  tab.click("My song")
+  expect strip(tab) == "D G" and chord(tab) == "D"
+}
+
+test "a song outlasts Start over, Undo and a reload, while other chords are chosen" {
+  tab = open_tab("/")
+  use_chords(tab, "G D")
+  tab.click("Canon")
+  play(tab, "1")
+  tab.click("Start over")
+  if each(false, true) { tab.click("Undo") }
+  reload(tab)
+  expect chosen(tab)[0] == "Canon"
+  tab.click("My song")
+  expect strip(tab) == "G D"
+}
+
+test "Undo doesn't undo an edit" {
+  tab = open_tab("/")
+  use_chords(tab, "G D")
+  play(tab, "1")
+  tab.click("Start over")
+  use_chords(tab, "e  a")
+  tab.click("Undo")
+  reload(tab)
+  expect strip(tab) == "E A" and song_text(tab) == "e  a" and tab.texts(css(".roll text")) == ["G"]
+}
+
+// The page wrote these, and this file, before it had songs.
+const old_place =
+  `{"progression":"canon","pace":"every_eight","style":"rolling","position":0,"count":`
+
+const old_earlier = `{"entries":[],"place":` + old_place + `0},"stamp":971771027}` + "\n"
+
+const old_latest = [
+  `{"entries":[{"p":[0,"Digit1",0,62,[],[38,50],` + old_place + `1}]},{"l":[0,"Digit1"]},`,
+  `{"p":[300,"Digit4",3,66,[69,74],[],null]},{"l":[0,"Digit4"]},`,
+  `{"p":[300,"Digit6",5,69,[67,71],[45],null]},{"l":[0,"Digit6"]}],`,
+  `"place":` + old_place + `3},"stamp":971771027}`,
+].join("")
+
+const old_file = [
+  "4d546864000000060000000101f44d54726b0000003600903e560091263a0091323a00803e00",
+  "822c90426100804200822c90456000912d3a00804500008126000081320000812d0000ff2f00",
+].join("")
+
+test "a line that was kept before there were songs opens as it was, and goes on over one" {
+  tab = open_tab("/")
+  tab.store(:local, "eight-keys.earlier", old_earlier)
+  tab.store(:local, "eight-keys.latest", old_latest)
+  reload(tab)
+  expect tune(tab) == "D4 F♯4 A4" and codec.hex(saved_midi(tab)) == old_file
+  expect chosen(tab)[0] == "Canon" and tab.count(role(:alert)) == 0 and song_text(tab) is none
+  use_chords(tab, "F")
+  play(tab, "6")
+  reload(tab)
+  expect tune(tab) == "D4 F♯4 A4 A4" and tab.texts(css(".roll text")) == ["F", "D"]
 }
 
 const not_kept = "Your line isn't being kept. Save MIDI still works."
@@ -200,14 +301,27 @@ test "two tabs that were both opened empty don't share their first notes" {
   expect tune(open_tab("/")) == "C4 E4"
 }
 
-type Deed = play | hold | space | start_over | undo | replay | leave | reload
+test "a new tab gets the song of the tab that was last changed, along with its line" {
+  first = open_tab("/")
+  use_chords(first, "G D")
+  play(first, "1")
+  second = open_tab("/")
+  use_chords(second, "E A")
+  second.click("Canon")
+  expect song_text(first) == "G D" and song_text(open_tab("/")) == "E A"
+  play(first, "2")
+  third = open_tab("/")
+  expect song_text(third) == "G D" and state_of(third) == state_of(first)
+}
+
+type Deed = play | hold | space | use_song | start_over | undo | replay | leave | reload
 type Deeds = List<(Bool, Deed)> where it.size <= 6
 
 // The line and the choices, as they show when nothing is being replayed.
 fn state_of(tab: BrowserTab) -> (List<Text>, Int, List<u8>) {
   if tab.is_visible("Stop") { tab.click("Stop") }
   file = if tab.is_disabled("Save MIDI") { [] } else { saved_midi(tab) }
-  (chosen(tab) + [chord(tab)], tab.count(css(".pips .used")), file)
+  (chosen(tab) + [chord(tab), strip(tab)], tab.count(css(".pips .used")), file)
 }
 
 // Gives whether the player changed something.
@@ -216,6 +330,7 @@ fn carry_out(tab: BrowserTab, deed: Deed, key: Str) -> Bool {
     :play => play(tab, key)
     :hold => tab.key_down(key)
     :space => tab.press("space")
+    :use_song => use_chords(tab, "Am " + "F ".repeat(key.to_int() else 0))
     :start_over if tab.is_enabled("Start over") => tab.click("Start over")
     :undo if tab.is_visible("Undo") => tab.click("Undo")
     :start_over | :undo => return false
