@@ -34,9 +34,9 @@ h1 em { color: var(--brass) }
     grid-template:
       "header" auto
       "chords" auto
-      "roll" minmax(10rem, 1fr)
+      "roll" minmax(clamp(9rem, 20vh, 10rem), 1fr)
       "piano" auto
-      "threads" 8.5rem
+      "threads" clamp(7rem, 17vh, 8.5rem)
       "pads" auto
       "reasons" auto
       "pace" auto
@@ -54,7 +54,7 @@ h1 em { color: var(--brass) }
     grid-template:
       "header" auto
       "piano" auto
-      "threads" 8.5rem
+      "threads" 7rem
       "pads" auto
       "chords" auto
       "roll" 9rem
@@ -65,5 +65,5 @@ h1 em { color: var(--brass) }
     padding-top: 0.5rem;
   }
 
-  header { margin-bottom: 1rem }
+  header { margin-bottom: 0.75rem }
 }

@@ -13,6 +13,7 @@
 h2 {
   width: 100%;
   margin: 0;
+  contain: inline-size;
   color: var(--faint);
   font: 600 0.7rem/1.4 var(--font-sans);
   letter-spacing: 0.09em;
@@ -31,22 +32,50 @@ h2 {
 /* Edit has its room before there's a song, so it can't move the keys by wrapping the row. */
 .edit.unused { visibility: hidden }
 
-.strip { display: flex; flex: 1 1 22rem; gap: 0.3rem; min-width: 0; max-width: 32rem }
+/* Its size doesn't depend on its chords or its scrollbar, so neither can move the keys. */
+.strip {
+  --gap: 5px;
+  flex: 1 1 22rem;
+  height: 3.1rem;
+  min-width: 0;
+  max-width: 32rem;
+  overflow: auto hidden;
+  overscroll-behavior-x: contain;
+  isolation: isolate;
+  scrollbar-width: thin;
+  scrollbar-color: var(--faint) transparent;
+}
+
+.track { display: flex; gap: var(--gap); height: 100% }
 
 .chord {
   position: relative;
   display: block;
   flex: 1;
-  height: 3.1rem;
   min-width: 0;
+  container-type: inline-size;
   border-radius: 0.5rem;
   color: var(--faint);
   font: 1.35rem var(--font-heading);
   text-align: center;
+  outline-offset: -3px;
 }
 
 .chord[aria-current="true"] { border-color: var(--brass); background: var(--brass); color: var(--night) }
 .chord.coming { border: 1px dashed var(--brass); color: var(--brass) }
+
+.song:has(.chord:nth-child(8)) { max-width: none }
+.song .track { width: max-content; min-width: 100% }
+.song .chord { min-width: calc(var(--chord-width) - var(--gap)) }
+.song .symbol { font-size: min(1em, 160cqi / var(--letters)); white-space: nowrap }
+
+/* The current chord and the next cling to the edges, wherever the rest are scrolled to. After the
+   last chord, the next is the first. */
+.song .chord:is([aria-current="true"], .following) { position: sticky; z-index: 1; box-shadow: 0 0 0 var(--gap) var(--night) }
+.song .chord[aria-current="true"] { inset-inline: 0 var(--chord-width) }
+.song .chord.following { inset-inline: var(--chord-width) 0 }
+.song .chord:is(:first-child, :last-child) { inset-inline: 0 }
+.song .chord:focus-visible { z-index: 2 }
 
 .pips { position: absolute; inset: auto 10% 4px; display: flex; gap: 2% }
 .pips i { flex: 1; height: 4px; border-radius: 2px; background: #0003 }
@@ -61,7 +90,13 @@ h2 {
 }
 
 @media (max-width: 60rem) {
-  .strip { max-width: none }
-  .chord { height: 2.6rem; font-size: 1.1rem }
+  .strip { height: 2.6rem; max-width: none }
+  .chord { font-size: 1.1rem }
   .pace, .accompaniment { width: 100%; padding: 1.25rem 0 0 }
+}
+
+/* A phone on its side has these below the keys, so the chords come first. */
+@media (max-width: 60rem) and (max-height: 30rem) {
+  .chord-bar { row-gap: 0.25rem }
+  .strip { flex-basis: 100%; order: -1 }
 }

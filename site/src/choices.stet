@@ -32,28 +32,49 @@ view SongChoice(is_chosen: Bool) {
 
   <div class="own">
     <Choice is_chosen={is_chosen} on.choose={choose()}>"My song"</Choice>
-    <button class="plain edit" class.unused={my_song.latest is none} on.click={song_field.open()}>"Edit"</button>
+    <button class="plain edit" class.unused={my_song.latest is none} on.click={song_field.open()}>
+      "Edit"
+    </button>
   </div>
 }
 
+// A song's chords take at least this many pixels each, with the gap, and scroll if they don't fit.
+const chord_width = 73
+
 view ChordStrip(shown: Performance) {
-  <div class="strip" role="group" aria-label="The chords, in order">
-    for position, chord in shown.progression.chords() key position {
-      is_current = position == shown.position
-      <button
-        class="plain chord"
-        class.coming={not is_current and position == shown.coming_position()}
-        aria-current={is_current}
-        on.click={player.skip_to(shown.progression, position)}
-      >
-        {chord.symbol}
-        if is_current and shown.pace.notes is some(notes) {
-          <span class="pips">
-            for pip in 0..notes { <i class.used={pip < shown.count}></i> }
-          </span>
-        }
-      </button>
-    }
+  task follow {
+    restart on shown.progression, shown.position
+
+    Window.scroll("strip", chord_width * shown.position, 0)
+  }
+
+  <div
+    id="strip"
+    class="strip"
+    class.song={shown.progression is :song(_)}
+    role="group"
+    aria-label="The chords, in order"
+    style.--chord-width="{chord_width}px"
+  >
+    <div class="track">
+      for position, chord in shown.progression.chords() key position {
+        is_current = position == shown.position
+        <button
+          class="plain chord"
+          class.following={not is_current and position == shown.following_position()}
+          class.coming={not is_current and position == shown.coming_position()}
+          aria-current={is_current}
+          on.click={player.skip_to(shown.progression, position)}
+        >
+          <span class="symbol" style.--letters={chord.symbol.char_count()}>{chord.symbol}</span>
+          if is_current and shown.pace.notes is some(notes) {
+            <span class="pips">
+              for pip in 0..notes { <i class.used={pip < shown.count}></i> }
+            </span>
+          }
+        </button>
+      }
+    </div>
   </div>
 }
 

@@ -1,5 +1,5 @@
-import test_tabs { BrowserTab, css, open_tab, wait }
-import ./helpers { Listener, play }
+import test_tabs { BoundingBox, BrowserTab, css, open_tab, wait }
+import ./helpers { Listener, play, use_chords }
 import ./speaker { Speaker }
 
 with test_tabs, Speaker = Listener {}
@@ -161,4 +161,86 @@ test "the bass can play block chords, or nothing" {
   expect Speaker.held_by(:left) == ""
   play(tab, "12345678")
   expect Speaker.played_by(:left) == "C2 G2 C3 E3"
+}
+
+const screens = [(320, 640), (390, 800), (800, 390), (1366, 768)]
+
+fn is_inside(inner: BoundingBox, outer: BoundingBox) -> Bool {
+  inner.x >= outer.x - 0.5
+    and inner.y >= outer.y - 0.5
+    and inner.x + inner.width <= outer.x + outer.width + 0.5
+    and inner.y + inner.height <= outer.y + outer.height + 0.5
+}
+
+// The chord at this position of 64 is the current one, and it and the next both show in full.
+fn expect_in_view(tab: BrowserTab, position: Int) {
+  current = tab.bounding_box(css(".chord:nth-child({position + 1})[aria-current=true]"))
+  next = tab.bounding_box(css(".chord:nth-child({(position + 1) % 64 + 1}).following"))
+  strip = tab.bounding_box(css(".strip"))
+  expect is_inside(current, strip) and is_inside(next, strip) and not current.overlaps(next)
+}
+
+test "all through 64 chords, the current one and the next are in view, and so are the keys" {
+  set_time_limit(120s)
+  (width, height) = each(screens)
+  window = BoundingBox { x: 0.0, y: 0.0, width: F64(width), height: F64(height) }
+  tab = open_tab("/")
+  tab.resize(width, height)
+  keys = tab.bounding_box(css(".pads"))
+  use_chords(tab, "C G Am F ".repeat(16))
+  expect is_inside(keys, window) and is_inside(tab.bounding_box(css(".strip")), window)
+  for position in 0..64 {
+    expect_in_view(tab, position)
+    expect tab.bounding_box(css(".pads")) == keys
+    tab.press("space")
+  }
+
+  expect_in_view(tab, 0)
+  expect not tab.overflows_horizontally(css("html"))
+}
+
+test "a long song scrolls with its chords, and by hand to any of them" {
+  set_time_limit(120s)
+  tab = open_tab("/")
+  tab.resize(320, 640)
+  use_chords(tab, "C#7sus4/G# F#m7b5/C# Am D/F# ".repeat(16))
+  buttons = tab.bounding_boxes(css(".chord"))
+  for i, symbol in tab.bounding_boxes(css(".symbol")) { expect is_inside(symbol, buttons[i]) }
+
+  strip = tab.bounding_box(css(".strip"))
+  tab.scroll_by(css(".strip"), 38.0 * 73.0, 0.0)
+  expect_in_view(tab, 0)
+  expect is_inside(tab.bounding_box(css(".chord:nth-child(41)")), strip)
+  tab.click(css(".chord:nth-child(41)"))
+  for _ in 0..2 {
+    expect is_inside(tab.bounding_box(css(".chord:nth-child(44)")), strip)
+    expect_in_view(tab, 40)
+    tab.reload()
+  }
+
+  tab.scroll_by(css(".strip"), -5000.0, 0.0)
+  expect_in_view(tab, 40)
+  tab.click(css(".chord:first-child"))
+  expect_in_view(tab, 0)
+}
+
+test "a change of chord doesn't scroll the page back to the chords" {
+  tab = open_tab("/")
+  tab.resize(320, 640)
+  use_chords(tab, "C G Am F ".repeat(16))
+  tab.scroll_by(css("h1"), 0.0, 300.0)
+  keys = tab.bounding_box(css(".pads"))
+  for _ in 0..6 { tab.press("space") }
+
+  expect keys.y < 300.0 and tab.bounding_box(css(".pads")) == keys
+}
+
+test "a long name stays on the screen at either end of the piano" {
+  set_time_limit(120s)
+  tab = open_tab("/")
+  tab.resize(320, 640)
+  use_chords(tab, "C#7sus4/G#")
+  play(tab, each("12345678", "87654321").repeat(8))
+  expect Speaker.latest is not 35..=95
+  expect tab.bounding_boxes(css(".tag")).all(tag => tag.x >= 0.0 and tag.x + tag.width <= 320.0)
 }

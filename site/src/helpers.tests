@@ -45,7 +45,9 @@ pub fn play(tab: BrowserTab, keys: Str) {
 }
 
 // Opens the field, with My song the first time and Edit after that.
-pub fn open_field(tab: BrowserTab) { tab.click(if tab.is_visible("Edit") { "Edit" } else { "My song" }) }
+pub fn open_field(tab: BrowserTab) {
+  tab.click(if tab.is_visible("Edit") { "Edit" } else { "My song" })
+}
 
 pub fn use_chords(tab: BrowserTab, text: Str) {
   open_field(tab)

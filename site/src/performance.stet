@@ -87,7 +87,7 @@ pub fn Performance.is_change_due(self) -> Bool {
   @pace == :on_pause and @has_paused and @count > 0
 }
 
-fn Performance.following_position(self) -> Int { (@position + 1) % @progression.chords().size }
+pub fn Performance.following_position(self) -> Int { (@position + 1) % @progression.chords().size }
 
 // The place in the progression that the next press will be played over.
 pub fn Performance.coming_position(self) -> Int {

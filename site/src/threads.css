@@ -40,8 +40,9 @@ path {
 .runner-up .knot::before { background: var(--night); box-shadow: 0 0 0 1.5px var(--ivory) }
 
 .tag {
+  --half-width: max(3.2rem, 1.4em + 0.28em * var(--letters));
   position: absolute;
-  left: clamp(3.2rem, var(--across), 100% - 3.2rem);
+  left: clamp(var(--half-width), var(--across), 100% - var(--half-width));
   display: flex;
   gap: 0.3em;
   align-items: center;

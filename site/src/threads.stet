@@ -66,6 +66,7 @@ view BrightThread(pick: Pick) {
       <span
         class="tag"
         style.--across="{position_at(pick, tag_heights[i])}%"
+        style.--letters={reason.tag.char_count()}
         style.bottom="{100.0 * tag_heights[i]}%"
       >
         <FactorIcon factor={reason.factor}/>{reason.tag}

@@ -3,6 +3,12 @@
 /* It's as wide with either label, so the header wraps the same way and the keys stay put. */
 .replay { width: 8.5em; white-space: nowrap }
 
+/* Without their icons, the three fit on one row, which leaves room for the keys. */
+@media (width < 23rem) {
+  .tools :global(svg) { display: none }
+  .replay { width: 7em }
+}
+
 .invitation {
   display: grid;
   gap: 0.7rem;
