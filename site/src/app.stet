@@ -38,7 +38,8 @@ claim never uses kept.read except [keeper.open]
 claim never uses keeper.open except [player.reopen]
 
 // Only the field changes the player's song, once the page has opened with the one that was kept.
-claim never uses my_song.set except [player.use_song, player.reopen]
+claim never uses my_song.set except [player.replace_song, player.reopen]
+claim never uses player.replace_song except [player.use_song]
 claim never uses player.use_song except [SongField]
 
 // Timing stays in the player's hands. A note starts only on a press or in a replay, a press comes

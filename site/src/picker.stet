@@ -64,10 +64,6 @@ pub fn pick(last: Pick?, pad: Pad, chord: Chord) -> Pick {
 
 // This only happens over dim, on the piano's very last key.
 pub fn is_out_of_reach(chord: Chord, from: Note) -> Bool {
-  claim if result {
-    chord.quality == :diminished and (from == lowest or from == highest)
-  }
-
   (nearest_in_chord(chord, from) - from).abs() > widest_slip
 }
 
@@ -118,6 +114,11 @@ fn outermost(gesture: Gesture, chord: Chord) -> Note {
 }
 
 fn cheapest_first(before: Pick, gesture: Gesture, chord: Chord) -> List<Note> {
+  claim every note in result { is_allowed(note, before.note, gesture, chord) }
+  claim if result.is_empty() {
+    every note in lowest..=highest { not is_allowed(note, before.note, gesture, chord) }
+  }
+
   (from, aim) = (before.note, gesture.aim(before.note))
 
   // A chord pulls harder when it has just arrived, or when the line has already strayed from it.
@@ -167,6 +168,10 @@ fn runners_up(ranked: [Note], chord: Chord) -> List<Note> {
 // that's repeated through many chords doesn't drift to an end.
 fn nearest_in_chord(chord: Chord, aim: Note) -> Note {
   claim chord.has(result) and (result - aim).abs() < widest_gap
+  claim if (result - aim).abs() > 4 {
+    chord.quality == :diminished and (aim == lowest or aim == highest)
+  }
+
   claim every note in lowest..=highest {
     if chord.has(note) { (result - aim).abs() <= (note - aim).abs() }
   }

@@ -8,7 +8,7 @@ import ./performance { Pace, Performance }
 import ./progressions { Progression }
 import ./recording { Recording }
 import ./replay
-import ./songs
+import ./songs { Song }
 import ./speaker { Speaker }
 import ./stage
 
@@ -106,13 +106,16 @@ pub fn choose(progression: Progression) {
 }
 
 // It fails, and changes nothing, unless the text is a song.
-pub fn use_song(text: Str) {
-  claim if fails { my_song.set never called and choose never called }
+pub fn use_song(text: Str) { choose(:song(replace_song(text))) }
+
+// This starts and stops no actions, so a claim can follow its calls.
+fn replace_song(text: Str) -> Frozen<Song> {
+  claim if fails { my_song.set never called }
   claim before my_song.set(song) { songs.read(text: text) returned song.value }
 
   song = Frozen.of(songs.read(text))
   my_song.set(song)
-  choose(:song(song))
+  song
 }
 
 pub fn set_pace(pace: Pace) {

@@ -79,6 +79,8 @@ fn count_notes(typed: [Symbol], is_counted: fn(Symbol, Note) -> Bool) -> Size {
 }
 
 fn chord_of(symbol: Symbol, key: Pitches, has_flats: Bool) -> Chord {
+  claim is_written_as(result, symbol)
+
   // A note of the chord that's outside the key takes the place of its two neighbors.
   strays = Pitches.those(note => symbol.has(note) and not key.has(note))
   Chord {
