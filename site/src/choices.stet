@@ -43,6 +43,7 @@ const chord_width = 73
 
 view ChordStrip(shown: Performance) {
   task follow {
+    run while shown.progression is :song(_)
     restart on shown.progression, shown.position
 
     Window.scroll("strip", chord_width * shown.position, 0)
