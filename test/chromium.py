@@ -26,7 +26,7 @@ class Handler(http.server.SimpleHTTPRequestHandler):
             ahead = b'<script src="/driver.js"></script><script'
             self.reply("text/html", page.replace(b"<script", ahead, 1))
         elif self.path == "/driver.js":
-            self.reply("text/javascript", self.server.driver.read_bytes())
+            self.reply("text/javascript", self.server.driver)
         else:
             super().do_GET()
 
@@ -45,12 +45,14 @@ class Handler(http.server.SimpleHTTPRequestHandler):
         pass
 
 
-def report_of(driver):
+def report_of(driver, **constants):
+    """The driver's script can read each of the constants by its name."""
     chromium = os.environ.get("CHROME_PATH") or os.environ.get("CHROME") or shutil.which("chromium")
     if not chromium:
         sys.exit("Chromium wasn't found. Put it on PATH, or name it in CHROME_PATH.")
     server = http.server.ThreadingHTTPServer(("127.0.0.1", 0), Handler)
-    server.driver = pathlib.Path(__file__).with_name(driver)
+    declared = "".join(f"const {name} = {json.dumps(value)};" for name, value in constants.items())
+    server.driver = declared.encode() + pathlib.Path(__file__).with_name(driver).read_bytes()
     threading.Thread(target=server.serve_forever, daemon=True).start()
     with tempfile.TemporaryDirectory(ignore_cleanup_errors=True) as profile:
         command = [chromium, "--headless", f"--user-data-dir={profile}"]

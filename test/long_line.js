@@ -1,4 +1,5 @@
 // long_line.py puts this ahead of the page's own script. It plays a long line, reloads, and plays on.
+// The line is over `song`, unless that's empty.
 const noteCount = 10000;
 
 // Nothing here listens, and a browser would hold back the sound of every note.
@@ -20,6 +21,14 @@ const settle = () => new Promise(done => setTimeout(done));
 async function click(label) {
   [...document.querySelectorAll("button")].find(it => it.textContent.trim() === label).click();
   await settle();
+}
+
+async function useChords(opener, text) {
+  await click(opener);
+  const field = document.querySelector("textarea");
+  field.value = text;
+  field.dispatchEvent(new InputEvent("input", { bubbles: true }));
+  await click("Use these chords");
 }
 
 // Taps keys in no pattern. It gives the middle one's time, and the most that nearly any of them wrote.
@@ -52,6 +61,7 @@ async function measure() {
   while (!document.getElementById("instrument")) await settle();
   const opened_ms = performance.now();
   if (!window.name) {
+    if (song) await useChords("My song", song);
     await play(1);
     await click("4 notes");
     await click("Block chords");
@@ -59,14 +69,17 @@ async function measure() {
     // With no wait here, the page's tasks never see an empty line between the two.
     click("Start over");
     const short = await play(500);
-    await play(noteCount - 500);
+    await play(noteCount / 2);
+    if (song) await useChords("Edit", song.replace("Am", "Em"));
+    await play(noteCount / 2 - 500);
     window.name = JSON.stringify({ short, before: await savedFile() });
     location.reload();
     return;
   }
 
   const found = { ...JSON.parse(window.name), opened_ms, after: await savedFile(), long: await play(500) };
-  report({ ...found, kept: Object.values(localStorage).join("").length });
+  const chords = document.querySelectorAll(".chord").length;
+  report({ ...found, chords, kept: Object.values(localStorage).join("").length });
 }
 
 const report = found => fetch("/report", { method: "POST", body: JSON.stringify(found) });

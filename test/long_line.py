@@ -29,6 +29,14 @@ def problems(report):
         yield "A press writes more on a long line than on a short one."
 
 
-report = chromium.report_of("long_line.js")
-print({name: report[name] for name in ["short", "long", "opened_ms", "kept"]})
-sys.exit("\n".join(problems(report)) or 0)
+def run(song, chord_count):
+    report = chromium.report_of("long_line.js", song=song)
+    print({name: report[name] for name in ["short", "long", "opened_ms", "kept"]})
+    found = list(problems(report))
+    if report["chords"] != chord_count:
+        found.append(f"Of {chord_count} chords, {report['chords']} came back.")
+    sys.exit("\n".join(found) or 0)
+
+
+if __name__ == "__main__":
+    run("", 4)
