@@ -1,4 +1,4 @@
-import test_tabs { BoundingBox, BrowserTab, css, open_tab, wait }
+import test_tabs { BoundingBox, BrowserTab, css, open_blank_tab, open_tab, wait }
 import ./helpers { Listener, play, use_chords }
 import ./speaker { Speaker }
 
@@ -197,6 +197,19 @@ test "all through 64 chords, the current one and the next are in view, and so ar
 
   expect_in_view(tab, 0)
   expect not tab.overflows_horizontally(css("html"))
+}
+
+test "the keys and the chords are in view on a touch screen too" {
+  set_time_limit(120s)
+  tab = open_blank_tab()
+  tab.add_touch_screen()
+  tab.visit("/")
+  use_chords(tab, "C G Am F ".repeat(16))
+  for (width, height) in screens {
+    tab.resize(width, height)
+    window = BoundingBox { x: 0.0, y: 0.0, width: F64(width), height: F64(height) }
+    for part in [".pads", ".strip"] { expect is_inside(tab.bounding_box(css(part)), window) }
+  }
 }
 
 test "a long song scrolls with its chords, and by hand to any of them" {

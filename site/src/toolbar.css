@@ -40,3 +40,7 @@ kbd {
   .with-keys { display: none }
   .with-touch { display: block }
 }
+
+@media (max-width: 60rem) and (height < 50rem) {
+  .invitation { gap: 0.4rem; padding-bottom: 0.4rem; font-size: 0.875rem }
+}
