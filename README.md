@@ -6,6 +6,10 @@ Mash eight keys in any rising or falling shape, and hear it turned into a piano 
     stet test --scripts  # runs the tests, two of which need Python 3
     stet prove           # proves the claims
 
+## Open question
+
+**Should a song survive a change in an older tab?** A browser keeps all that one tab left, never a mix of two, and the song goes with that. So if you type a song in one tab, and then play in another that was already open, the second tab's song is kept, even if it has none. The first tab still has yours, and its next change keeps it again.
+
 ## Playing
 
 - Pick your chords, and press **A S D F J K L ;** or **1** to **8**. You can also tap the colored keys, or slide along them. **Show me** plays a few bars first.
@@ -41,21 +45,25 @@ The first three are about any two of your presses in a row, whatever comes betwe
 | Proved | Where the proof stops |
 |-|-|
 | **Rules 1 to 3,** over any chords ([rules.stet](site/src/rules.stet)). Each kind of chord has the right notes above its root. | The proof would let a small step cross the piano, since how far a note moves is only tested. The roots, kinds and names of the chords in each progression are only tested too. |
+| **A song has exactly the chords that were typed,** in order, each with its word's root, kind and bass. It's refused just when a word isn't a chord, or there aren't 1 to 64 ([songs.stet](site/src/songs.stet)). | Splitting the text into words is only tested. So is reading one word, though on every way to type a chord, and so are the message, the names and the key. |
+| **Only the field changes your song,** once the page has opened, and only to one that it has read whole ([app.stet](site/src/app.stet), [player.stet](site/src/player.stet)). | It's only tested that Cancel and Escape use nothing, that no key plays while you type, and that an edit leaves the notes that you've played and their chords alone. |
 | **The last note is remembered** through a pause, and any change of chord, progression, pace or bass. Only the toolbar can start over ([performance.stet](site/src/performance.stet), [app.stet](site/src/app.stet)). | Code in player.stet could still swap the whole performance for another, as Undo and a reload do. That it keeps the right one is only tested, after every event of every page test. |
 | **A press moves to the next chord just when that's due,** by the count of notes or after a pause, and plays the note that was worked out for its key beforehand. | What counts as a pause is only tested. So is the drawing of that note as a faint thread. |
 | **Rule 4.** A note can be started only by way of the keyboard's handler, the eight colored keys, or a replay. Only the toolbar and the invitation can start a replay. A key, a click or a touch has sent its note to the speaker before its handler returns ([app.stet](site/src/app.stet), [keyboard.stet](site/src/keyboard.stet), [pads.stet](site/src/pads.stet)). | It's only tested that a press plays just one note of the tune and leaves nothing behind to sound later, that the handlers play nothing on any other event, that a slide plays, and that letting go ends a note. On a touch screen, the browser holds back all sound until the first finger lifts. |
-| **The speaker is sent the notes that were picked,** and the bass notes are all in the chord ([player.stet](site/src/player.stet), [stage.stet](site/src/stage.stet)). | Which key or finger means which of the eight is only tested, as is the sound that the speaker makes. |
+| **The speaker is sent the notes that were picked,** and the bass starts on the chord's root or slash note, plays nothing lower, and otherwise keeps to the chord ([player.stet](site/src/player.stet), [stage.stet](site/src/stage.stet), [left_hand.stet](site/src/left_hand.stet)). | Which key or finger means which of the eight is only tested, as is the sound that the speaker makes. |
 | **A wait is recorded whole** up to 30 seconds, and as four seconds if it's longer or the recording has been taken up again ([recording.stet](site/src/recording.stet)). | That a replay and the MIDI file follow the recording is only tested. |
 | **A kept line is only read as the page opens,** and reading it writes nothing ([app.stet](site/src/app.stet), [keeper.stet](site/src/keeper.stet)). | It's only tested that the line comes back as it was, and that the right tab's is kept. |
-| **Rule 5.** Nothing can panic in handling a press, picking its note, making its wave, recording it, or drawing its keys, threads, reasons and bead. Nor can a choice of chords, a replay, writing the MIDI file, saving the line, or reading whatever was kept. Picking a note always ends. | The browser and Stet's runtime aren't covered, so Web Audio could still throw an error, or memory could run out. In app.stet and toolbar.stet, the proof covers the page's own code but not the libraries that it calls, such as the toast that offers Undo. |
+| **Rule 5.** Nothing can panic in handling a press, picking its note, making its wave, recording it, or drawing its keys, threads, reasons and bead. Nor can a choice of chords, reading a song, a replay, writing the MIDI file, saving the line, or reading whatever was kept. Picking a note always ends. | The browser and Stet's runtime aren't covered, so Web Audio could still throw an error, or memory could run out. In app.stet, toolbar.stet and song_field.stet, the proof covers the page's own code but not the libraries that it calls, such as the toast that offers Undo, and the field's dialog. |
 
 The proofs about handlers take it that vars, actions and views behave as Stet's experimental model says. No rule relies on a check at run time.
 
 ### What's only tested
 
 - **The sound.** All 88 notes are tuned to equal temperament, and sample waves have the right pitch and decay. [test/sound.py](test/sound.py) plays the built page in Chromium, and measures what Web Audio renders for at least fifty notes of the tune. Each is within a tenth of a semitone of the lit key, and starts within 10 ms of its press, not counting the device's own delay. It leaves out the pitch of the bass and the outermost notes, which use the same code. It also hears that one note is damped when it's let go, and that presses don't pile up before the browser allows sound.
-- **Rules 1 to 4 on the page itself,** with the controls used and the page reloaded between presses ([player.tests](site/src/player.tests)).
-- **Keeping the line.** Drawn lines read back the same, a reload comes to the same as a break, and two tabs take turns at random. [test/long_line.py](test/long_line.py) plays 10,000 notes in Chromium, reloads, and gets the same MIDI file. It checks that a press writes as little there as on a short line, and prints how long each takes.
+- **Rules 1 to 4 on the page itself,** with the controls used, songs typed and the page reloaded between presses ([player.tests](site/src/player.tests)).
+- **Keeping the line.** Drawn lines read back the same, a reload comes to the same as a break, and two tabs take turns at random. [test/long_line.py](test/long_line.py) plays 10,000 notes in Chromium, reloads, and gets the same MIDI file. It checks that a press writes as little there as on a short line, and prints how long each takes. [slow/long_song.py](slow/long_song.py), which is run by hand, does the same over 64 chords. A line that was kept before there were songs gives the same MIDI file.
+- **A song's key.** The steps over drawn songs are compared with a slow model of the rule ([songs.tests](site/src/songs.tests)), and Anthem's chords, once typed, play just as Anthem does.
+- **The screen.** At 320×640, 390×800, 800×390 and 1366×768, the eight keys, the current chord and the next stay in view all through 64 chords, and the keys don't move.
 - **The rest:** that a move keeps to the scale away from the ends, that all 88 notes can be reached, the explanations, the drawings, the keys' place, playback, and what's in the MIDI file.
 
 ## Limits
@@ -74,10 +82,11 @@ The page is all in site/src, where the eight small keys are called pads.
 | Job | Files |
 |-|-|
 | Picking a note | notes, chords, progressions, gestures, **picker**, **rules**, reasons |
+| My song | symbols, songs, my_song, and the view song_field |
 | A performance | performance, left_hand, touch, recording, demo, midi |
 | Keeping the line | kept, keeper |
 | Sound | tone, speaker |
 | The page's state | player, stage, replay, keyboard |
 | Drawing | layout and trail, and the views app, piano, pads, threads, roll, why, choices, toolbar, notice |
 
-The page uses Stet's look, icons and toasts. It leaves out widgets/shortcuts, which runs a command when a character is typed, since an instrument needs each key's place on the keyboard and its release too. The choices are plain buttons and not widgets/menus, so that each is one tap away in the middle of a tune. The messages about the kept line aren't toasts, since one that stayed would cover the keys when a phone is scrolled. The line is in plain `Storage`, since `storage.slot` and `storage.records` follow other tabs.
+The page uses Stet's look, icons, toasts and dialog. It leaves out widgets/shortcuts, which runs a command when a character is typed, since an instrument needs each key's place on the keyboard and its release too. The choices are plain buttons and not widgets/menus, so that each is one tap away in the middle of a tune. The song's field is a plain text area and not widgets/combobox's chips, since Edit gives back the text just as it was typed. The messages about the kept line aren't toasts, since one that stayed would cover the keys when a phone is scrolled. The line is in plain `Storage`, since `storage.slot` and `storage.records` follow other tabs.
