@@ -3,7 +3,7 @@ import json { Json }
 import ./chords { Chord }
 import ./notes { Note, octave }
 
-const lowest_bass = 36
+pub const lowest_bass = 36
 const pattern_length = 8
 
 pub table Style | label: Str {

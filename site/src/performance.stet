@@ -113,9 +113,9 @@ pub fn Performance.press(edit self, pad: Pad) -> Stroke {
     @position == old @position and @count == min(old @count + 1, Size.largest())
   }
 
-  claim every note in result.left_notes {
-    @chord().has(note) or notes.pitch_of(note) == @chord().bass
-  }
+  spec bass = left_hand.lowest_bass + Int(result.pick.chord.bass)
+  claim if @count == 1 and @style != :off { result.left_notes.first() == bass }
+  claim every note in result.left_notes { note == bass or (note > bass and @chord().has(note)) }
 
   picked = @preview(pad)
   if @is_change_due() { @skip_to_next_chord() }
