@@ -8,7 +8,7 @@ Mash eight keys in any rising or falling shape, and hear it turned into a piano 
 
 ## Open question
 
-**Should a song survive a change in an older tab?** A browser keeps all that one tab left, never a mix of two, and the song goes with that. So if you type a song in one tab, and then play in another that was already open, the second tab's song is kept, even if it has none. The first tab still has yours, and its next change keeps it again.
+**Should an octave jump outrank rules 1 and 2?** For now it doesn't, so it waits for a key that it can't turn the wrong way. After E4 on key 3, with Octave up lit, key 2 plays D4 and not D5, since a lower key gives a lower note, and key 3 repeats E4. The light stays on, and the next higher key jumps.
 
 ## Playing
 
@@ -17,8 +17,16 @@ Mash eight keys in any rising or falling shape, and hear it turned into a piano 
 - The bright thread leads to the last note, and carries the four things that were weighed: direction, leap, room and chord. Dotted threads lead to its runners-up, and faint ones to what each key would play next.
 - Your line rises above the piano. Solid beads are notes of the chord, and hollow ones lie between them.
 - **Play it back** and **Save MIDI** keep your timing, with rests and held notes of up to 30 seconds. The eight keys stay put when a replay starts or stops.
-- **The page comes back as you left it** when it's reloaded or opened again: the line, the progression, the place in it, the count of notes in that chord, the pace, the bass and your song. It comes back silent, and time away counts as a pause. In the line, a note or bass that was still held ends halfway through the break. Show me is never kept.
+- **The page comes back as you left it** when it's reloaded or opened again: the line, the progression, the place in it, the count of notes in that chord, the pace, the bass, a lit octave button and your song. It comes back silent, and time away counts as a pause. In the line, a note or bass that was still held ends halfway through the break. Show me is never kept.
 - **Undo** brings back the line that **Start over** cleared, and keeps any chords, pace or bass that you've chosen since. It's on offer for ten seconds, or until a press or a reload.
+
+## Jumping an octave
+
+- **Octave down** and **Octave up,** or **Z** and **X,** light a button, and the tune jumps that way, once, as soon as it can. The note that jumps is exactly twelve semitones from the one that its key would have played. The light then goes out, and the line carries on from there. The bass and the chords aren't affected.
+- **A jump waits if it would leave the piano, or break one of the rules below.** The key then plays as usual, and the light stays on. So a jump comes on a line's first note, or on a key that goes its way. A repeated key never jumps, and a key that goes the other way only does if its move is wider than an octave. The keys and the faint threads show what each would really play.
+- **Pressing a lit button puts it out,** and pressing the other moves the light. Holding one counts once. They make no sound, and they stop a replay.
+- **The light lasts** through a pause, another choice and a reload. Start over puts it out, and Undo leaves it as it is. Show me and a replay neither make the jump nor use it up.
+- **A note's reasons say that it jumped,** in a replay and after a reload too. Its runners-up jump with it, and any that couldn't are left out.
 
 ## My song
 
@@ -37,8 +45,9 @@ Mash eight keys in any rising or falling shape, and hear it turned into a piano 
 3. **A large leap always lands on a note of the chord.** That's a move of three or more of the eight keys.
 4. **Timing stays entirely in the player's hands.** A note starts on your press, without waiting for a beat. Nothing else starts one, unless you ask for **Play it back** or **Show me**.
 5. **No key goes dead** because the page's code has panicked.
+6. **An octave button makes one jump at most,** and never changes a note that you've played. If you press neither, no note jumps.
 
-The first three are about any two of your presses in a row, whatever comes between them, even a reload. Only **Start over** begins a new line, whose first press follows nothing, and **Undo** goes back to the old one.
+The first three are about any two of your presses in a row, whatever comes between them, even a reload or an octave button. Only **Start over** begins a new line, whose first press follows nothing, and **Undo** goes back to the old one.
 
 ### What's proved, and where each proof stops
 
@@ -69,7 +78,7 @@ The proofs about handlers take it that vars, actions and views behave as Stet's 
 ## Limits
 
 - **A long wait is a break.** Play it back and Save MIDI keep every wait of up to 30 seconds whole, between one press or release and the next. A longer wait, or one across a reload, counts as four seconds.
-- **A browser keeps one line.** An open tab never changes because of another. A page that opens gets all that was left by the tab where you last changed something, never a mix of two, so a change in one tab replaces what another had kept. That includes your song, even if this tab has an older one or none. Opening or closing a tab, a replay, or the end of a note replaces nothing.
+- **A browser keeps one line.** An open tab never changes because of another. A page that opens gets all that was left by the tab where you last changed something, never a mix of two, so a change in one tab replaces what another had kept. A song goes with its tab's line, so yours is replaced too, even if this tab has an older one or none. Opening or closing a tab, a replay, or the end of a note replaces nothing.
 - **The browser decides how much it keeps,** which in Chromium is about 60,000 notes. If it won't keep the line, the page says so, and playing and Save MIDI still work. A reload then brings back the last that it did keep. A browser that crashes or is killed may lose its last minute or so.
 - **If what was kept can't be read,** the page opens empty and says so. Your next change replaces it.
 - **A touch screen doesn't ask for a tap first.** A browser allows no sound until the first finger lifts, so a visit's first tap sounds late, and a first slide is silent but for its last note.
