@@ -1,6 +1,6 @@
 // What the player's hand did, and how far along the piano that asks the line to move.
 import json { Json }
-import ./notes { Note, highest, lowest }
+import ./notes { Note, highest, lowest, octave }
 
 // The eight small keys are called pads in the code, to tell them from the piano's keys.
 pub const pad_count = 8
@@ -9,6 +9,12 @@ pub type Pad = Int where 0 <= it < pad_count
 // Whatever is holding a pad down. Several can hold the same one.
 pub type Finger = keyboard(code: Text) | pointer(id: Int)
 pub Finger is Json { tag = :untagged }
+
+// A jump of an octave, which the player can ask the tune to make.
+pub table Jump | label: Str    | semitones: Int {
+  down         | "Octave down" | -octave
+  up           | "Octave up"   | octave
+}
 
 // A move of this many pads or more is a large leap.
 const large_leap = 3

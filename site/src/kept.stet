@@ -219,7 +219,7 @@ fn Reader.place_of(self, kept: KeptPlace) -> Place? {
   }
 
   if not (0 <= position < progression.chords().size) { return none }
-  Place { progression, pace, style, position, count }
+  Place { progression, pace, style, position, count, jump: none }
 }
 
 fn song_in(text: Str) -> Frozen<Song>? {

@@ -2,7 +2,7 @@
 // chords only change when the player does something.
 import json { Json }
 import ./chords { Chord }
-import ./gestures { Pad }
+import ./gestures { Jump, Pad }
 import ./left_hand { Style }
 import ./notes { Note }
 import ./picker { Pick }
@@ -21,8 +21,14 @@ pub table Pace  | label: Str | notes: Int? {
 pub Pace is Json
 
 // What's been chosen, and how far it has got.
-pub data Place { progression: Progression, pace: Pace, style: Style, position: Int, count: Size }
-  where 0 <= position < progression.chords().size
+pub data Place {
+  progression: Progression,
+  pace: Pace,
+  style: Style,
+  position: Int,
+  count: Size,
+  jump: Jump?,
+} where 0 <= position < progression.chords().size
 
 pub fn Place.chord(self) -> Chord { @progression.chords()[@position] }
 
@@ -31,13 +37,15 @@ pub fn Place.one_note_on(self) -> Place { Place { ..self, count: @count.plus_cap
 // All that one press plays.
 pub data Stroke { pick: Pick, left_notes: List<Note>, starts_chord: Bool }
 
-// `count` is how many notes have been played in the chord at `position`.
+// `count` is how many notes have been played in the chord at `position`. `jump` is the one that's
+// been asked for, and hasn't been made yet.
 pub type Performance {
   pub readonly progression: Progression = :preset(:anthem),
   pub readonly pace: Pace = :every_eight,
   pub readonly style: Style = :rolling,
   pub readonly position: Int = 0,
   pub readonly count: Size = 0,
+  pub readonly jump: Jump? = none,
   pub readonly last: Pick? = none,
   has_paused: Bool = false,
 }
@@ -48,8 +56,8 @@ pub type Performance {
 pub fn Performance.new() -> Performance { Performance {} }
 
 pub fn Performance.at(place: Place, take last: Pick?) -> Performance {
-  Place { progression, pace, style, position, count } = place
-  Performance { progression, pace, style, position, count, last }
+  Place { progression, pace, style, position, count, jump } = place
+  Performance { progression, pace, style, position, count, jump, last }
 }
 
 pub fn Performance.place(self) -> Place {
@@ -62,6 +70,7 @@ pub fn Performance.place(self) -> Place {
     style: @style,
     position: @position,
     count: @count,
+    jump: @jump,
   }
 }
 
@@ -96,7 +105,9 @@ pub fn Performance.coming_position(self) -> Int {
 
 // What a pad would play if it were pressed now.
 pub fn Performance.preview(self, pad: Pad) -> Pick {
-  picker.pick(@last, pad, @chord_at(@coming_position()))
+  usual = picker.pick(@last, pad, @chord_at(@coming_position()))
+  jump = @jump else return usual
+  usual.jumped(jump) else usual
 }
 
 pub fn Performance.press(edit self, pad: Pad) -> Stroke {
@@ -122,6 +133,7 @@ pub fn Performance.press(edit self, pad: Pad) -> Stroke {
   left_notes = @style.notes(picked.chord, @count)
   @count.increment_capped()
   @has_paused = false
+  if picked.instead_of is not none { @jump = none }
   @last = picked
   Stroke { pick: picked, left_notes, starts_chord: @count == 1 }
 }
@@ -142,6 +154,11 @@ pub fn Performance.set_style(edit self, style: Style) {
   claim identical(self, Performance { ..old self, style })
 
   @style = style
+}
+
+// Asks for a jump, or takes it back if it's the one that's waiting.
+pub fn Performance.toggle_jump(edit self, jump: Jump) {
+  @jump = if @jump == jump { none } else { jump }
 }
 
 fn Performance.skip_to(edit self, position: Int) {
@@ -173,5 +190,6 @@ pub fn Performance.catch_up(edit self, newer: Performance) {
   if has_left_start { @choose(newer.progression, position: newer.position) }
   @set_pace(newer.pace)
   @set_style(newer.style)
+  @jump = newer.jump
   if newer.has_paused { @pause() }
 }

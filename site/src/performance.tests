@@ -74,3 +74,60 @@ test "a shape that's played over and over travels for octaves, and stops short o
   expect 90 < range_of("12345678", progression).1 < 104
   expect 25 < range_of("87654321", progression).0 < 40
 }
+
+// Plays keys that are numbered from 1, where z and x ask for jumps. It gives the tune, and the jump
+// that's left waiting.
+fn tune_of(script: Str) -> (Text, Jump?) {
+  var performance = Performance(), names = List<Text>()
+  for mark in script.bytes {
+    match mark {
+      'z' => performance.toggle_jump(:down)
+      'x' => performance.toggle_jump(:up)
+      ' ' => performance.skip_to_next_chord()
+      else => names.push(performance.press(Int(mark - '1')).pick.name())
+    }
+  }
+
+  (names.join(" "), performance.jump)
+}
+
+test "a jump is made once, and the line carries on from there" {
+  expect tune_of("1x34") == ("C4 E5 G5", none) and tune_of("8z76") == ("E6 D5 C5", none)
+  expect tune_of("x11") == ("C5 C5", none) and tune_of("z12") == ("C3 D3", none)
+}
+
+test "asking again takes a jump back, and asking for the other replaces it" {
+  expect tune_of("1xx3") == ("C4 E4", none) and tune_of("xz") == ("", :down)
+}
+
+test "a jump waits while it would leave the piano" {
+  expect tune_of("x5x6x7") == ("E6 G7 A7", :up)
+  expect tune_of("z5z4z3z2") == ("E4 D3 C2 B0", none)
+  expect tune_of("z5z4z3z2z1") == ("E4 D3 C2 B0 A0", :down)
+}
+
+test "a jump waits while it would send the line against the hand" {
+  expect tune_of("13x2") == ("C4 E4 D4", :up) and tune_of("13x23") == ("C4 E4 D4 E5", none)
+  expect tune_of("1z3") == ("C4 E4", :down) and tune_of("1z32") == ("C4 E4 D3", none)
+}
+
+test "a repeated key doesn't jump, even into a new chord" {
+  expect tune_of("1x1") == ("C4 C4", :up) and tune_of("1z 1") == ("C4 B3", :down)
+}
+
+test "a move the other way jumps only if it's wider than an octave" {
+  expect tune_of("17") == ("C4 C5", none) and tune_of("1z7") == ("C4 C5", :down)
+  expect tune_of("18") == ("C4 E5", none) and tune_of("1z8") == ("C4 E4", none)
+}
+
+type Presses = List<(Jump?, Pad)> where it.size <= 40
+
+test "jumps leave the chords and the bass alone" (presses: Presses, pace: Pace, style: Style) {
+  var plain = Performance { pace, style }, jumping = Performance { pace, style }
+  for (asked, pad) in presses {
+    if asked is some(jump) { jumping.toggle_jump(jump) }
+    (usual, stroke) = (plain.press(pad), jumping.press(pad))
+    expect stroke.left_notes == usual.left_notes and stroke.pick.chord == usual.pick.chord
+    expect (jumping.position, jumping.count) == (plain.position, plain.count)
+  }
+}

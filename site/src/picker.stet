@@ -3,7 +3,7 @@
 must not panic
 
 import ./chords { Chord, Fit }
-import ./gestures { Gesture, Pad }
+import ./gestures { Gesture, Jump, Pad }
 import ./notes { Note, highest, lowest }
 import ./rules
 
@@ -27,7 +27,8 @@ table cost_of_fit(fit: Fit) -> Int {
 }
 
 // A note, with all that went into choosing it. `from` is the note before, and `runners_up` are the
-// notes that came closest to being played instead.
+// notes that came closest to being played instead. If it jumped an octave, `instead_of` is the note
+// that its pad would have played.
 pub data Pick {
   pad: Pad,
   chord: Chord,
@@ -35,6 +36,7 @@ pub data Pick {
   from: Note? = none,
   gesture: Gesture = Gesture {},
   runners_up: List<Note> = [],
+  instead_of: Note? = none,
 }
 
 pub fn Pick.name(self) -> Text { @chord.name_of(@note) }
@@ -48,7 +50,7 @@ pub fn Pick.has_run_out(self) -> Bool {
 pub fn pick(last: Pick?, pad: Pad, chord: Chord) -> Pick {
   claim never panics
   claim terminates
-  claim result.pad == pad and result.chord == chord
+  claim result.pad == pad and result.chord == chord and result.instead_of is none
   claim if last is some(before) { rules.are_kept(before, result) } else { chord.has(result.note) }
 
   before = last else return Pick { pad, chord, note: opening_note(pad, chord) }
@@ -60,6 +62,20 @@ pub fn pick(last: Pick?, pad: Pad, chord: Chord) -> Pick {
   }
 
   Pick { pad, chord, note, from: before.note }
+}
+
+// The same press, an octave away. It's none if the jump has to wait for another.
+pub fn Pick.jumped(self, jump: Jump) -> Pick? {
+  note = try @landing(@note, jump)
+  runners_up = @runners_up.filter_map(other => @landing(other, jump))
+  Pick { ..self, note, runners_up, instead_of: @note }
+}
+
+// A jump can't leave the piano, move a repeated pad's note, or send the line against the hand.
+fn Pick.landing(self, note: Note, jump: Jump) -> Note? {
+  landing = try Note.of(note + jump.semitones)
+  from = @from else return landing
+  if @gesture.pads != 0 and is_ahead(landing, from, @gesture) { landing } else { none }
 }
 
 // This only happens over dim, on the piano's very last key.

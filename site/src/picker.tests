@@ -136,3 +136,10 @@ test "the tune ignores a chord's bass" (last: Pick, pad: Pad, quality: Quality, 
     expect pick(last, pad, Chord { ..plain, bass }).note == pick(last, pad, plain).note
   }
 }
+
+test "a note's runners-up jump with it, unless they'd leave the piano" {
+  expect after(60, 3, c_major).jumped(:up)?.runners_up == [79, 84]
+  high = after(91, 3, c_major)
+  expect high.note == 96 and high.runners_up == [100, 103]
+  expect high.jumped(:up) == Pick { ..high, note: 108, runners_up: [], instead_of: 96 }
+}
