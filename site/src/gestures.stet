@@ -16,6 +16,8 @@ pub table Jump | label: Str    | semitones: Int {
   up           | "Octave up"   | octave
 }
 
+pub Jump is Json
+
 // A move of this many pads or more is a large leap.
 const large_leap = 3
 

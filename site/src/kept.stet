@@ -6,7 +6,7 @@ must not panic
 
 import fnv
 import json { Json }
-import ./gestures { Finger, Gesture, Pad }
+import ./gestures { Finger, Gesture, Jump, Pad }
 import ./left_hand { Style }
 import ./notes { Note }
 import ./performance { Pace, Performance, Place, Stroke }
@@ -19,10 +19,19 @@ const most_cues_in_latest = 200
 
 // A place that has no progression is in a version of the player's song. That's the version that the
 // part's entries last gave, or else the player's song as the part left it.
-data KeptPlace { progression: Preset?, pace: Pace, style: Style, position: Int, count: Size }
+data KeptPlace {
+  progression: Preset?,
+  pace: Pace,
+  style: Style,
+  position: Int,
+  count: Size,
+  jump: Jump?,
+}
+
 KeptPlace is Json
 
-// A press leaves out its place if that's just one note on from the press before.
+// A press leaves out its place if that's just one note on from the press before. One that jumped
+// comes just after an `instead_of`, which has the note that its pad would have played.
 type Entry =
   | press(
     wait_ms: Wait,
@@ -36,12 +45,14 @@ type Entry =
   | lift(wait_ms: Wait, finger: Finger)
   | lift_left_hand(wait_ms: Wait)
   | version(text: Text)
+  | instead_of(note: Note)
 
 Entry is Json {
   press as "p"
   lift as "l"
   lift_left_hand as "b"
   version as "v"
+  instead_of as "i"
 }
 
 // `place` and `left_lifted_ms` are how things stood after the last entry. `song` is the text of the
@@ -112,6 +123,7 @@ fn Writer.add(edit self, cue: Cue) {
   match cue.act {
     :press(finger, Stroke { pick, left_notes, .. }, after) => {
       place = if @expected == after.place() { none } else { some(@kept_place(after.place())) }
+      if pick.instead_of is some(usual) { @entries.push(:instead_of(usual)) }
       @entries.push(
         :press(cue.wait_ms, finger, pick.pad, pick.note, pick.runners_up, left_notes, place)
       )
@@ -136,6 +148,7 @@ fn Writer.kept_place(edit self, place: Place) -> KeptPlace {
     style: place.style,
     position: place.position,
     count: place.count,
+    jump: place.jump,
   }
 }
 
@@ -189,13 +202,23 @@ type Reader {
 fn Reader.add(edit self, part: Part) -> Bool {
   if part.song is some(text) { @song = song_in(text) else return false }
   @version = @song
+  var instead_of: Note? = none
   for entry in part.entries {
     match entry {
       :press(wait_ms, finger, pad, note, runners_up, left_notes, given) => {
         found = if given is some(kept) { @place_of(kept) } else { @expected }
         place = found else return false
         gesture = @last.map(before => before.gesture.followed_by(before.pad, pad)) else Gesture {}
-        pick = Pick { pad, chord: place.chord(), note, from: @last?.note, gesture, runners_up }
+        pick = Pick {
+          pad,
+          chord: place.chord(),
+          note,
+          from: @last?.note,
+          gesture,
+          runners_up,
+          instead_of: instead_of.take(),
+        }
+
         stroke = Stroke { pick, left_notes, starts_chord: place.count == 1 }
         @cues.push(Cue { wait_ms, act: :press(finger, stroke, Performance.at(place, pick)) })
         @last = pick
@@ -204,6 +227,7 @@ fn Reader.add(edit self, part: Part) -> Bool {
       :lift(wait_ms, finger) => @cues.push(Cue { wait_ms, act: :lift(finger) })
       :lift_left_hand(wait_ms) => @cues.push(Cue { wait_ms, act: :lift_left_hand })
       :version(text) => @version = song_in(text) else return false
+      :instead_of(usual) => instead_of = usual
     }
   }
 
@@ -211,7 +235,7 @@ fn Reader.add(edit self, part: Part) -> Bool {
 }
 
 fn Reader.place_of(self, kept: KeptPlace) -> Place? {
-  KeptPlace { pace, style, position, count, .. } = kept
+  KeptPlace { pace, style, position, count, jump, .. } = kept
   progression: Progression = if kept.progression is some(preset) {
     :preset(preset)
   } else {
@@ -219,7 +243,7 @@ fn Reader.place_of(self, kept: KeptPlace) -> Place? {
   }
 
   if not (0 <= position < progression.chords().size) { return none }
-  Place { progression, pace, style, position, count, jump: none }
+  Place { progression, pace, style, position, count, jump }
 }
 
 fn song_in(text: Str) -> Frozen<Song>? {

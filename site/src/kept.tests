@@ -9,6 +9,7 @@ type Step =
   | choose_version(u8)
   | set_pace(Pace)
   | set_style(Style)
+  | toggle_jump(Jump)
   | skip
   | pause
   | catch_up
@@ -37,6 +38,7 @@ test "any line reads back as it was, wherever its parts divide" (steps: List<(u1
       }
       :set_pace(pace) => progress.set_pace(pace)
       :set_style(style) => progress.set_style(style)
+      :toggle_jump(jump) => progress.toggle_jump(jump)
       :skip => progress.skip_to_next_chord()
       :pause => progress.pause()
       :catch_up => earlier.catch_up(progress, recorded, versions.last())
@@ -82,6 +84,21 @@ test "a part gives the player's song, and each version that was played over" {
   expect opened.song?.text == "d, g"
 }
 
+// Its first note jumped up from D4, and its second didn't. It was left with Octave down lit.
+const jump_part = `{"entries":[{"i":62},{"p":[0,1,0,74,[],[],`
+  + canon
+  + `]},{"p":[0,1,0,74,[],[],null]}],"place":`
+  + `{"progression":"canon","pace":"every_four","style":"off","position":0,"count":2,"jump":"down"}`
+  + `,"stamp":41}`
+  + "\n"
+
+test "a part gives each note that jumped, and the jump that's waiting" {
+  opened = read(jump_part, none) else panic("it wasn't read")
+  expect opened.recorded.line.beads.reversed().map(bead => bead.stroke.pick.instead_of)
+    == [some(62), none]
+  expect opened.progress.jump == :down
+}
+
 test "a song's text is written once, however long the line gets" {
   song = Frozen.of(songs.read("C G Am F"))
   var progress = Performance(), recorded = Recording(), earlier = Earlier()
@@ -111,6 +128,8 @@ test "nonsense in either text is refused" {
     song_part.replace("Am F", "Am"),
     song_part.replace("Am F", "Am H"),
     song_part.replace(`"song":"d, g"`, `"song":""`),
+    jump_part.replace("62", "109"),
+    jump_part.replace("down", "sideways"),
   )
   expect read(nonsense, none) is none and read(first_part, nonsense) is none
 }
