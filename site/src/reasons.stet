@@ -14,6 +14,14 @@ pub data Reason { key factor: Factor, tag: Text, sentence: Text }
 
 // There's one for each factor, in the order that they're weighed.
 pub fn explain(pick: Pick) -> List<Reason> {
+  var reasons = explain_press(pick)
+
+  // The last reason names the note, and a jump comes after all else has been weighed.
+  if pick.instead_of is some(usual) { reasons[Int(Factor.chord)] = jump(pick, usual) }
+  reasons
+}
+
+fn explain_press(pick: Pick) -> List<Reason> {
   from = pick.from else return explain_opening(pick)
   if pick.gesture.pads == 0 { return explain_repeat(pick, from) }
   [direction(pick, from), leap(pick), room(pick, from), harmony(pick, from)]
@@ -119,7 +127,20 @@ fn harmony(pick: Pick, from: Note) -> Reason {
   chord_reason(pick, "That points at {pick.chord.name_of(aim)}, {verdict}.")
 }
 
+fn jump(pick: Pick, usual: Note) -> Reason {
+  way = if pick.note > usual { "up" } else { "down" }
+  reason(
+    :chord,
+    "jumped to {against_chord(pick, pick.note)}",
+    "That gave {against_chord(pick, usual)}, and it jumped an octave {way} to {pick.name()}.",
+  )
+}
+
 fn chord_reason(pick: Pick, sentence: Str) -> Reason {
-  place = if pick.chord.has(pick.note) { "in" } else { "over" }
-  reason(:chord, "{pick.name()} {place} {pick.chord.symbol}", sentence)
+  reason(:chord, against_chord(pick, pick.note), sentence)
+}
+
+fn against_chord(pick: Pick, note: Note) -> Text {
+  place = if pick.chord.has(note) { "in" } else { "over" }
+  "{pick.chord.name_of(note)} {place} {pick.chord.symbol}"
 }

@@ -58,3 +58,12 @@ test "a repeat says whether the chord moved it" {
   expect said(108, 1, 1, chord: chords.in_mode(:cs, :diminished, :phrygian))[3]
     == "The C♯dim chord has no note near enough, so it's C8 again."
 }
+
+test "a note that jumped says so, and what it would have been" {
+  usual = picker.pick(Pick { pad: 7, chord: c_major, note: 88 }, 6, c_major)
+  reasons = explain(usual.jumped(:down) else panic("it didn't jump"))
+  expect reasons[..3] == explain(usual)[..3] and reasons[3].tag == "jumped to D5 over C"
+  expect reasons[3].sentence == "That gave D6 over C, and it jumped an octave down to D5."
+  opening = picker.pick(none, 0, c_major).jumped(:up) else panic("it didn't jump")
+  expect explain(opening)[3].sentence == "That gave C4 in C, and it jumped an octave up to C5."
+}
