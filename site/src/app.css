@@ -34,7 +34,8 @@ h1 em { color: var(--brass) }
     grid-template:
       "header" auto
       "chords" auto
-      "roll" minmax(clamp(9rem, 20vh, 10rem), 1fr)
+      "octave" 2.5rem
+      "roll" minmax(clamp(6.5rem, 20vh - 2.5rem, 7.5rem), 1fr)
       "piano" auto
       "threads" clamp(7rem, 17vh, 8.5rem)
       "pads" auto
@@ -52,16 +53,16 @@ h1 em { color: var(--brass) }
 @media (max-width: 60rem) and (max-height: 30rem) {
   main {
     grid-template:
-      "header" auto
-      "piano" auto
-      "threads" 7rem
-      "pads" auto
-      "chords" auto
-      "roll" 9rem
-      "reasons" auto
-      "pace" auto
-      "left-hand" auto
-      / 100%;
+      "header    header" auto
+      "piano     piano" auto
+      "threads   threads" 7rem
+      "pads      pads" auto
+      "chords    octave" auto
+      "roll      roll" 9rem
+      "reasons   reasons" auto
+      "pace      pace" auto
+      "left-hand left-hand" auto
+      / minmax(0, 1fr) auto;
     padding-top: 0.5rem;
   }
 

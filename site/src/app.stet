@@ -3,7 +3,7 @@
 must only panic explicitly
 
 import widgets/toasts
-import ./choices { ChordBar, LeftHandChoices, PaceChoices }
+import ./choices { ChordBar, LeftHandChoices, OctaveChoices, PaceChoices }
 import ./demo
 import ./gestures { pad_count }
 import ./keeper
@@ -88,6 +88,7 @@ view Page() {
       <Toolbar/>
     </header>
     <ChordBar shown={@shown}/>
+    <OctaveChoices lit={player.progress.jump}/>
     if @line.beads.is_empty() { <Invitation/> } else { <Roll line={@line}/> }
     <Piano chord={@shown.chord()} last={@shown.last} down={@down} left_notes={stage.left_notes}/>
     <Threads previews={@previews} last={@shown.last}/>

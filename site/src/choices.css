@@ -81,6 +81,9 @@ h2 {
 .pips i { flex: 1; height: 4px; border-radius: 2px; background: #0003 }
 .pips .used { background: var(--night) }
 
+/* On a wide screen, these take the corner that the threads leave free. */
+.octave { grid-area: threads; place-self: end start; max-width: 24%; margin-bottom: 0.75rem }
+
 .pace { grid-area: pace; padding-right: 1rem }
 .pace p { margin: 0.35rem 0 -0.75rem; color: var(--faint); font-size: 0.75rem }
 .accompaniment { grid-area: left-hand; justify-self: end; width: min(100%, 16rem); padding-left: 1.5rem }
@@ -93,10 +96,14 @@ h2 {
   .strip { height: 2.6rem; max-width: none }
   .chord { font-size: 1.1rem }
   .pace, .accompaniment { width: 100%; padding: 1.25rem 0 0 }
+  .octave { grid-area: octave; place-self: end stretch; max-width: none; margin: 0 }
+  .octave h2 { display: none }
+  .octave .choice { flex: auto; height: 2.1rem; text-align: center }
 }
 
 /* A phone on its side has these below the keys, so the chords come first. */
 @media (max-width: 60rem) and (max-height: 30rem) {
   .chord-bar { row-gap: 0.25rem }
   .strip { flex-basis: 100%; order: -1 }
+  .octave { align-self: start; margin: 0.95rem 0 0 0.75rem }
 }

@@ -1,6 +1,7 @@
 // The controls for choosing chords, and how they're played.
 must not panic
 
+import ./gestures { Jump }
 import ./left_hand { Style }
 import ./my_song
 import ./performance { Pace, Performance }
@@ -76,6 +77,17 @@ view ChordStrip(shown: Performance) {
         </button>
       }
     </div>
+  </div>
+}
+
+pub view OctaveChoices(lit: Jump?) {
+  // A browser clicks a button again and again while Enter is held on it.
+  <div class="octave" on.keydown.enter={if event.repeat { event.prevent_default() }}>
+    <Choices title="Jump with Z or X">
+      for jump in Jump.all {
+        <Choice is_chosen={lit == jump} on.choose={player.toggle_jump(jump)}>{jump.label}</Choice>
+      }
+    </Choices>
   </div>
 }
 

@@ -1,5 +1,5 @@
 import test_tabs { BoundingBox, BrowserTab, css, open_blank_tab, open_tab, wait }
-import ./helpers { Listener, play, use_chords }
+import ./helpers { Listener, lit_octave, play, use_chords }
 import ./speaker { Speaker }
 
 with test_tabs, Speaker = Listener {}
@@ -163,6 +163,75 @@ test "the bass can play block chords, or nothing" {
   expect Speaker.played_by(:left) == "C2 G2 C3 E3"
 }
 
+fn on_offer(tab: BrowserTab) -> Text { tab.texts(css(".pad small")).join(" ") }
+
+test "an octave button lights in silence, and the next note jumps, once" {
+  tab = open_tab("/")
+  tab.click("Octave up")
+  expect Speaker.heard.is_empty() and lit_octave(tab) == "Octave up"
+  expect on_offer(tab) == "C5 E5 G5 C6 E6 G6 C7 E7"
+  play(tab, "1")
+  expect lit_octave(tab) == ""
+  play(tab, "1")
+  play(open_tab("/", browser: "other"), "z12")
+  expect Speaker.played_by(:right) == "C5 C5 C3 D3"
+}
+
+test "a note says that it jumped, and the bass and the count go on as usual" {
+  tab = open_tab("/")
+  play(tab, "1x3")
+  expect tab.texts(css(".why dd"))[3] == "That gave E4 in C, and it jumped an octave up to E5."
+  expect tab.texts(css(".tag"))[3] == "jumped to E5 in C"
+  play(tab, "4")
+  expect Speaker.played_by(:right) == "C4 E5 G5" and not tab.has_text(css(".why"), "jumped")
+  plain = open_tab("/", browser: "plain")
+  play(plain, "134")
+  expect Speaker.played_by(:left) == "C2 C3 G2 C2 C3 G2"
+  expect [tab, plain].all(it => it.count(css(".pips .used")) == 3)
+}
+
+test "a lit button goes out, the other takes its light, and typing a song presses neither" {
+  tab = open_tab("/")
+  play(tab, "1xx")
+  expect lit_octave(tab) == ""
+  play(tab, "xz")
+  expect lit_octave(tab) == "Octave down"
+  play(tab, "z")
+  tab.click("My song")
+  play(tab, "zx")
+  expect tab.value(css("textarea")) == "zx"
+  tab.press("escape")
+  expect lit_octave(tab) == ""
+  play(tab, "3")
+  expect Speaker.played_by(:right) == "C4 E4"
+}
+
+test "holding an octave's key, or Enter on its button, counts once, and a shortcut doesn't count" {
+  tab = open_tab("/")
+  tab.focus("Octave up")
+  key = each("x", "enter")
+  tab.key_down(key)
+  tab.key_repeat(key)
+  tab.key_up(key)
+  expect lit_octave(tab) == "Octave up"
+  for shortcut in ["ctrl+z", "meta+z", "alt+z"] {
+    tab.press(shortcut)
+    expect lit_octave(tab) == "Octave up"
+  }
+}
+
+test "while a jump waits, the keys offer it only where it keeps the rules" {
+  tab = open_tab("/")
+  play(tab, "13")
+  expect on_offer(tab) == "C4 D4 E4 G4 G4 G4 C5 C5"
+  play(tab, "x")
+  expect on_offer(tab) == "C4 D4 E4 G5 G5 G5 C6 C6"
+  play(tab, "32")
+  expect lit_octave(tab) == "Octave up" and not tab.has_text(css(".why"), "jumped")
+  play(tab, "3")
+  expect Speaker.played_by(:right) == "C4 E4 E4 D4 E5" and lit_octave(tab) == ""
+}
+
 const screens = [(320, 640), (390, 800), (800, 390), (1366, 768)]
 
 fn is_inside(inner: BoundingBox, outer: BoundingBox) -> Bool {
@@ -256,4 +325,40 @@ test "a long name stays on the screen at either end of the piano" {
   play(tab, each("12345678", "87654321").repeat(8))
   expect Speaker.latest is not 35..=95
   expect tab.bounding_boxes(css(".tag")).all(tag => tag.x >= 0.0 and tag.x + tag.width <= 320.0)
+}
+
+test "both octave buttons are in view with the keys, and cover nothing" {
+  set_time_limit(120s)
+  tab = open_blank_tab()
+  if each(false, true) { tab.add_touch_screen() }
+  tab.visit("/")
+  for (width, height) in screens {
+    tab.resize(width, height)
+    window = BoundingBox { x: 0.0, y: 0.0, width: F64(width), height: F64(height) }
+    keys = tab.bounding_box(css(".pads"))
+    others = tab.bounding_boxes(css(".pads, .piano, .chord-bar, .pace, .invitation > *"))
+    for label in ["Octave down", "Octave up"] {
+      tab.click(label)
+      button = tab.bounding_box(label)
+      expect is_inside(button, window) and not others.any(other => other.overlaps(button))
+      expect is_inside(keys, window) and tab.bounding_box(css(".pads")) == keys
+    }
+
+    room = tab.bounding_box(css(".invitation"))
+    expect tab.bounding_boxes(css(".invitation > *")).all(part => is_inside(part, room))
+  }
+}
+
+test "a jump is tapped on a small phone, and the keys never move" {
+  tab = open_blank_tab()
+  tab.add_touch_screen()
+  tab.resize(320, 640)
+  tab.visit("/")
+  keys = tab.bounding_box(css(".pads"))
+  for label in ["Key 1", "Octave up", "Key 3"] {
+    tab.tap(label)
+    expect tab.bounding_box(css(".pads")) == keys
+  }
+
+  expect Speaker.played_by(:right) == "C4 E5"
 }

@@ -1,7 +1,7 @@
 // The computer's keyboard. Keys are known by their places, so any layout has them in a row.
 must not panic
 
-import ./gestures { Pad }
+import ./gestures { Jump, Pad }
 import ./player
 import ./speaker { Speaker }
 
@@ -19,6 +19,12 @@ fn pad_of(code: Str) -> Pad? {
   Pad.of(try home_row.find(code))
 }
 
+table jump_of(code: Str) -> Jump? {
+  "KeyZ" => :down
+  "KeyX" => :up
+  else   => none
+}
+
 pub fn key_down(event: KeyEvent) {
   // A key's note has been struck by the time that its handler returns.
   claim if pad_of(event.code) is not none
@@ -32,6 +38,11 @@ pub fn key_down(event: KeyEvent) {
   if is_chord_key(event) {
     event.prevent_default()
     if not event.repeat { player.skip_to_next_chord() }
+  }
+
+  if jump_of(event.code) is some(jump) {
+    event.prevent_default()
+    if not event.repeat { player.toggle_jump(jump) }
   }
 
   pad = pad_of(event.code) else return

@@ -1,6 +1,6 @@
 // What the player does, and the performance that comes of it.
 import ./demo
-import ./gestures { Finger, Pad }
+import ./gestures { Finger, Jump, Pad }
 import ./keeper
 import ./left_hand { Style }
 import ./my_song
@@ -127,6 +127,11 @@ pub fn set_style(style: Style) {
   replay.stop()
   @progress.set_style(style)
   lift_left_hand()
+}
+
+pub fn toggle_jump(jump: Jump) {
+  replay.stop()
+  @progress.toggle_jump(jump)
 }
 
 // A replay shows the chords that it was played over, which may not be the player's any more.

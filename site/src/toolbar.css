@@ -41,6 +41,16 @@ kbd {
   .with-touch { display: block }
 }
 
-@media (max-width: 60rem) and (height < 50rem) {
-  .invitation { gap: 0.4rem; padding-bottom: 0.4rem; font-size: 0.875rem }
+/* Here the octave buttons take a row from the invitation, so Show me goes beside its words. */
+@media (max-width: 60rem) {
+  .invitation {
+    grid-template-columns: auto auto;
+    gap: 0.3rem 0.6rem;
+    align-items: center;
+    padding-bottom: 0.4rem;
+    font-size: 0.875rem;
+    line-height: 1.3;
+  }
+
+  h2 { grid-column: 1 / -1 }
 }
