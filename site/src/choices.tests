@@ -362,3 +362,35 @@ test "a jump is tapped on a small phone, and the keys never move" {
 
   expect Speaker.played_by(:right) == "C4 E5"
 }
+
+test "one finger presses an octave button while another holds a key" {
+  tab = open_blank_tab()
+  tab.add_touch_screen()
+  tab.visit("/")
+  tab.finger_down("Key 1", 10.0, 30.0)
+  tab.finger_down("Octave up", 20.0, 10.0, finger: 2)
+  tab.finger_up(finger: 2)
+  expect lit_octave(tab) == "Octave up" and Speaker.held_by(:right) == "C4"
+  tab.finger_up()
+
+  // Each way of pressing it counts once, whichever came before.
+  tab.press_in("Octave up", "enter")
+  expect lit_octave(tab) == ""
+  tab.tap("Octave up")
+  expect lit_octave(tab) == "Octave up"
+  tab.click("Octave up")
+  expect lit_octave(tab) == ""
+}
+
+test "a finger that scrolls the page from an octave button doesn't press it" {
+  tab = open_blank_tab()
+  tab.add_touch_screen()
+  tab.resize(320, 640)
+  tab.visit("/")
+  keys = tab.bounding_box(css(".pads"))
+  tab.finger_down("Octave up", 20.0, 10.0)
+  for y in [-20.0, -100.0] { tab.finger_move("Octave up", 20.0, y) }
+
+  tab.finger_up()
+  expect tab.bounding_box(css(".pads")).y < keys.y and lit_octave(tab) == ""
+}
