@@ -136,11 +136,16 @@ test "whatever is played, what's heard keeps the three rules" {
   play(tab, "4")
   var chord = 0, last_chord = 0, last_pad = 3
   var whim = random.new(each(1, 2, 3))
+  jump_chance = each(0.0, 0.3)
   for _ in 0..400 {
     if whim.chance(0.15) {
       tab.press("space")
       chord = (chord + 1) % 4
       continue
+    }
+
+    if whim.chance(jump_chance) {
+      play(tab, if whim.chance(0.5) { "z" } else { "x" })
     }
 
     pad = whim.below(8)

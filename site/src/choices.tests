@@ -1,5 +1,5 @@
 import test_tabs { BoundingBox, BrowserTab, css, open_blank_tab, open_tab, wait }
-import ./helpers { Listener, lit_octave, play, use_chords }
+import ./helpers { Listener, lit_octave, play, saved_midi, use_chords }
 import ./speaker { Speaker }
 
 with test_tabs, Speaker = Listener {}
@@ -188,6 +188,19 @@ test "a note says that it jumped, and the bass and the count go on as usual" {
   play(plain, "134")
   expect Speaker.played_by(:left) == "C2 C3 G2 C2 C3 G2"
   expect [tab, plain].all(it => it.count(css(".pips .used")) == 3)
+}
+
+test "an octave button changes no note that's been played, even one that's still held" {
+  tab = open_tab("/")
+  play(tab, "1x3")
+  tab.key_down("5")
+  (file, reasons) = (saved_midi(tab), tab.texts(css(".why dd")))
+  (heard, ringing) = (copy Speaker.heard, copy Speaker.ringing)
+  for key in ["x", "z", "z"] {
+    play(tab, key)
+    expect saved_midi(tab) == file and tab.texts(css(".why dd")) == reasons
+    expect Speaker.heard == heard and Speaker.ringing == ringing
+  }
 }
 
 test "a lit button goes out, the other takes its light, and typing a song presses neither" {

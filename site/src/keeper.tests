@@ -1,6 +1,6 @@
 import codec
 import test_tabs { BrowserTab, css, open_tab, role, wait }
-import ./helpers { Listener, notes_in, play, saved_midi, use_chords }
+import ./helpers { Listener, lit_octave, notes_in, play, saved_midi, use_chords }
 import ./speaker { Speaker }
 
 with test_tabs, Speaker = Listener {}
@@ -180,6 +180,77 @@ test "a line that was kept before there were songs opens as it was, and goes on 
   expect tune(tab) == "D4 F♯4 A4 A4" and tab.texts(css(".roll text")) == ["F", "D"]
 }
 
+// The page wrote these, and this file, before it had jumps.
+const song_place = `{"pace":"every_eight","style":"rolling","position":`
+
+const song_earlier =
+  `{"entries":[],"place":` + song_place + `0,"count":0},"song":"Am F","stamp":400705584}` + "\n"
+
+const song_latest = [
+  `{"entries":[{"p":[0,"Digit1",0,60,[],[45,57],` + song_place + `0,"count":1}]},`,
+  `{"l":[0,"Digit1"]},{"p":[300,"Digit4",3,64,[69,72],[],null]},{"l":[0,"Digit4"]},`,
+  `{"p":[300,"Digit3",2,60,[62,57],[41,53],` + song_place + `1,"count":1}]},{"l":[0,"Digit3"]}],`,
+  `"place":` + song_place + `1,"count":1},"stamp":400705584}`,
+].join("")
+
+const song_file = [
+  "4d546864000000060000000101f44d54726b0000003e00903c5600912d3a0091393a00803c00822c9040610080",
+  "4000822c812d000081390000903c580091293a0091353a00803c00008129000081350000ff2f00",
+].join("")
+
+test "a line that was kept before there were jumps opens as it was, and goes on with one" {
+  tab = open_tab("/")
+  tab.store(:local, "eight-keys.earlier", song_earlier)
+  tab.store(:local, "eight-keys.latest", song_latest)
+  reload(tab)
+  expect codec.hex(saved_midi(tab)) == song_file and lit_octave(tab) == ""
+  expect tab.texts(css(".why dd"))[3] == "That points at D4, and the F chord pulls it to C4."
+  play(tab, "x6")
+  reload(tab)
+  expect tune(tab) == "C4 E4 C4 F5" and song_text(tab) == "Am F"
+}
+
+test "a note that jumped is in the file and the replay, with its reasons, after a reload too" {
+  tab = open_tab("/")
+  for keys in ["8", "z7", "6"] {
+    play(tab, keys)
+    wait(1s)
+  }
+
+  if each(false, true) { reload(tab) }
+  expect tune(tab) == "E6 D5 C5"
+  tab.click("Play it back")
+  wait(1500ms)
+  expect tab.texts(css(".why dd"))[3] == "That gave D6 over C, and it jumped an octave down to D5."
+  wait(1s)
+  expect Speaker.played_by(:right) == "E6 D5 C5 E6 D5 C5"
+    and not tab.has_text(css(".why"), "jumped")
+}
+
+test "a light outlasts a change of chord, a reload and a replay" {
+  tab = open_tab("/")
+  play(tab, "1x")
+  tab.press("space")
+  reload(tab)
+  expect lit_octave(tab) == "Octave up"
+  tab.click("Play it back")
+  wait(1s)
+  expect lit_octave(tab) == "Octave up"
+  play(tab, "4")
+  expect Speaker.played_by(:right) == "C4 C4 G5" and chord(tab) == "G"
+  reload(tab)
+  expect lit_octave(tab) == ""
+}
+
+test "a light is kept when it's the only change, and so is putting it out" {
+  tab = open_tab("/")
+  for (key, lit) in [("z", "Octave down"), ("x", "Octave up"), ("x", "")] {
+    play(tab, key)
+    reload(tab)
+    expect lit_octave(tab) == lit
+  }
+}
+
 const not_kept = "Your line isn't being kept. Save MIDI still works."
 const unreadable = "The line that was kept couldn't be read."
 
@@ -314,7 +385,7 @@ test "a new tab gets the song of the tab that was last changed, along with its l
   expect song_text(third) == "G D" and state_of(third) == state_of(first)
 }
 
-type Deed = play | hold | space | use_song | start_over | undo | replay | leave | reload
+type Deed = play | hold | space | jump | use_song | start_over | undo | replay | leave | reload
 type Deeds = List<(Bool, Deed)> where it.size <= 6
 
 // The line and the choices, as they show when nothing is being replayed.
@@ -330,6 +401,7 @@ fn carry_out(tab: BrowserTab, deed: Deed, key: Str) -> Bool {
     :play => play(tab, key)
     :hold => tab.key_down(key)
     :space => tab.press("space")
+    :jump => play(tab, "x")
     :use_song => use_chords(tab, "Am " + "F ".repeat(key.to_int() else 0))
     :start_over if tab.is_enabled("Start over") => tab.click("Start over")
     :undo if tab.is_visible("Undo") => tab.click("Undo")

@@ -1,7 +1,7 @@
 // Uses every control between presses, and checks the rules by ear.
 import test_tabs { BrowserTab, css, open_tab, wait }
-import ./gestures { Pad }
-import ./helpers { Listener, notes_in, play, saved_midi, use_chords }
+import ./gestures { Jump, Pad }
+import ./helpers { Listener, lit_octave, notes_in, play, saved_midi, use_chords }
 import ./left_hand { Style }
 import ./performance { Pace }
 import ./progressions { Preset }
@@ -26,6 +26,7 @@ type Aside =
   | choose(Preset)
   | type_song(Typed)
   | tap_chord(Place)
+  | toggle_jump(Jump)
   | space
   | rest
   | leave_window
@@ -44,6 +45,7 @@ fn take_aside(tab: BrowserTab, aside: Aside) {
       if typed == :refused { tab.click("Cancel") }
     }
     :tap_chord(place) => tab.click(css(".chord:nth-child({place})"))
+    :toggle_jump(jump) => tab.click(jump.label)
     :space => tab.press("space")
     :rest => wait(5s)
     :leave_window => {
@@ -154,6 +156,8 @@ test "nothing between two presses makes the line forget its last note" {
       :choose(:rainfall),
       :type_song(:slashes),
       :tap_chord(3),
+      :toggle_jump(:down),
+      :toggle_jump(:up),
       :space,
       :rest,
       :leave_window,
@@ -164,6 +168,29 @@ test "nothing between two presses makes the line forget its last note" {
     ),
   )
   expect_rules(before, press_and_listen(tab, 6))
+}
+
+test "a light lasts through a pause, a replay and any other choice" {
+  set_time_limit(120s)
+  tab = open_tab("/")
+  play(tab, "1x")
+  asides: List<Aside> = [
+    :set_pace(:on_pause),
+    :rest,
+    :set_style(:off),
+    :choose(:rainfall),
+    :type_song(:slashes),
+    :type_song(:refused),
+    :tap_chord(3),
+    :space,
+    :leave_window,
+    :play_back,
+    :reload,
+  ]
+  for aside in asides {
+    take_aside(tab, aside)
+    expect lit_octave(tab) == "Octave up"
+  }
 }
 
 type Asides = List<Aside> where it.size <= 3
@@ -246,6 +273,7 @@ test "a choice or a pause comes to the same, whether it's before Undo or after i
     :choose(:rainfall),
     :type_song(:jazz),
     :tap_chord(4),
+    :toggle_jump(:up),
     :rest,
     :leave_window,
   )
@@ -278,6 +306,7 @@ test "no control, and no wait, starts a note at any pace" {
     :space,
     :set_style(:blocks),
     :tap_chord(4),
+    :toggle_jump(:down),
     :leave_window,
     :choose(:canon),
     :type_song(:slashes),

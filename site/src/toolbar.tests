@@ -1,5 +1,5 @@
 import test_tabs { BoundingBox, BrowserTab, css, open_blank_tab, open_tab, wait }
-import ./helpers { Listener, lit_note, play }
+import ./helpers { Listener, lit_note, lit_octave, play }
 import ./speaker { Speaker }
 
 with test_tabs, Speaker = Listener {}
@@ -38,7 +38,7 @@ test "Stop, or any other control, ends a replay and leaves nothing ringing" {
   play_two_notes(tab)
   tab.click("Play it back")
   wait(500ms)
-  tab.click(each("Stop", "Canon", "Am", "4 notes", "Off", "Start over"))
+  tab.click(each("Stop", "Canon", "Am", "4 notes", "Off", "Octave up", "Start over"))
   wait(5s)
   expect Speaker.played_by(:right) == "C4 D4 C4" and Speaker.ringing.is_empty()
 }
@@ -96,6 +96,34 @@ test "Undo brings the line back, and keeps what's been chosen since" {
 
   expect tab.count(css(".bead")) == 3
   expect tab.texts(css("[aria-pressed=true]")) == ["Canon", "4 notes", "Off"]
+}
+
+test "a jump that's off the piano waits, Start over puts it out, and Undo leaves the light alone" {
+  tab = open_tab("/")
+  play(tab, "x5x6x7")
+  expect Speaker.played_by(:right) == "E6 G7 A7" and lit_octave(tab) == "Octave up"
+  tab.click("Start over")
+  expect lit_octave(tab) == ""
+  lit = each("", "Octave down", "Octave up")
+  if lit != "" { tab.click(lit) }
+  tab.click("Undo")
+  expect tab.count(css(".bead")) == 3 and lit_octave(tab) == lit
+}
+
+test "the demo neither makes a jump nor uses it up" {
+  set_time_limit(120s)
+  open_tab("/", browser: "plain").click("Show me")
+  wait(20s)
+  usual = copy Speaker.heard
+  tab = open_tab("/")
+  play(tab, "x")
+  tab.click("Show me")
+  wait(1s)
+  expect lit_octave(tab) == "Octave up"
+  wait(19s)
+  expect Speaker.heard == usual + usual and lit_octave(tab) == "Octave up"
+  play(tab, "1")
+  expect lit_note(tab) == "C5"
 }
 
 test "Undo goes once a new line has begun, so it can't erase that" {
