@@ -31,6 +31,10 @@ with Speaker = WebAudio {}
 claim never uses Performance.start_over except [player.start_over, demo.cues]
 claim never uses player.start_over except [Toolbar]
 
+// Only the two octave buttons and their keys ask for a jump.
+claim never uses Performance.toggle_jump except [player.toggle_jump]
+claim never uses player.toggle_jump except [keyboard.key_down, choices.OctaveButton]
+
 // A kept line is only taken up as the page opens, so no other tab can change this one.
 claim never uses Storage except [keeper.open, keeper.save]
 claim never uses Performance.at except [kept.read]

@@ -59,7 +59,9 @@ pub fn use_chords(tab: BrowserTab, text: Str) {
 pub fn lit_note(tab: BrowserTab) -> Text? { tab.attribute(css(".key.lit"), "data-note") }
 
 // The octave button that's lit, or "" if neither is.
-pub fn lit_octave(tab: BrowserTab) -> Text { tab.texts(css(".octave [aria-pressed=true]")).join(" ") }
+pub fn lit_octave(tab: BrowserTab) -> Text {
+  tab.texts(css(".octave [aria-pressed=true]")).join(" ")
+}
 
 // Presses Save MIDI, and gives the file.
 pub fn saved_midi(tab: BrowserTab) -> List<u8> {

@@ -52,6 +52,8 @@ pub type Performance {
   claim 0 <= @position < @progression.chords().size
   // Whatever comes between two presses, the second follows the first, so the rules hold across it.
   claim every method except [press, start_over] { @last == old @last }
+  // A jump waits through a pause and any other choice, and none of those asks for one.
+  claim every method except [press, toggle_jump, start_over, catch_up] { @jump == old @jump }
 
 pub fn Performance.new() -> Performance { Performance {} }
 
@@ -124,6 +126,19 @@ pub fn Performance.press(edit self, pad: Pad) -> Stroke {
     @position == old @position and @count == min(old @count + 1, Size.largest())
   }
 
+  // A jump is made as soon as it can be, and is then used up. Any other press plays as usual.
+  spec usual = picker.pick(old @last, pad, result.pick.chord)
+  claim if old @jump is some(jump) and rules.can_jump(old @last, usual, jump) {
+    result.pick.note == rules.octave_from(usual.note, jump)
+      and result.pick.instead_of == usual.note
+      and @jump is none
+  } else {
+    result.pick == usual and @jump == old @jump
+  }
+
+  // The tune never jumps unasked or twice for one light, and a light never goes out for nothing.
+  claim (result.pick.note != usual.note) == (old @jump is not none and @jump is none)
+
   spec bass = left_hand.lowest_bass + Int(result.pick.chord.bass)
   claim if @count == 1 and @style != :off { result.left_notes.first() == bass }
   claim every note in result.left_notes { note == bass or (note > bass and @chord().has(note)) }
@@ -158,6 +173,9 @@ pub fn Performance.set_style(edit self, style: Style) {
 
 // Asks for a jump, or takes it back if it's the one that's waiting.
 pub fn Performance.toggle_jump(edit self, jump: Jump) {
+  claim identical(self, Performance { ..old self, jump: @jump })
+  claim if old @jump == jump { @jump is none } else { @jump == jump }
+
   @jump = if @jump == jump { none } else { jump }
 }
 
@@ -179,12 +197,15 @@ pub fn Performance.choose(edit self, progression: Progression, position: Int = 0
 }
 
 pub fn Performance.start_over(edit self) {
+  claim @jump is none
+
   self = Performance { progression: @progression, pace: @pace, style: @style }
 }
 
 // Takes on what's been chosen in `newer`, which started over from this performance.
 pub fn Performance.catch_up(edit self, newer: Performance) {
   claim (@progression, @pace, @style) == (newer.progression, newer.pace, newer.style)
+  claim @jump == newer.jump
 
   has_left_start = (newer.progression, newer.position) != (@progression, 0)
   if has_left_start { @choose(newer.progression, position: newer.position) }

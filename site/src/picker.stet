@@ -52,6 +52,8 @@ pub fn pick(last: Pick?, pad: Pad, chord: Chord) -> Pick {
   claim terminates
   claim result.pad == pad and result.chord == chord and result.instead_of is none
   claim if last is some(before) { rules.are_kept(before, result) } else { chord.has(result.note) }
+  claim result.from == last?.note
+  claim if last is some(before) { result.gesture.pads == pad - before.pad }
 
   before = last else return Pick { pad, chord, note: opening_note(pad, chord) }
   if pad != before.pad { return move(before, pad, chord) }
@@ -108,6 +110,8 @@ fn next_in_chord(chord: Chord, from: Note) -> Note {
 fn move(before: Pick, pad: Pad, chord: Chord) -> Pick {
   require pad != before.pad
   claim result.pad == pad and result.chord == chord and rules.are_kept(before, result)
+  claim result.from == before.note and result.gesture.pads == pad - before.pad
+  claim result.instead_of is none
 
   from = before.note
   gesture = before.gesture.followed_by(before.pad, pad)

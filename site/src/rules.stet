@@ -1,7 +1,8 @@
 // What must be true of any two presses in a row. Only claims use this file. It has its own numbers,
 // so that a slip in the picker can't change a rule too.
 import ./chords { Chord }
-import ./notes { highest, lowest }
+import ./gestures { Jump }
+import ./notes { Note, highest, lowest }
 import ./picker { Pick }
 
 // The rules and the picker share the piano's ends, and `Chord.has`, so both are pinned down here.
@@ -33,6 +34,16 @@ pub spec fn are_kept(before: Pick, after: Pick) -> Bool {
     and large_leap_lands_in_chord(before, after)
     and only_sticks_at_the_ends(before, after)
     and same_key_never_jumps(before, after)
+}
+
+pub spec fn octave_from(note: Int, jump: Jump) -> Int {
+  if jump == :up { note + 12 } else { note - 12 }
+}
+
+// A jump can be made whenever its note is on the piano, and keeps the rules.
+pub spec fn can_jump(last: Pick?, usual: Pick, jump: Jump) -> Bool {
+  note = Note.of(octave_from(usual.note, jump)) else return false
+  if last is some(before) { are_kept(before, Pick { ..usual, note }) } else { true }
 }
 
 spec fn is_large_leap(before: Pick, after: Pick) -> Bool { (after.pad - before.pad).abs() >= 3 }
