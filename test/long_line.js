@@ -1,5 +1,5 @@
 // long_line.py puts this ahead of the page's own script. It plays a long line, reloads, and plays on.
-// The line is over `song`, unless that's empty.
+// The line is over `song`, unless that's empty. With `jumps`, it asks for one every ten notes.
 const noteCount = 10000;
 
 // Nothing here listens, and a browser would hold back the sound of every note.
@@ -31,17 +31,22 @@ async function useChords(opener, text) {
   await click("Use these chords");
 }
 
+async function tap(code) {
+  for (const type of ["keydown", "keyup"]) {
+    document.getElementById("instrument").dispatchEvent(new KeyboardEvent(type, { code, bubbles: true }));
+    await Promise.resolve();
+  }
+}
+
 // Taps keys in no pattern. It gives the middle one's time, and the most that nearly any of them wrote.
 async function play(count) {
   const times = [], sizes = [];
   for (let i = 0; i < count; i++) {
+    if (jumps && i % 10 === 0) await tap(i % 20 === 0 ? "KeyX" : "KeyZ");
     const code = `Digit${1 + (i * i + (i >> 3)) % 8}`;
     const start = performance.now();
     written = 0;
-    for (const type of ["keydown", "keyup"]) {
-      document.getElementById("instrument").dispatchEvent(new KeyboardEvent(type, { code, bubbles: true }));
-      await Promise.resolve();
-    }
+    await tap(code);
     times.push(performance.now() - start);
     sizes.push(written);
 

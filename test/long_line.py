@@ -29,8 +29,8 @@ def problems(report):
         yield "A press writes more on a long line than on a short one."
 
 
-def run(song, chord_count):
-    report = chromium.report_of("long_line.js", song=song)
+def run(song, chord_count, jumps=False):
+    report = chromium.report_of("long_line.js", song=song, jumps=jumps)
     print({name: report[name] for name in ["short", "long", "opened_ms", "kept"]})
     found = list(problems(report))
     if report["chords"] != chord_count:

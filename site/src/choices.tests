@@ -340,6 +340,16 @@ test "a long name stays on the screen at either end of the piano" {
   expect tab.bounding_boxes(css(".tag")).all(tag => tag.x >= 0.0 and tag.x + tag.width <= 320.0)
 }
 
+test "a long name stays on the screen after a jump to either end" {
+  set_time_limit(120s)
+  tab = open_tab("/")
+  tab.resize(320, 640)
+  use_chords(tab, "C#7sus4/G#")
+  play(tab, each("x6x7", "z4z3z2"))
+  expect Speaker.latest is not 35..=95 and tab.has_text(css(".tag:last-child"), "jumped")
+  expect tab.bounding_boxes(css(".tag")).all(tag => tag.x >= 0.0 and tag.x + tag.width <= 320.0)
+}
+
 test "both octave buttons are in view with the keys, and cover nothing" {
   set_time_limit(120s)
   tab = open_blank_tab()
