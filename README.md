@@ -26,7 +26,7 @@ Mash eight keys in any rising or falling shape, and hear it turned into a piano 
 - **A jump waits if it would leave the piano, or break one of the rules below.** The key then plays as usual, and the light stays on. So a jump comes on a line's first note, or on a key that goes its way. A repeated key never jumps, and a key that goes the other way only does if its move is wider than an octave. The keys and the faint threads show what each would really play.
 - **Pressing a lit button puts it out,** and pressing the other moves the light. Holding one counts once. They make no sound, and they stop a replay.
 - **The light lasts** through a pause, another choice and a reload. Start over puts it out, and Undo leaves it as it is. Show me and a replay neither make the jump nor use it up.
-- **A note's reasons say that it jumped,** in a replay and after a reload too. Its runners-up jump with it, and any that couldn't are left out.
+- **A note's reasons say that it jumped,** under Chord, and do so in a replay and after a reload too. Its runners-up jump with it, and any that couldn't are left out.
 
 ## My song
 
@@ -53,16 +53,17 @@ The first three are about any two of your presses in a row, whatever comes betwe
 
 | Proved | Where the proof stops |
 |-|-|
-| **Rules 1 to 3,** over any chords ([rules.stet](site/src/rules.stet)). Each kind of chord has the right notes above its root. | The proof would let a small step cross the piano, since how far a note moves is only tested. The roots, kinds and names of the chords in each progression are only tested too. |
+| **Rules 1 to 3,** over any chords, and with or without a jump ([rules.stet](site/src/rules.stet)). Each kind of chord has the right notes above its root. | The proof would let a small step cross the piano, since how far a note moves is only tested. The roots, kinds and names of the chords in each progression are only tested too. |
+| **A jump is exactly twelve semitones, and comes on the first press** where it's on the piano and keeps rules 1 to 3. The light goes out on just that press, and any other plays its usual note. A pause, or a change of chord, progression, pace or bass, leaves the light alone, and only the two buttons and the keyboard's handler can ask for a jump ([performance.stet](site/src/performance.stet), [rules.stet](site/src/rules.stet), [app.stet](site/src/app.stet)). | It's only tested that a click, a tap, Z or X counts once and picks the right button, and that it makes no sound and leaves the notes that you've recorded alone. So are the light through Start over, Undo, a reload, Show me and a replay, and that a jump doesn't change the bass. |
 | **A song has exactly the chords that were typed,** in order, each with its word's root, kind and bass. It's refused just when a word isn't a chord, or there aren't 1 to 64 ([songs.stet](site/src/songs.stet)). | Splitting the text into words is only tested. So is reading one word, though on every way to type a chord, and so are the message, the names and the key. |
 | **Only the field changes your song,** once the page has opened, and only to one that it has read whole ([app.stet](site/src/app.stet), [player.stet](site/src/player.stet)). | It's only tested that Cancel and Escape use nothing, that no key plays while you type, and that an edit leaves the notes that you've played and their chords alone. |
-| **The last note is remembered** through a pause, and any change of chord, progression, pace or bass. Only the toolbar can start over ([performance.stet](site/src/performance.stet), [app.stet](site/src/app.stet)). | Code in player.stet could still swap the whole performance for another, as Undo and a reload do. That it keeps the right one is only tested, after every event of every page test. |
+| **The last note is remembered** through a pause, and any change of chord, progression, pace, bass or octave button. Only the toolbar can start over ([performance.stet](site/src/performance.stet), [app.stet](site/src/app.stet)). | Code in player.stet could still swap the whole performance for another, as Undo and a reload do. That it keeps the right one is only tested, after every event of every page test. |
 | **A press moves to the next chord just when that's due,** by the count of notes or after a pause, and plays the note that was worked out for its key beforehand. | What counts as a pause is only tested. So is the drawing of that note as a faint thread. |
 | **Rule 4.** A note can be started only by way of the keyboard's handler, the eight colored keys, or a replay. Only the toolbar and the invitation can start a replay. A key, a click or a touch has sent its note to the speaker before its handler returns ([app.stet](site/src/app.stet), [keyboard.stet](site/src/keyboard.stet), [pads.stet](site/src/pads.stet)). | It's only tested that a press plays just one note of the tune and leaves nothing behind to sound later, that the handlers play nothing on any other event, that a slide plays, and that letting go ends a note. On a touch screen, the browser holds back all sound until the first finger lifts. |
 | **The speaker is sent the notes that were picked,** and the bass starts on the chord's root or slash note, plays nothing lower, and otherwise keeps to the chord ([player.stet](site/src/player.stet), [stage.stet](site/src/stage.stet), [left_hand.stet](site/src/left_hand.stet)). | Which key or finger means which of the eight is only tested, as is the sound that the speaker makes. |
 | **A wait is recorded whole** up to 30 seconds, and as four seconds if it's longer or the recording has been taken up again ([recording.stet](site/src/recording.stet)). | That a replay and the MIDI file follow the recording is only tested. |
 | **A kept line is only read as the page opens,** and reading it writes nothing ([app.stet](site/src/app.stet), [keeper.stet](site/src/keeper.stet)). | It's only tested that the line comes back as it was, and that the right tab's is kept. |
-| **Rule 5.** Nothing can panic in handling a press, picking its note, making its wave, recording it, or drawing its keys, threads, reasons and bead. Nor can a choice of chords, reading a song, a replay, writing the MIDI file, saving the line, or reading whatever was kept. Picking a note always ends. | The browser and Stet's runtime aren't covered, so Web Audio could still throw an error, or memory could run out. In app.stet, toolbar.stet and song_field.stet, the proof covers the page's own code but not the libraries that it calls, such as the toast that offers Undo, and the field's dialog. |
+| **Rule 5.** Nothing can panic in handling a press, picking its note, making its wave, recording it, or drawing its keys, threads, reasons and bead. Nor can a choice of chords, an octave button, reading a song, a replay, writing the MIDI file, saving the line, or reading whatever was kept. Picking a note always ends. | The browser and Stet's runtime aren't covered, so Web Audio could still throw an error, or memory could run out. In app.stet, toolbar.stet and song_field.stet, the proof covers the page's own code but not the libraries that it calls, such as the toast that offers Undo, and the field's dialog. |
 
 The proofs about handlers take it that vars, actions and views behave as Stet's experimental model says. No rule relies on a check at run time.
 
@@ -70,9 +71,9 @@ The proofs about handlers take it that vars, actions and views behave as Stet's 
 
 - **The sound.** All 88 notes are tuned to equal temperament, and sample waves have the right pitch and decay. [test/sound.py](test/sound.py) plays the built page in Chromium, and measures what Web Audio renders for at least fifty notes of the tune. Each is within a tenth of a semitone of the lit key, and starts within 10 ms of its press, not counting the device's own delay. It leaves out the pitch of the bass and the outermost notes, which use the same code. It also hears that one note is damped when it's let go, and that presses don't pile up before the browser allows sound.
 - **Rules 1 to 4 on the page itself,** with the controls used, songs typed and the page reloaded between presses ([player.tests](site/src/player.tests)).
-- **Keeping the line.** Drawn lines read back the same, a reload comes to the same as a break, and two tabs take turns at random. [test/long_line.py](test/long_line.py) plays 10,000 notes in Chromium, reloads, and gets the same MIDI file. It checks that a press writes as little there as on a short line, and prints how long each takes. [slow/long_song.py](slow/long_song.py), which is run by hand, does the same over 64 chords. A line that was kept before there were songs gives the same MIDI file.
+- **Keeping the line.** Drawn lines read back the same, a reload comes to the same as a break, and two tabs take turns at random. [test/long_line.py](test/long_line.py) plays 10,000 notes in Chromium, reloads, and gets the same MIDI file. It checks that a press writes as little there as on a short line, and prints how long each takes. [slow/long_song.py](slow/long_song.py), which is run by hand, does the same over 64 chords, with jumps. A line that was kept before there were songs, or jumps, gives the same MIDI file.
 - **A song's key.** The steps over drawn songs are compared with a slow model of the rule ([songs.tests](site/src/songs.tests)), and Anthem's chords, once typed, play just as Anthem does.
-- **The screen.** At 320×640, 390×800, 800×390 and 1366×768, the eight keys, the current chord and the next stay in view all through 64 chords, and the keys don't move.
+- **The screen.** At 320×640, 390×800, 800×390 and 1366×768, the eight keys, the current chord and the next stay in view all through 64 chords, and the keys don't move. Both octave buttons are in view with them, with a mouse or a touch screen.
 - **The rest:** that a move keeps to the scale away from the ends, that all 88 notes can be reached, the explanations, the drawings, the keys' place, playback, and what's in the MIDI file.
 
 ## Limits
@@ -98,4 +99,4 @@ The page is all in site/src, where the eight small keys are called pads.
 | The page's state | player, stage, replay, keyboard |
 | Drawing | layout and trail, and the views app, piano, pads, threads, roll, why, choices, toolbar, notice |
 
-The page uses Stet's look, icons, toasts and dialog. It leaves out widgets/shortcuts, which runs a command when a character is typed, since an instrument needs each key's place on the keyboard and its release too. The choices are plain buttons and not widgets/menus, so that each is one tap away in the middle of a tune. The song's field is a plain text area and not widgets/combobox's chips, since Edit gives back the text just as it was typed. The messages about the kept line aren't toasts, since one that stayed would cover the keys when a phone is scrolled. The line is in plain `Storage`, since `storage.slot` and `storage.records` follow other tabs.
+The page uses Stet's look, icons, toasts and dialog. It leaves out widgets/shortcuts, which runs a command when a character is typed, since an instrument needs each key's place on the keyboard, even for Z and X, and a note needs its release too. The choices are plain buttons and not widgets/menus, so that each is one tap away in the middle of a tune. The song's field is a plain text area and not widgets/combobox's chips, since Edit gives back the text just as it was typed. The messages about the kept line aren't toasts, since one that stayed would cover the keys when a phone is scrolled. The line is in plain `Storage`, since `storage.slot` and `storage.records` follow other tabs.
