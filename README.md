@@ -51,21 +51,27 @@ The first three are about any two of your presses in a row, whatever comes betwe
 
 ### What's proved, and where each proof stops
 
+Three gaps are shared by all of these proofs:
+
+- **The controls and the screen.** It's only tested that each key, finger and button asks for the right thing, once, and that the page draws the answer, such as a light or a thread.
+- **What comes between two presses.** The proofs follow one line as it's played. They wouldn't notice if the page swapped that line for another, as Undo and a reload do on purpose. That it keeps the right last note, light and place in the chords is only tested.
+- **The sound.** The proofs end where a note is sent to the speaker. That you hear that note, and no other, is only tested.
+
 | Proved | Where the proof stops |
 |-|-|
-| **Rules 1 to 3,** over any chords, and with or without a jump ([rules.stet](site/src/rules.stet)). Each kind of chord has the right notes above its root. | The proof would let a small step cross the piano, since how far a note moves is only tested. The roots, kinds and names of the chords in each progression are only tested too. |
-| **A jump is exactly twelve semitones, and comes on the first press** where it's on the piano and keeps rules 1 to 3. The light goes out on just that press, and any other plays its usual note. A pause, or a change of chord, progression, pace or bass, leaves the light alone, and only the two buttons and the keyboard's handler can ask for a jump ([performance.stet](site/src/performance.stet), [rules.stet](site/src/rules.stet), [app.stet](site/src/app.stet)). | It's only tested that a click, a tap, Z or X counts once and picks the right button, and that it makes no sound and leaves the notes that you've recorded alone. So are the light through Start over, Undo, a reload, Show me and a replay, and that a jump doesn't change the bass. |
-| **A song has exactly the chords that were typed,** in order, each with its word's root, kind and bass. It's refused just when a word isn't a chord, or there aren't 1 to 64 ([songs.stet](site/src/songs.stet)). | Splitting the text into words is only tested. So is reading one word, though on every way to type a chord, and so are the message, the names and the key. |
+| **Rules 1 to 3,** over any chords, and with or without a jump. Each kind of chord has the right notes above its root ([rules.stet](site/src/rules.stet)). | How far a note moves is only tested, so the proof would let a small step cross the piano. Which chords are in each progression, and their names, are only tested too. |
+| **A jump is exactly twelve semitones, and is made once.** It comes on the first press that can take it without leaving the piano or breaking rules 1 to 3. That press uses it up, and any other plays its usual note. A waiting jump lasts through a pause, and a change of chord, progression, pace or bass. Only the two buttons and the keyboard can ask for one ([performance.stet](site/src/performance.stet), [app.stet](site/src/app.stet)). | The rest of rule 6, that a button never changes a note that you've played, is only tested. It's also only tested that a button makes no sound, that a jump leaves the bass alone, and that Show me and a replay don't use it up. |
+| **A song has exactly the chords that were typed,** in order, each with its word's root, kind and bass. It's refused just when a word isn't a chord, or there aren't 1 to 64 ([songs.stet](site/src/songs.stet)). | Splitting the text into words, and telling which chord a word means, are only tested, though on every way to type a chord. So are the message, the names and the key. |
 | **Only the field changes your song,** once the page has opened, and only to one that it has read whole ([app.stet](site/src/app.stet), [player.stet](site/src/player.stet)). | It's only tested that Cancel and Escape use nothing, that no key plays while you type, and that an edit leaves the notes that you've played and their chords alone. |
-| **The last note is remembered** through a pause, and any change of chord, progression, pace, bass or octave button. Only the toolbar can start over ([performance.stet](site/src/performance.stet), [app.stet](site/src/app.stet)). | Code in player.stet could still swap the whole performance for another, as Undo and a reload do. That it keeps the right one is only tested, after every event of every page test. |
-| **A press moves to the next chord just when that's due,** by the count of notes or after a pause, and plays the note that was worked out for its key beforehand. | What counts as a pause is only tested. So is the drawing of that note as a faint thread. |
-| **Rule 4.** A note can be started only by way of the keyboard's handler, the eight colored keys, or a replay. Only the toolbar and the invitation can start a replay. A key, a click or a touch has sent its note to the speaker before its handler returns ([app.stet](site/src/app.stet), [keyboard.stet](site/src/keyboard.stet), [pads.stet](site/src/pads.stet)). | It's only tested that a press plays just one note of the tune and leaves nothing behind to sound later, that the handlers play nothing on any other event, that a slide plays, and that letting go ends a note. On a touch screen, the browser holds back all sound until the first finger lifts. |
-| **The speaker is sent the notes that were picked,** and the bass starts on the chord's root or slash note, plays nothing lower, and otherwise keeps to the chord ([player.stet](site/src/player.stet), [stage.stet](site/src/stage.stet), [left_hand.stet](site/src/left_hand.stet)). | Which key or finger means which of the eight is only tested, as is the sound that the speaker makes. |
-| **A wait is recorded whole** up to 30 seconds, and as four seconds if it's longer or the recording has been taken up again ([recording.stet](site/src/recording.stet)). | That a replay and the MIDI file follow the recording is only tested. |
-| **A kept line is only read as the page opens,** and reading it writes nothing ([app.stet](site/src/app.stet), [keeper.stet](site/src/keeper.stet)). | It's only tested that the line comes back as it was, and that the right tab's is kept. |
-| **Rule 5.** Nothing can panic in handling a press, picking its note, making its wave, recording it, or drawing its keys, threads, reasons and bead. Nor can a choice of chords, an octave button, reading a song, a replay, writing the MIDI file, saving the line, or reading whatever was kept. Picking a note always ends. | The browser and Stet's runtime aren't covered, so Web Audio could still throw an error, or memory could run out. In app.stet, toolbar.stet and song_field.stet, the proof covers the page's own code but not the libraries that it calls, such as the toast that offers Undo, and the field's dialog. |
+| **The last note is remembered** through a pause, and any change of chord, progression, pace, bass or octave button. Only the toolbar can start over ([performance.stet](site/src/performance.stet), [app.stet](site/src/app.stet)). | That it's remembered through a replay, Undo and a reload is only tested. |
+| **A press moves to the next chord just when that's due,** by the count of notes or after a pause. It plays the note that was worked out for its key beforehand ([performance.stet](site/src/performance.stet)). | What counts as a pause is only tested. So is changing the chord by Space or a tap. |
+| **Part of rule 4.** Only the keyboard, the eight colored keys and a replay can send a note to the speaker. Only the toolbar and the panel with Show me can start a replay. A press sends its note at once ([app.stet](site/src/app.stet), [keyboard.stet](site/src/keyboard.stet), [pads.stet](site/src/pads.stet)). | It's only tested that a press plays just one note of the tune and leaves nothing behind to sound later, that nothing but a press plays one, that a slide plays, and that letting go ends a note. |
+| **The speaker is sent the notes that were picked.** Unless the bass is off, a chord's first press starts it on the root or slash note. It plays nothing lower, and otherwise keeps to the chord ([player.stet](site/src/player.stet), [stage.stet](site/src/stage.stet), [left_hand.stet](site/src/left_hand.stet)). | Which of the chord's notes the bass plays after that, and when, is only tested. |
+| **A wait is recorded whole** up to 30 seconds, and as four seconds if it's longer or spans a reload ([recording.stet](site/src/recording.stet)). | The proof covers only the length of the wait. It's only tested that each press and release is recorded, at the right time, and that a replay and the MIDI file follow the recording. |
+| **A kept line is only loaded as the page opens** ([app.stet](site/src/app.stet)). | Nothing is proved about what's saved. It's only tested that the line comes back as it was, that the right tab's is kept, and that opening a tab replaces nothing. |
+| **Rule 5.** The page's code can't panic, which means stop on an error of its own, in handling a press, picking its note, making its sound, recording it or drawing it. Nor can it in a choice of chords, an octave button, reading a song, a replay, writing the MIDI file, saving the line, or reading whatever was kept. Picking a note always ends. | The browser and Stet's runtime aren't covered, so Web Audio could still throw an error, or memory could run out. Nor are the libraries that app.stet, toolbar.stet and song_field.stet call, such as the toast that offers Undo, and the field's dialog. |
 
-The proofs about handlers take it that vars, actions and views behave as Stet's experimental model says. No rule relies on a check at run time.
+The proofs about the controls take it that Stet's experimental pages behave as its guide says. No rule relies on a check at run time.
 
 ### What's only tested
 
