@@ -1,5 +1,5 @@
 import test_tabs { BrowserTab, css, open_blank_tab, wait }
-import ./helpers { Listener }
+import ./helpers { Listener, use_chords }
 import ./speaker { Speaker }
 
 with test_tabs, Speaker = Listener {}
@@ -51,4 +51,68 @@ test "a finger that slides off presses nothing, and a tap counts once with or wi
   tab.tap("Play it back")
   wait(500ms)
   expect Speaker.played_by(:right) == "C4 C4 C4" and Speaker.held_by(:right) == "C4"
+}
+
+// A way through the page that passes every button. A finger that's on a key stays there all along.
+const tour = [
+  "Canon", "Rainfall", "Flamenco", "Daydream", "Late night", "Anthem", "F", "Am", "G", "C",
+  "Octave up", "Octave down", "4 notes", "16 notes", "A pause", "I say so", "8 notes",
+  "Block chords", "Off", "Rolling", "Play it back", "Stop", "Save MIDI", "Start over", "Show me",
+  "Undo", "My song", "Use these chords", "Edit", "Cancel", "Anthem", "Start over", "Dismiss",
+]
+
+// All that a press could change.
+fn outcome(tab: BrowserTab) -> (Text, Int) { (tab.screen(), tab.downloads().size) }
+
+// Does something to each button of the tour, and gives the outcome of each.
+fn take_tour(tab: BrowserTab, is_key_held: Bool, press: fn(Str)) -> List<(Text, Int)> {
+  tab.set_frame_rate(4)
+  tab.finger_down("Key 1", 10.0, 30.0)
+  wait(1s)
+  if not is_key_held { tab.finger_up() }
+  var outcomes = List<(Text, Int)>()
+  for label in tour {
+    expect tab.texts(css("button:not(.pad, .chord, [aria-label=Dismiss])"))
+        .filter(text => not tour.has(text))
+      == []
+    if label == "Use these chords" { tab.type(css("textarea"), "C G") }
+    press(label)
+    outcomes.push(outcome(tab))
+  }
+
+  tab.close()
+  outcomes
+}
+
+test "a tap on any button does just what a click does, whether or not a key is held" {
+  set_time_limit(5m)
+  is_key_held = each(false, true)
+  mouse = open_touch_screen(1280, 800, browser: "mouse")
+  clicked = take_tour(mouse, is_key_held, label => mouse.click(label))
+  tab = open_touch_screen(1280, 800)
+  for i, tapped in take_tour(tab, is_key_held, label => tap_with_second_finger(tab, label)) {
+    expect (tour[i], tapped) == (tour[i], clicked[i])
+  }
+}
+
+test "a finger that slides off any button presses nothing, whether or not a key is held" {
+  set_time_limit(5m)
+  tab = open_touch_screen(1280, 800)
+  _ = take_tour(tab, each(false, true), label => {
+    before = outcome(tab)
+    tab.finger_down(label, 12.0, 12.0, finger: 2)
+    tab.finger_move(label, -30.0, 12.0, finger: 2)
+    tab.finger_up(finger: 2)
+    expect (label, outcome(tab)) == (label, before)
+    tab.click(label)
+  })
+}
+
+test "a tap doesn't go on to press what it has brought under the finger" {
+  tab = open_touch_screen(390, 800)
+  use_chords(tab, "C D E F G A B Cm Dm Em Fm Gm Am Bm")
+  tab.tap("E")
+  expect chord(tab) == "E"
+  tab.tap("Edit")
+  expect tab.is_focused(css("textarea"))
 }
