@@ -6,10 +6,6 @@ Mash eight keys in any rising or falling shape, and hear it turned into a piano 
     stet test --scripts  # runs the tests, two of which need Python 3
     stet prove           # proves the claims
 
-## Open question
-
-**Should an octave jump outrank rules 1 and 2?** For now it doesn't, so it waits for a key that it can't turn the wrong way. After E4 on key 3, with Octave up lit, key 2 plays D4 and not D5, since a lower key gives a lower note, and key 3 repeats E4. The light stays on, and the next higher key jumps.
-
 ## Playing
 
 - Pick your chords, and press **A S D F J K L ;** or **1** to **8**. You can also tap the colored keys, or slide along them. **Show me** plays a few bars first.
@@ -23,7 +19,7 @@ Mash eight keys in any rising or falling shape, and hear it turned into a piano 
 ## Jumping an octave
 
 - **Octave down** and **Octave up,** or **Z** and **X,** light a button, and the tune jumps that way, once, as soon as it can. The note that jumps is exactly twelve semitones from the one that its key would have played. The light then goes out, and the line carries on from there. The bass and the chords aren't affected.
-- **A jump waits if it would leave the piano, or break one of the rules below.** The key then plays as usual, and the light stays on. So a jump comes on a line's first note, or on a key that goes its way. A repeated key never jumps, and a key that goes the other way only does if its move is wider than an octave. The keys and the faint threads show what each would really play.
+- **A jump waits if it would leave the piano, or break one of the rules below.** It never outranks them. The key then plays as usual, and the light stays on. So a jump comes on a line's first note, or on a key that goes its way. A repeated key never jumps, and a key that goes the other way only does if its move is wider than an octave. The keys and the faint threads show what each would really play.
 - **Pressing a lit button puts it out,** and pressing the other moves the light. Holding one counts once. They make no sound, and they stop a replay.
 - **The light lasts** through a pause, another choice and a reload. Start over puts it out, and Undo leaves it as it is. Show me and a replay neither make the jump nor use it up.
 - **A note's reasons say that it jumped,** under Chord, and do so in a replay and after a reload too. Its runners-up jump with it, and any that couldn't are left out.
