@@ -10,6 +10,7 @@ Mash eight keys in any rising or falling shape, and hear it turned into a piano 
 
 - Pick your chords, and press **A S D F J K L ;** or **1** to **8**. You can also tap the colored keys, or slide along them. **Show me** plays a few bars first.
 - The chord changes after 4, 8 or 16 notes, or after a pause of half a second, as you choose. **Space**, or a tap on a chord, changes it at any time, except that Space presses a control that you've tabbed to. (On a colored key, use Enter.) During a replay, Space and a tap go by the chords on show, and bring their progression with them. While you play, every note starts on one of your presses, and that includes the bass.
+- **Every button takes a tap** as the finger lifts, whether or not another holds a key. A finger that slides off a button, or scrolls, presses nothing.
 - The bright thread leads to the last note, and carries the four things that were weighed: direction, leap, room and chord. Dotted threads lead to its runners-up, and faint ones to what each key would play next.
 - Your line rises above the piano. Solid beads are notes of the chord, and hollow ones lie between them.
 - **Play it back** and **Save MIDI** keep your timing, with rests and held notes of up to 30 seconds. The eight keys stay put when a replay starts or stops.
@@ -42,6 +43,7 @@ Mash eight keys in any rising or falling shape, and hear it turned into a piano 
 4. **Timing stays entirely in the player's hands.** A note starts on your press, without waiting for a beat. Nothing else starts one, unless you ask for **Play it back** or **Show me**.
 5. **No key goes dead** because the page's code has panicked.
 6. **An octave button makes one jump at most,** and never changes a note that you've played. If you press neither, no note jumps.
+7. **One tap does one thing, once,** whatever your other fingers are doing.
 
 The first three are about any two of your presses in a row, whatever comes between them, even a reload or an octave button. Only **Start over** begins a new line, whose first press follows nothing, and **Undo** goes back to the old one.
 
@@ -73,6 +75,7 @@ The proofs about the controls take it that Stet's experimental pages behave as i
 
 - **The sound.** All 88 notes are tuned to equal temperament, and sample waves have the right pitch and decay. [test/sound.py](test/sound.py) plays the built page in Chromium, and measures what Web Audio renders for at least fifty notes of the tune. Each is within a tenth of a semitone of the lit key, and starts within 10 ms of its press, not counting the device's own delay. It leaves out the pitch of the bass and the outermost notes, which use the same code. It also hears that one note is damped when it's let go, and that presses don't pile up before the browser allows sound.
 - **Rules 1 to 4 on the page itself,** with the controls used, songs typed and the page reloaded between presses ([player.tests](site/src/player.tests)).
+- **Rule 7.** On an emulated touch screen, each button is tapped and slid off, with a key held and without, and a tap has to do just what a click does ([taps.tests](site/src/taps.tests)).
 - **Keeping the line.** Drawn lines read back the same, a reload comes to the same as a break, and two tabs take turns at random. [test/long_line.py](test/long_line.py) plays 10,000 notes in Chromium, reloads, and gets the same MIDI file. It checks that a press writes as little there as on a short line, and prints how long each takes. [slow/long_song.py](slow/long_song.py), which is run by hand, does the same over 64 chords, with jumps. A line that was kept before there were songs, or jumps, gives the same MIDI file.
 - **A song's key.** The steps over drawn songs are compared with a slow model of the rule ([songs.tests](site/src/songs.tests)), and Anthem's chords, once typed, play just as Anthem does.
 - **The screen.** At 320×640, 390×800, 800×390 and 1366×768, the eight keys, the current chord and the next stay in view all through 64 chords, and the keys don't move. Both octave buttons are in view with them, with a mouse or a touch screen.
@@ -98,7 +101,7 @@ The page is all in site/src, where the eight small keys are called pads.
 | A performance | performance, left_hand, touch, recording, demo, midi |
 | Keeping the line | kept, keeper |
 | Sound | tone, speaker |
-| The page's state | player, stage, replay, keyboard |
+| The page's state | player, stage, replay, keyboard, taps |
 | Drawing | layout and trail, and the views app, piano, pads, threads, roll, why, choices, toolbar, notice |
 
 The page uses Stet's look, icons, toasts and dialog. It leaves out widgets/shortcuts, which runs a command when a character is typed, since an instrument needs each key's place on the keyboard, even for Z and X, and a note needs its release too. The choices are plain buttons and not widgets/menus, so that each is one tap away in the middle of a tune. The song's field is a plain text area and not widgets/combobox's chips, since Edit gives back the text just as it was typed. The messages about the kept line aren't toasts, since one that stayed would cover the keys when a phone is scrolled. The line is in plain `Storage`, since `storage.slot` and `storage.records` follow other tabs.

@@ -21,6 +21,7 @@ import ./roll { Roll }
 import ./song_field { SongField }
 import ./speaker { Speaker, WebAudio }
 import ./stage
+import ./taps
 import ./threads { Threads }
 import ./toolbar { Invitation, Toolbar }
 import ./why { Why }

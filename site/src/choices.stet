@@ -88,21 +88,11 @@ pub view OctaveChoices(lit: Jump?) {
   </div>
 }
 
-// A browser sends no click for a tap while another finger holds a key. So a finger presses this as
-// it lifts, and any click that follows is left out.
 view OctaveButton(jump: Jump, is_lit: Bool) {
-  var has_been_tapped = false
-
-  fn lift(event: PointerEvent) {
-    @has_been_tapped = event.touch
-    if event.touch { player.toggle_jump(jump) }
-  }
-
   <button
     class="plain choice"
     aria-pressed={is_lit}
-    on.pointerup={lift(event)}
-    on.click={if event.click_count == 0 or not @has_been_tapped { player.toggle_jump(jump) }}
+    on.click={player.toggle_jump(jump)}
     // A browser clicks a button again and again while Enter is held on it.
     on.keydown.enter={if event.repeat { event.prevent_default() }}
   >
