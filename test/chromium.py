@@ -45,22 +45,25 @@ class Handler(http.server.SimpleHTTPRequestHandler):
         pass
 
 
-def report_of(driver, **constants):
-    """The driver's script can read each of the constants by its name."""
+def command(profile):
     chromium = os.environ.get("CHROME_PATH") or os.environ.get("CHROME") or shutil.which("chromium")
     if not chromium:
         sys.exit("Chromium wasn't found. Put it on PATH, or name it in CHROME_PATH.")
+    words = [chromium, "--headless", f"--user-data-dir={profile}", "--disable-background-networking"]
+    if os.geteuid() == 0:
+        words.append("--no-sandbox")  # Chromium won't start as root without this.
+    return words
+
+
+def report_of(driver, **constants):
+    """The driver's script can read each of the constants by its name."""
     server = http.server.ThreadingHTTPServer(("127.0.0.1", 0), Handler)
     declared = "".join(f"const {name} = {json.dumps(value)};" for name, value in constants.items())
     server.driver = declared.encode() + pathlib.Path(__file__).with_name(driver).read_bytes()
     threading.Thread(target=server.serve_forever, daemon=True).start()
     with tempfile.TemporaryDirectory(ignore_cleanup_errors=True) as profile:
-        command = [chromium, "--headless", f"--user-data-dir={profile}"]
-        command.append("--disable-background-networking")
-        if os.geteuid() == 0:
-            command.append("--no-sandbox")  # Chromium won't start as root without this.
-        command.append(f"http://127.0.0.1:{server.server_port}/")
-        browser = subprocess.Popen(command, stderr=subprocess.DEVNULL, start_new_session=True)
+        words = command(profile) + [f"http://127.0.0.1:{server.server_port}/"]
+        browser = subprocess.Popen(words, stderr=subprocess.DEVNULL, start_new_session=True)
         try:
             report = reports.get(timeout=240)
         except queue.Empty:

@@ -1,5 +1,5 @@
-import test_tabs { BrowserTab, css, open_blank_tab, wait }
-import ./helpers { Listener, use_chords }
+import test_tabs { BrowserTab, css, open_blank_tab, open_tab, wait }
+import ./helpers { Listener, play, use_chords }
 import ./speaker { Speaker }
 
 with test_tabs, Speaker = Listener {}
@@ -115,4 +115,23 @@ test "a tap doesn't go on to press what it has brought under the finger" {
   expect chord(tab) == "E"
   tab.tap("Edit")
   expect tab.is_focused(css("textarea"))
+}
+
+// This lets go in the margin. test/called_off.py lets go above the page, where a tab here can't.
+test "Space changes the chord after a click on Start over that was called off" {
+  tab = open_tab("/")
+  tab.resize(1920, 1080)
+  play(tab, "123")
+  tab.hover("Start over")
+  tab.pointer_down()
+  tab.point_at("Start over", 190.0, 10.0)
+  tab.pointer_up()
+  tab.press("space")
+  expect chord(tab) == "G" and tab.count(css(".bead")) == 3
+  for _ in 0..30 {
+    if not tab.is_focused("Start over") { tab.press("tab") }
+  }
+
+  tab.press("space")
+  expect tab.count(css(".bead")) == 0
 }
