@@ -135,3 +135,29 @@ test "Space changes the chord after a click on Start over that was called off" {
   tab.press("space")
   expect tab.count(css(".bead")) == 0
 }
+
+test "no button has the focus once a pointer is down on it, wherever that's let go" {
+  set_time_limit(5m)
+  (is_finger, was_tabbed_to) = each((false, false), (false, true), (true, true))
+  tab = open_touch_screen(1920, 800)
+  _ = take_tour(tab, false, label => {
+    if was_tabbed_to { tab.focus(label) }
+    if is_finger {
+      tab.finger_down(label, 12.0, 12.0)
+    } else {
+      tab.hover(label)
+      tab.pointer_down()
+    }
+
+    expect (label, tab.count(css("button:focus"))) == (label, 0)
+    if is_finger {
+      tab.cancel_touch()
+    } else {
+      tab.point_at(css("main"), -40.0, 400.0)
+      tab.pointer_up()
+    }
+
+    expect (label, tab.count(css("button:focus"))) == (label, 0)
+    tab.click(label)
+  })
+}
