@@ -3,13 +3,13 @@
 Mash eight keys in any rising or falling shape, and hear it turned into a piano line over changing chords. The page synthesizes its own sound. It's written in Stet, whose pages are experimental, and it has only been tried in Chromium.
 
     stet run --watch     # serves the page
-    stet test --scripts  # runs the tests, two of which need Python 3
+    stet test --scripts  # runs the tests, some of which need Python 3
     stet prove           # proves the claims
 
 ## Playing
 
 - Pick your chords, and press **A S D F J K L ;** or **1** to **8**. You can also tap the colored keys, or slide along them. **Show me** plays a few bars first.
-- The chord changes after 4, 8 or 16 notes, or after a pause of half a second, as you choose. **Space**, or a tap on a chord, changes it at any time, except that Space presses a control that you've tabbed to. (On a colored key, use Enter.) During a replay, Space and a tap go by the chords on show, and bring their progression with them. While you play, every note starts on one of your presses, and that includes the bass.
+- The chord changes after 4, 8 or 16 notes, or after a pause of half a second, as you choose. **Space**, or a tap on a chord, changes it at any time, except that Space presses a control that you've tabbed to, until a mouse or a finger is put down on it. (On a colored key, use Enter.) During a replay, Space and a tap go by the chords on show, and bring their progression with them. While you play, every note starts on one of your presses, and that includes the bass.
 - **Every button takes a tap** as the finger lifts, whether or not another holds a key. A finger that slides off a button, or scrolls, presses nothing.
 - The bright thread leads to the last note, and carries the four things that were weighed: direction, leap, room and chord. Dotted threads lead to its runners-up, and faint ones to what each key would play next.
 - Your line rises above the piano. Solid beads are notes of the chord, and hollow ones lie between them.
@@ -75,7 +75,7 @@ The proofs about the controls take it that Stet's experimental pages behave as i
 
 - **The sound.** All 88 notes are tuned to equal temperament, and sample waves have the right pitch and decay. [test/sound.py](test/sound.py) plays the built page in Chromium, and measures what Web Audio renders for at least fifty notes of the tune. Each is within a tenth of a semitone of the lit key, and starts within 10 ms of its press, not counting the device's own delay. It leaves out the pitch of the bass and the outermost notes, which use the same code. It also hears that one note is damped when it's let go, and that presses don't pile up before the browser allows sound.
 - **Rules 1 to 4 on the page itself,** with the controls used, songs typed and the page reloaded between presses ([player.tests](site/src/player.tests)).
-- **Rule 7.** On an emulated touch screen, each button is tapped and slid off, with a key held and without, and a tap has to do just what a click does ([taps.tests](site/src/taps.tests)).
+- **Rule 7.** On an emulated touch screen, each button is tapped and slid off, with a key held and without, and a tap has to do just what a click does ([taps.tests](site/src/taps.tests)). No button keeps the focus from a pointer, wherever that's let go ([test/called_off.py](test/called_off.py) too).
 - **Keeping the line.** Drawn lines read back the same, a reload comes to the same as a break, and two tabs take turns at random. [test/long_line.py](test/long_line.py) plays 10,000 notes in Chromium, reloads, and gets the same MIDI file. It checks that a press writes as little there as on a short line, and prints how long each takes. [slow/long_song.py](slow/long_song.py), which is run by hand, does the same over 64 chords, with jumps. A line that was kept before there were songs, or jumps, gives the same MIDI file.
 - **A song's key.** The steps over drawn songs are compared with a slow model of the rule ([songs.tests](site/src/songs.tests)), and Anthem's chords, once typed, play just as Anthem does.
 - **The screen.** At 320×640, 390×800, 800×390 and 1366×768, the eight keys, the current chord and the next stay in view all through 64 chords, and the keys don't move. Both octave buttons are in view with them, with a mouse or a touch screen.

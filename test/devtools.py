@@ -63,6 +63,7 @@ class Browser:
         tab = self.send("Target.createTarget", url="about:blank")["targetId"]
         self.session = self.send("Target.attachToTarget", targetId=tab, flatten=True)["sessionId"]
         self.send("Page.enable")
+        self.send("Emulation.setDeviceMetricsOverride", width=1280, height=800, deviceScaleFactor=1, mobile=False)
         self.send("Page.addScriptToEvaluateOnNewDocument", source=self.script)
         self.open()
 

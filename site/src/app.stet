@@ -85,8 +85,6 @@ view Page() {
     tabindex="-1"
     on.keydown={if not song_field.is_open { keyboard.key_down(event) }}
     on.keyup={keyboard.key_up(event)}
-    // A touch gives a button the focus after its pointerup, and then sends a mouseup.
-    on.mouseup={if not song_field.is_open { keyboard.take_focus() }}
   >
     <header>
       <h1>"Eight Keys, " <em>"Whole Piano"</em></h1>

@@ -1,9 +1,15 @@
+// How a pointer presses a button. This listens to the whole page, so it covers the libraries'
+// buttons too.
+//
 // A browser sends no click for a tap while another finger is down. So this clicks a button as a
-// finger lifts from it, and leaves out the browser's own click. It listens to the whole page, so it
-// covers the libraries' buttons too.
+// finger lifts from it, and leaves out the browser's own click.
+//
+// Space presses the button that has the focus, so a pointer never leaves that on one.
 must not panic
 
 import browser
+import ./keyboard
+import ./song_field
 
 // A finger may wobble this many pixels, even over a button's edge.
 const wobble = 10.0
@@ -22,14 +28,22 @@ task listen {
   window.on_pointerup(event => lift(event), capture: true)
   window.on_pointercancel(event => _ = @landings.swap_remove(event.pointer_id), capture: true)
   window.on_click(event => drop_second_click(event), capture: true)
+
+  // A browser would give the button the focus next.
+  window.on_mousedown(event => if button_at(event) is not none { event.prevent_default() })
   await until false
 }
 
-fn land(event: browser.PointerEvent) {
-  if event.pointer_type == "mouse" or event.button != 0 { return }
+fn button_at(event: Event) -> HTMLElement? {
+  event.target_element?.closest("button")?.as<HTMLElement>()
+}
 
-  // A pad plays as it's touched.
-  button = event.target_element?.closest("button:not(.pad)")?.as<HTMLElement>() else return
+fn land(event: browser.PointerEvent) {
+  button = button_at(event) else return
+  if song_field.is_open { button.blur() } else { keyboard.take_focus() }
+
+  // A mouse always gets its click, and a pad plays as it's touched.
+  if event.pointer_type == "mouse" or event.button != 0 or button.matches(".pad") { return }
   @landings[event.pointer_id] = Landing { button, x: event.client_x, y: event.client_y }
 
   // The mouse events that follow a tap would go to whatever it has brought under the finger.

@@ -153,7 +153,7 @@ test "no button has the focus once a pointer is down on it, wherever that's let 
     if is_finger {
       tab.cancel_touch()
     } else {
-      tab.point_at(css("main"), -40.0, 400.0)
+      tab.point_at(label, 40.0 - tab.bounding_box(label).x, 12.0)
       tab.pointer_up()
     }
 
