@@ -1,0 +1,102 @@
+#!/usr/bin/env python3
+"""Leaves, freezes and hides the built page in Chromium, which a page test can't do as a browser does."""
+import concurrent.futures
+import sys
+import time
+
+sys.dont_write_bytecode = True
+import devtools
+
+# `loudest` is the most that has reached the loudspeaker since the page was last shown.
+SCRIPT = """
+const connect = AudioNode.prototype.connect;
+AudioNode.prototype.connect = function (next) {
+  if (next === this.context.destination) connect.call(this, window.ear ??= this.context.createAnalyser());
+  return connect.call(this, next);
+};
+
+addEventListener("pageshow", event => {
+  window.wasCached = event.persisted;
+  window.loudest = 0;
+  window.shownAt = window.ear?.context.currentTime;
+  started.length = 0;
+});
+
+setInterval(() => {
+  const samples = new Float32Array(2048);
+
+  // Until then, it still holds samples from before the page was left.
+  if (window.ear?.context.currentTime > (shownAt ?? 0) + 0.1) ear.getFloatTimeDomainData(samples);
+  window.loudest = Math.max(window.loudest, ...samples);
+}, 20);
+"""
+
+
+def play_twenty(browser):
+    browser.click("Off")
+    began = time.monotonic()
+    for i in range(20):
+        time.sleep(max(began + i / 2 - time.monotonic(), 0))
+        browser.press(1 + i % 8)
+    return browser.run("started.splice(0)")
+
+
+def leave_and_come_back(browser):
+    assert browser.run("loudest") > 0.01, "Nothing could be heard before the page was left."
+    browser.send("Page.navigate", url=browser.address + "licenses.txt")
+    time.sleep(10)
+    browser.run("history.back()")
+    time.sleep(2)
+    browser.wait_until("window.wasCached")
+    assert not browser.run("started"), f"{browser.run('started.length')} notes were struck."
+    assert browser.run("loudest") < 0.0001, "Old notes rang on."
+
+
+def leaving_stops_show_me(browser):
+    browser.click("Show me")
+    time.sleep(2)
+    leave_and_come_back(browser)
+    assert browser.run("Boolean(button('Show me'))"), "Show me isn't on offer."
+
+
+def leaving_stops_play_it_back(browser):
+    play_twenty(browser)
+    browser.click("Play it back")
+    time.sleep(2)
+    leave_and_come_back(browser)
+    assert browser.run("Boolean(button('Play it back'))"), "Play it back isn't on offer."
+    assert len(browser.saved_tune()) == 20, "The line has changed."
+
+
+def expect_timing(browser, played):
+    """A busy machine can make a note late, and never early. A replay makes up 30 ms at most."""
+    browser.wait_until("button('Play it back')")
+    heard = browser.run("started")
+    assert len(heard) == 20, f"{len(heard)} of 20 notes were played."
+    for i in range(1, 20):
+        gap, wanted = heard[i] - heard[i - 1], played[i] - played[i - 1]
+        assert gap > wanted - 200, f"A gap of {wanted:.0f} ms was played in {gap:.0f}."
+
+
+def a_frozen_replay_goes_on(browser):
+    played = play_twenty(browser)
+    browser.click("Play it back")
+    time.sleep(2)
+    browser.send("Page.setWebLifecycleState", state="frozen")
+    time.sleep(10)
+    browser.send("Page.setWebLifecycleState", state="active")
+    expect_timing(browser, played)
+
+
+def problem_in(check):
+    with devtools.Browser(SCRIPT) as browser:
+        try:
+            check(browser)
+        except AssertionError as error:
+            return f"{check.__name__}: {error}"
+
+
+CHECKS = [leaving_stops_show_me, leaving_stops_play_it_back, a_frozen_replay_goes_on]
+
+with concurrent.futures.ThreadPoolExecutor() as pool:
+    sys.exit("\n".join(filter(None, pool.map(problem_in, CHECKS))) or 0)
