@@ -1,6 +1,7 @@
 #!/usr/bin/env python3
 """Leaves, freezes and hides the built page in Chromium, which a page test can't do as a browser does."""
 import concurrent.futures
+import random
 import sys
 import time
 
@@ -68,6 +69,24 @@ def leaving_stops_play_it_back(browser):
     assert len(browser.saved_tune()) == 20, "The line has changed."
 
 
+def leaving_lets_go_of_a_key_and_is_a_pause(browser):
+    browser.click("A pause")
+    browser.press(1)
+    browser.key("keyDown", 3)
+    browser.wait_until("loudest > 0.01")
+    leave_and_come_back(browser)
+    assert not browser.run("Boolean(document.querySelector('.down, .left-hand'))"), "A key is still down."
+    browser.press(4)
+    assert browser.run("document.querySelector('.chord[aria-current=true]').textContent") == "G"
+    browser.wait_until("loudest > 0.01")
+
+
+def leaving_cuts_off_a_note_that_was_let_go(browser):
+    browser.press(1)
+    browser.wait_until("loudest > 0.01")
+    leave_and_come_back(browser)
+
+
 def expect_timing(browser, played):
     """A busy machine can make a note late, and never early. A replay makes up 30 ms at most."""
     browser.wait_until("button('Play it back')")
@@ -88,6 +107,40 @@ def a_frozen_replay_goes_on(browser):
     expect_timing(browser, played)
 
 
+def a_busy_replay_never_hurries(browser):
+    played = play_twenty(browser)
+    browser.click("Play it back")
+    whim = random.Random(1)
+    for _ in range(8):
+        time.sleep(whim.uniform(0.1, 1))
+        browser.run(f"for (const end = Date.now() + {whim.randrange(100, 2000)}; Date.now() < end; );")
+    expect_timing(browser, played)
+
+
+def a_freeze_takes_nothing_from_a_rest(browser):
+    browser.click("Off")
+    browser.press(1)
+    time.sleep(6)
+    browser.press(2)
+    browser.click("Play it back")
+    time.sleep(1)
+    browser.send("Page.setWebLifecycleState", state="frozen")
+    time.sleep(10)
+    browser.send("Page.setWebLifecycleState", state="active")
+    browser.wait_until("started.length == 4")
+    gap = browser.run("started[3] - started[2]")
+    assert gap > 15_000, f"A rest of six seconds and a freeze of ten took {gap:.0f} ms."
+
+
+def a_hidden_replay_plays_on(browser):
+    played = play_twenty(browser)
+    browser.click("Play it back")
+    time.sleep(2)
+    browser.send("Target.createTarget", url="about:blank")
+    browser.wait_until("document.hidden")
+    expect_timing(browser, played)
+
+
 def problem_in(check):
     with devtools.Browser(SCRIPT) as browser:
         try:
@@ -96,7 +149,16 @@ def problem_in(check):
             return f"{check.__name__}: {error}"
 
 
-CHECKS = [leaving_stops_show_me, leaving_stops_play_it_back, a_frozen_replay_goes_on]
+CHECKS = [
+    leaving_stops_show_me,
+    leaving_stops_play_it_back,
+    leaving_lets_go_of_a_key_and_is_a_pause,
+    leaving_cuts_off_a_note_that_was_let_go,
+    a_frozen_replay_goes_on,
+    a_busy_replay_never_hurries,
+    a_freeze_takes_nothing_from_a_rest,
+    a_hidden_replay_plays_on,
+]
 
-with concurrent.futures.ThreadPoolExecutor() as pool:
+with concurrent.futures.ThreadPoolExecutor(4) as pool:
     sys.exit("\n".join(filter(None, pool.map(problem_in, CHECKS))) or 0)
