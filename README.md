@@ -14,7 +14,8 @@ Mash eight keys in any rising or falling shape, and hear it turned into a piano 
 - The bright thread leads to the last note, and carries the four things that were weighed: direction, leap, room and chord. Dotted threads lead to its runners-up, and faint ones to what each key would play next.
 - Your line rises above the piano. Solid beads are notes of the chord, and hollow ones lie between them.
 - **Play it back** and **Save MIDI** keep your timing, with rests and held notes of up to 30 seconds. The eight keys stay put when a replay starts or stops.
-- **The page comes back as you left it** when it's reloaded or opened again: the line, the progression, the place in it, the count of notes in that chord, the pace, the bass, a lit octave button and your song. It comes back silent, and time away counts as a pause. In the line, a note or bass that was still held ends halfway through the break. Show me is never kept.
+- **Leaving the page stops Show me and Play it back.** In a hidden tab they play on. If they're held up, as in a frozen tab, they go on from where they were, in their own timing.
+- **The page comes back as you left it** when it's reloaded, opened again or reached by Back: the line, the progression, the place in it, the count of notes in that chord, the pace, the bass, a lit octave button and your song. It comes back silent, and time away counts as a pause. In the line, a note or bass that was still held ends halfway through the break. Show me is never kept.
 - **Undo** brings back the line that **Start over** cleared, and keeps any chords, pace or bass that you've chosen since. It's on offer for ten seconds, or until a press or a reload.
 
 ## Jumping an octave
@@ -44,6 +45,7 @@ Mash eight keys in any rising or falling shape, and hear it turned into a piano 
 5. **No key goes dead** because the page's code has panicked.
 6. **An octave button makes one jump at most,** and never changes a note that you've played. If you press neither, no note jumps.
 7. **One tap does one thing, once,** whatever your other fingers are doing.
+8. **A replay never hurries to catch up,** and a page that you've left comes back silent. So that a replay doesn't drift, it does make up for a timer that's up to 30 ms late.
 
 The first three are about any two of your presses in a row, whatever comes between them, even a reload or an octave button. Only **Start over** begins a new line, whose first press follows nothing, and **Undo** goes back to the old one.
 
@@ -76,6 +78,7 @@ The proofs about the controls take it that Stet's experimental pages behave as i
 - **The sound.** All 88 notes are tuned to equal temperament, and sample waves have the right pitch and decay. [test/sound.py](test/sound.py) plays the built page in Chromium, and measures what Web Audio renders for at least fifty notes of the tune. Each is within a tenth of a semitone of the lit key, and starts within 10 ms of its press, not counting the device's own delay. It leaves out the pitch of the bass and the outermost notes, which use the same code. It also hears that one note is damped when it's let go, and that presses don't pile up before the browser allows sound.
 - **Rules 1 to 4 on the page itself,** with the controls used, songs typed and the page reloaded between presses ([player.tests](site/src/player.tests)).
 - **Rule 7.** On an emulated touch screen, each button is tapped and slid off, with a key held and without, and a tap has to do just what a click does ([taps.tests](site/src/taps.tests)). No button keeps the focus from a pointer, wherever that's let go ([test/called_off.py](test/called_off.py) too).
+- **Rule 8.** [test/leaving.py](test/leaving.py) leaves the built page in Chromium while it's sounding, comes Back, and measures that it's silent. It also freezes, stalls and hides a replay, and times its notes.
 - **Keeping the line.** Drawn lines read back the same, a reload comes to the same as a break, and two tabs take turns at random. [test/long_line.py](test/long_line.py) plays 10,000 notes in Chromium, reloads, and gets the same MIDI file. It checks that a press writes as little there as on a short line, and prints how long each takes. [slow/long_song.py](slow/long_song.py), which is run by hand, does the same over 64 chords, with jumps. A line that was kept before there were songs, or jumps, gives the same MIDI file.
 - **A song's key.** The steps over drawn songs are compared with a slow model of the rule ([songs.tests](site/src/songs.tests)), and Anthem's chords, once typed, play just as Anthem does.
 - **The screen.** At 320×640, 390×800, 800×390 and 1366×768, the eight keys, the current chord and the next stay in view all through 64 chords, and the keys don't move. Both octave buttons are in view with them, with a mouse or a touch screen.
@@ -83,7 +86,7 @@ The proofs about the controls take it that Stet's experimental pages behave as i
 
 ## Limits
 
-- **A long wait is a break.** Play it back and Save MIDI keep every wait of up to 30 seconds whole, between one press or release and the next. A longer wait, or one across a reload, counts as four seconds.
+- **A long wait is a break.** Play it back and Save MIDI keep every wait of up to 30 seconds whole, between one press or release and the next. A longer wait, or one across a reload or a visit to another address, counts as four seconds.
 - **A browser keeps one line.** An open tab never changes because of another. A page that opens gets all that was left by the tab where you last changed something, never a mix of two, so a change in one tab replaces what another had kept. A song goes with its tab's line, so yours is replaced too, even if this tab has an older one or none. Opening or closing a tab, a replay, or the end of a note replaces nothing.
 - **The browser decides how much it keeps,** which in Chromium is about 60,000 notes. If it won't keep the line, the page says so, and playing and Save MIDI still work. A reload then brings back the last that it did keep. A browser that crashes or is killed may lose its last minute or so.
 - **If what was kept can't be read,** the page opens empty and says so. Your next change replaces it.

@@ -29,6 +29,8 @@ pub Listener is Speaker {
   fn damp(edit self, hand: Hand, note: Note, _fade: Duration) {
     @ringing.retain(other => other != (hand, notes.name(note, :sharps)))
   }
+
+  fn hush(edit self) { @ringing = [] }
 }
 
 pub fn Listener.played_by(self, hand: Hand) -> Text { names_for(@heard, hand) }

@@ -1,4 +1,5 @@
 // What the player does, and the performance that comes of it.
+import browser
 import ./demo
 import ./gestures { Finger, Jump, Pad }
 import ./keeper
@@ -91,6 +92,26 @@ task lift_on_leaving {
     await Window.wait_for(["blur"])
     lift_all()
   }
+}
+
+// A browser may keep a page that's left, and wake it for Back. It then comes back as it would from
+// a reload.
+task follow_visits {
+  window.on_pagehide(event => if event.persisted { go_away() })
+  window.on_pageshow(event => if event.persisted { come_back() })
+  await until false
+}
+
+// The keys that this lifts aren't recorded as let go, since they end halfway through the break.
+fn go_away() {
+  replay.stop()
+  stage.lift_all()
+  Speaker.hush()
+}
+
+fn come_back() {
+  @progress.pause()
+  @recorded = Recording.resumed(@recorded.cues, @recorded.left_lifted_ms())
 }
 
 action listen_for_pause() {

@@ -1,14 +1,30 @@
 // Plays a recording on the stage. The player's own performance is left as it was.
+import browser
 import ./performance { Performance }
 import ./recording { Cue }
 import ./stage
 import ./trail { Trail }
+
+// A cue that's later than this has been held up, and the rest are timed from it.
+const most_made_up = 30ms
 
 // The notes that have been played so far, and the performance as they left it.
 pub var line = Trail()
 pub var progress: Performance? = none
 
 pub live is_playing = @progress is not none
+
+var frozen_at = Clock.monotonic()
+var frozen_for = 0s
+
+task count_freezes {
+  document.on("freeze", _ => @frozen_at = Clock.monotonic())
+  document.on("resume", _ => @frozen_for += Clock.monotonic() - @frozen_at)
+  await until false
+}
+
+// A replay's clock stands still while the tab is frozen.
+fn now() -> MonotonicTime { Clock.monotonic() - @frozen_for }
 
 pub fn start(cues: [Cue]) {
   stop()
@@ -23,12 +39,13 @@ pub fn stop() {
 action run(cues: List<Cue>) {
   restart if running
 
-  // Each cue is timed from the start, so that late timers don't add up.
-  var due = Clock.monotonic()
+  // Each cue is timed from when the last was due, so that slightly late timers don't add up.
+  var due = now()
   for cue in cues {
     due += Duration.from_ms(cue.wait_ms)
-    now = Clock.monotonic()
-    if due > now { await sleep(due - now) }
+    while due > now() { await sleep(due - now()) }
+
+    if now() - due > most_made_up { due = now() }
     perform(cue)
   }
 
@@ -49,9 +66,7 @@ fn perform(cue: Cue) {
 }
 
 fn clear() {
-  for holder in stage.held.keys() { stage.lift(holder) }
-
-  stage.lift_left_hand()
+  stage.lift_all()
   @line = Trail()
   @progress = none
 }

@@ -12,12 +12,15 @@ pub port Speaker {
   // `force` is from 1 to 127, as in MIDI.
   strike(hand: Hand, note: Note, force: Int)
   damp(hand: Hand, note: Note, fade: Duration)
+
+  // Cuts off all sound at once, even a note that's fading, and its echo.
+  hush()
 }
 
 // Neighboring notes share one wave, played a little faster or slower.
 const notes_per_wave = 3
 
-data Output { context: AudioContext, mix: GainNode }
+data Output { context: AudioContext, mix: GainNode, limiter: DynamicsCompressorNode }
 data Voice { source: AudioBufferSourceNode, volume: GainNode }
 
 var output: Output? = none
@@ -41,11 +44,22 @@ pub WebAudio is Speaker {
     if opened_output() is some(opened) { wake(opened.context) }
     fade_out(hand, note, fade)
   }
+
+  fn hush(self) { replace_output() }
 }
 
 fn opened_output() -> Output? {
-  if @output is none and window.supports("AudioContext") { @output = new_output() }
+  if @output is none and window.supports("AudioContext") {
+    @output = output_on(AudioContext(latency_hint: :interactive))
+  }
+
   @output
+}
+
+fn replace_output() {
+  opened = @output else return
+  opened.limiter.disconnect()
+  @output = output_on(opened.context)
 }
 
 fn sound(hand: Hand, note: Note, force: F64) {
@@ -83,8 +97,7 @@ action wake(context: AudioContext) {
   if context.state != :running { await context.resume() }
 }
 
-fn new_output() -> Output {
-  context = AudioContext(latency_hint: :interactive)
+fn output_on(context: AudioContext) -> Output {
   mix = GainNode(context, gain: 0.45)
 
   // This keeps a fistful of notes from distorting.
@@ -93,7 +106,7 @@ fn new_output() -> Output {
   mix.connect(limiter)
   mix.connect(hall).connect(GainNode(context, gain: 0.4)).connect(limiter)
   limiter.connect(context.destination)
-  Output { context, mix }
+  Output { context, mix, limiter }
 }
 
 fn hall_echo(sample_rate: F64) -> AudioBuffer {

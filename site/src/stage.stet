@@ -38,3 +38,9 @@ pub fn lift_left_hand() {
 
   @left_notes = []
 }
+
+pub fn lift_all() {
+  for holder in @held.keys() { lift(holder) }
+
+  lift_left_hand()
+}
