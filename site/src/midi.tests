@@ -1,5 +1,5 @@
 import codec
-import test_tabs { open_tab, wait }
+import test_tabs { BrowserTab, css, open_tab, wait }
 import ./helpers { Listener, notes_in, play, saved_midi }
 import ./speaker { Speaker }
 
@@ -110,4 +110,36 @@ test "the file has any rhythm as it was played, but for its breaks" (rhythm: Rhy
 
   play(tab, "1")
   expect notes_in(saved_midi(tab), :right) == expected + [("C4", now_ms, now_ms)]
+}
+
+fn notes_of_both_hands(tab: BrowserTab) -> List<(Text, Int, Int)> {
+  file = saved_midi(tab)
+  notes_in(file, :right) + notes_in(file, :left)
+}
+
+test "a key that's held is saved as if it were let go at the click, and plays on" {
+  tab = open_tab("/")
+  tab.key_down("1")
+  wait(3s)
+  expect notes_of_both_hands(tab) == [("C4", 0, 3000), ("C2", 0, 3000), ("C3", 0, 3000)]
+  expect tab.texts(css(".pad.down b")) == ["A"] and Speaker.ringing.size == 3
+  wait(2s)
+  tab.key_up("1")
+  expect notes_of_both_hands(tab) == [("C4", 0, 5000), ("C2", 0, 5000), ("C3", 0, 5000)]
+}
+
+test "a key that was held at a reload has its half of the break straight away" {
+  tab = open_tab("/")
+  tab.key_down("1")
+  wait(3s)
+  tab.reload()
+  expect notes_of_both_hands(tab) == [("C4", 0, 2000), ("C2", 0, 2000), ("C3", 0, 2000)]
+  tab.click("Play it back")
+  wait(1999ms)
+  expect Speaker.held_by(:right) == "C4" and Speaker.held_by(:left) == "C2 C3"
+  wait(1ms)
+  expect Speaker.ringing.is_empty()
+  play(tab, "3")
+  expect notes_of_both_hands(tab)
+    == [("C4", 0, 2000), ("E4", 4000, 4000), ("C2", 0, 2000), ("C3", 0, 2000)]
 }
