@@ -143,3 +143,61 @@ test "a key that was held at a reload has its half of the break straight away" {
   expect notes_of_both_hands(tab)
     == [("C4", 0, 2000), ("E4", 4000, 4000), ("C2", 0, 2000), ("C3", 0, 2000)]
 }
+
+type Digit = Int where 1 <= it <= 3
+type Move = hold(Digit) | let_go(Digit) | end_bass | next_chord | save
+type Moves = List<(Move, Wait)> where it.size <= 4
+
+// Begins with key 1 down, and gives the keys that are down at the end.
+fn make_moves(tab: BrowserTab, moves: Moves, is_saving: Bool) -> List<Digit> {
+  tab.set_frame_rate(1)
+  tab.key_down("1")
+  var held: List<Digit> = [1]
+  for (move, span) in moves {
+    match move {
+      :hold(key) => if not held.has(key) {
+        tab.key_down("{key}")
+        held.push(key)
+      }
+      :let_go(key) => if held.has(key) {
+        tab.key_up("{key}")
+        held.retain(other => other != key)
+      }
+      :end_bass => tab.click("Rolling")
+      :next_chord => tab.press("space")
+      :save => if is_saving { tab.click("Save MIDI") }
+    }
+
+    _ = sit_through(span)
+  }
+
+  held
+}
+
+test "whatever is held, the file is the one that letting go would give" (moves: Moves) {
+  set_time_limit(5m)
+  tab = open_tab("/")
+  _ = make_moves(tab, moves, true)
+  saved = notes_of_both_hands(tab)
+  other = open_tab("/", browser: "other")
+  for key in make_moves(other, moves, false) { other.key_up("{key}") }
+
+  expect saved == notes_of_both_hands(other)
+}
+
+test "whatever was held at a reload, the next note doesn't change how it ends" (moves: Moves) {
+  set_time_limit(5m)
+  tab = open_tab("/")
+  held = make_moves(tab, moves, true)
+  before = saved_midi(tab)
+  tab.reload()
+  if held.is_empty() {
+    expect saved_midi(tab) == before
+    return
+  }
+
+  saved = notes_of_both_hands(tab)
+  play(tab, "8")
+  next_ms = notes_in(saved_midi(tab), :right).last()?.1 else 0
+  expect saved == notes_of_both_hands(tab).filter(note => note.1 < next_ms)
+}
