@@ -13,9 +13,9 @@ Mash eight keys in any rising or falling shape, and hear it turned into a piano 
 - **Every button takes a tap** as the finger lifts, whether or not another holds a key. A finger that slides off a button, or scrolls, presses nothing.
 - The bright thread leads to the last note, and carries the four things that were weighed: direction, leap, room and chord. Dotted threads lead to its runners-up, and faint ones to what each key would play next.
 - Your line rises above the piano. Solid beads are notes of the chord, and hollow ones lie between them.
-- **Play it back** and **Save MIDI** keep your timing, with rests and held notes of up to 30 seconds. The eight keys stay put when a replay starts or stops.
+- **Play it back** and **Save MIDI** keep your timing, with rests and held notes of up to 30 seconds. Save MIDI ends whatever is held as if you'd let go at the click, though the note plays on and the line doesn't change. The eight keys stay put when a replay starts or stops.
 - **Leaving the page stops Show me and Play it back.** In a hidden tab they play on. If they're held up, as in a frozen tab, they go on from where they were, in their own timing.
-- **The page comes back as you left it** when it's reloaded, opened again or reached by Back: the line, the progression, the place in it, the count of notes in that chord, the pace, the bass, a lit octave button and your song. It comes back silent, and time away counts as a pause. In the line, a note or bass that was still held ends halfway through the break. Show me is never kept.
+- **The page comes back as you left it** when it's reloaded, opened again or reached by Back: the line, the progression, the place in it, the count of notes in that chord, the pace, the bass, a lit octave button and your song. It comes back silent, and time away counts as a pause. In the line, a note or bass that was still held ends halfway through the break, and Save MIDI and Play it back give a held note and its bass that half straight away. Show me is never kept.
 - **Undo** brings back the line that **Start over** cleared, and keeps any chords, pace or bass that you've chosen since. It's on offer for ten seconds, or until a press or a reload.
 
 ## Jumping an octave
@@ -67,7 +67,7 @@ Three gaps are shared by all of these proofs:
 | **A press moves to the next chord just when that's due,** by the count of notes or after a pause. It plays the note that was worked out for its key beforehand ([performance.stet](site/src/performance.stet)). | What counts as a pause is only tested. So is changing the chord by Space or a tap. |
 | **Part of rule 4.** Only the keyboard, the eight colored keys and a replay can send a note to the speaker. Only the toolbar and the panel with Show me can start a replay. A press sends its note at once ([app.stet](site/src/app.stet), [keyboard.stet](site/src/keyboard.stet), [pads.stet](site/src/pads.stet)). | It's only tested that a press plays just one note of the tune and leaves nothing behind to sound later, that nothing but a press plays one, that a slide plays, and that letting go ends a note. |
 | **The speaker is sent the notes that were picked.** Unless the bass is off, a chord's first press starts it on the root or slash note. It plays nothing lower, and otherwise keeps to the chord ([player.stet](site/src/player.stet), [stage.stet](site/src/stage.stet), [left_hand.stet](site/src/left_hand.stet)). | Which of the chord's notes the bass plays after that, and when, is only tested. |
-| **A wait is recorded whole** up to 30 seconds, and as four seconds if it's longer or spans a reload ([recording.stet](site/src/recording.stet)). | The proof covers only the length of the wait. It's only tested that each press and release is recorded, at the right time, and that a replay and the MIDI file follow the recording. |
+| **A wait is recorded whole** up to 30 seconds, and as four seconds if it's longer or spans a reload ([recording.stet](site/src/recording.stet)). | The proof covers only the length of the wait. It's only tested that each press and release is recorded, at the right time, that a replay and the MIDI file follow the recording, and where they end a note that's still held. |
 | **A kept line is only loaded as the page opens** ([app.stet](site/src/app.stet)). | Nothing is proved about what's saved. It's only tested that the line comes back as it was, that the right tab's is kept, and that opening a tab replaces nothing. |
 | **Rule 5.** The page's code can't panic, which means stop on an error of its own, in handling a press, picking its note, making its sound, recording it or drawing it. Nor can it in a choice of chords, an octave button, reading a song, a replay, writing the MIDI file, saving the line, or reading whatever was kept. Picking a note always ends. | The browser and Stet's runtime aren't covered, so Web Audio could still throw an error, or memory could run out. Nor are the libraries that app.stet, toolbar.stet and song_field.stet call, such as the toast that offers Undo, and the field's dialog. |
 

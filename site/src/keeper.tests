@@ -388,11 +388,30 @@ test "a new tab gets the song of the tab that was last changed, along with its l
 type Deed = play | hold | space | jump | use_song | start_over | undo | replay | leave | reload
 type Deeds = List<(Bool, Deed)> where it.size <= 6
 
+type State = (List<Text>, Int, List<u8>)
+
 // The line and the choices, as they show when nothing is being replayed.
-fn state_of(tab: BrowserTab) -> (List<Text>, Int, List<u8>) {
+fn state_of(tab: BrowserTab) -> State {
   if tab.is_visible("Stop") { tab.click("Stop") }
   file = if tab.is_disabled("Save MIDI") { [] } else { saved_midi(tab) }
   (chosen(tab) + [chord(tab), strip(tab)], tab.count(css(".pips .used")), file)
+}
+
+// The notes of a file, with none ending later than the last one starts.
+fn up_to_last_press(file: [u8]) -> List<(Text, Int, Int)> {
+  all = notes_in(file, :right) + notes_in(file, :left)
+  last_ms = all.map(note => note.1).max() else 0
+  all.map(note => (note.0, note.1, min(note.2, last_ms)))
+}
+
+// A key that was down ends at the click in its own tab, and in the break in one that opens.
+fn expect_opened_as(opened: State, left: State, was_key_down: Bool) {
+  if was_key_down {
+    expect (opened.0, opened.1) == (left.0, left.1)
+    expect up_to_last_press(opened.2) == up_to_last_press(left.2)
+  } else {
+    expect opened == left
+  }
 }
 
 // Gives whether the player changed something.
@@ -422,16 +441,20 @@ test "whatever two tabs do, each keeps its own line, and a new one gets the last
 ) {
   set_time_limit(5m)
   tabs = [open_tab("/"), open_tab("/")]
-  var left = state_of(tabs[0])
+  var left = state_of(tabs[0]), was_key_down = false
   for i, (is_first, deed) in deeds {
     (tab, other) = if is_first { (tabs[0], tabs[1]) } else { (tabs[1], tabs[0]) }
     others = state_of(other)
     has_changed = carry_out(tab, deed, "{i + 1}")
     now = state_of(tab)
-    if has_changed { left = now }
-    if deed == :reload { expect now == left }
+    if has_changed {
+      left = now
+      was_key_down = tab.count(css(".pad.down")) > 0
+    }
+
+    if deed == :reload { expect_opened_as(now, left, was_key_down) }
     expect state_of(other) == others
   }
 
-  expect state_of(open_tab("/")) == left
+  expect_opened_as(state_of(open_tab("/")), left, was_key_down)
 }

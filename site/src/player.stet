@@ -7,7 +7,7 @@ import ./left_hand { Style }
 import ./my_song
 import ./performance { Pace, Performance }
 import ./progressions { Progression }
-import ./recording { Recording }
+import ./recording { Cue, Recording }
 import ./replay
 import ./songs { Song }
 import ./speaker { Speaker }
@@ -168,10 +168,13 @@ pub fn skip_to_next_chord() {
   @progress.skip_to_next_chord()
 }
 
+// The line as it would be if the player let go now.
+pub fn whole_line() -> List<Cue> { @recorded.ended(now_ms()) }
+
 pub fn play_back() {
   lift_all()
   lift_left_hand()
-  replay.start(@recorded.cues)
+  replay.start(whole_line())
 }
 
 pub fn play_demo() { replay.start(demo.cues(@progress)) }

@@ -20,12 +20,14 @@ pub data Cue { wait_ms: Wait, act: Act }
 
 // `last_ms` is when the last act came, if that was in this visit. The `endings` get their cues
 // along with the next act, as parts of its wait, so they never make a recording any longer. Until
-// then they're in order, and each is timed from the last act.
+// then they're in order, and each is timed from the last act. `held` has the fingers that the cues
+// leave down.
 pub type Recording {
   pub readonly cues: List<Cue> = [],
   pub readonly line: Trail = Trail(),
   last_ms: Int? = none,
   endings: List<Cue> = [],
+  held: Set<Finger> = Set(),
 }
 
 pub fn Recording.new() -> Recording { Recording {} }
@@ -34,19 +36,11 @@ pub fn Recording.new() -> Recording { Recording {} }
 pub fn Recording.resumed(take cues: List<Cue>, left_lifted_ms: Wait?) -> Recording {
   claim result.last_ms is none
 
-  var recorded = Recording(), held = Set<Finger>()
+  var recorded = Recording()
   if cues.is_empty() { return recorded }
-  for cue in take cues {
-    match cue.act {
-      :press(finger, _, _) => _ = held.add(finger)
-      :lift(finger) => _ = held.swap_remove(finger)
-      :lift_left_hand => {}
-    }
+  for cue in take cues { recorded.push(cue) }
 
-    recorded.push(cue)
-  }
-
-  for finger in held {
+  for finger in recorded.held {
     recorded.endings.push(Cue { wait_ms: break_ms / 2, act: :lift(finger) })
   }
 
@@ -69,6 +63,15 @@ pub fn Recording.add(edit self, now_ms: Int, act: Act) {
   claim @last_ms == now_ms
 
   wait_ms = @wait_until(now_ms)
+  spent_ms = @push_endings(wait_ms)
+  @push(Cue { wait_ms: wait_ms - spent_ms, act })
+  @last_ms = now_ms
+}
+
+// Gives the endings their cues within a wait, and says how much of it they've taken.
+fn Recording.push_endings(edit self, wait_ms: Wait) -> Wait {
+  claim result <= wait_ms and length_ms(@cues) == length_ms(old @cues) + result
+
   var spent_ms: Wait = 0
   for ending in replace(edit @endings, []) {
     at_ms = ending.wait_ms.clamp(spent_ms, wait_ms)
@@ -76,8 +79,21 @@ pub fn Recording.add(edit self, now_ms: Int, act: Act) {
     spent_ms = at_ms
   }
 
-  @push(Cue { wait_ms: wait_ms - spent_ms, act })
-  @last_ms = now_ms
+  spent_ms
+}
+
+// The cues to save or play back. A key that's down is let go now, or if it was held in an earlier
+// visit, in the break.
+pub fn Recording.ended(self, now_ms: Int) -> List<Cue> {
+  if @held.is_empty() { return @cues }
+  var ended = copy self
+  if @last_ms is none {
+    _ = ended.push_endings(break_ms)
+  } else {
+    for finger in @held { ended.add(now_ms, :lift(finger)) }
+  }
+
+  ended.cues
 }
 
 pub fn Recording.lift_left_hand(edit self, now_ms: Int) {
@@ -97,6 +113,12 @@ fn Recording.wait_until(self, now_ms: Int) -> Wait {
 }
 
 fn Recording.push(edit self, cue: Cue) {
+  match cue.act {
+    :press(finger, _, _) => _ = @held.add(finger)
+    :lift(finger) => _ = @held.swap_remove(finger)
+    :lift_left_hand => {}
+  }
+
   @line.add(cue)
   @cues.push(cue)
 }

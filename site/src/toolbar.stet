@@ -7,7 +7,7 @@ import ./player
 import ./replay
 
 fn save_midi() {
-  Files.download(Files.from_bytes("eight-keys.mid", "audio/midi", midi.file(player.recorded.cues)))
+  Files.download(Files.from_bytes("eight-keys.mid", "audio/midi", midi.file(player.whole_line())))
 }
 
 task offer_undo {
