@@ -38,7 +38,7 @@ async function tap(code) {
   }
 }
 
-// Taps keys in no pattern. It gives the middle one's time, and the most that nearly any of them wrote.
+// Taps keys in no pattern. It gives the middle one's time, and the most that any of them wrote.
 async function play(count) {
   const times = [], sizes = [];
   for (let i = 0; i < count; i++) {
@@ -53,8 +53,8 @@ async function play(count) {
     // Drawing a frame for every note would take minutes.
     if (i % 100 === 0) await settle();
   }
-  const ranked = (list, share) => list.sort((a, b) => a - b)[Math.floor(count * share)];
-  return { ms: ranked(times, 0.5), slowest_ms: Math.max(...times), written: ranked(sizes, 0.97) };
+  const ms = times.sort((a, b) => a - b)[Math.floor(count / 2)];
+  return { ms, slowest_ms: Math.max(...times), written: Math.max(...sizes) };
 }
 
 async function savedFile() {

@@ -458,3 +458,51 @@ test "whatever two tabs do, each keeps its own line, and a new one gets the last
 
   expect_opened_as(state_of(open_tab("/")), left, was_key_down)
 }
+
+// A line of 2,000 notes, as the page once kept it all in one text.
+fn old_long_line() -> Text {
+  first = `{"p":[0,"Digit1",0,62,[],[38,50],` + old_place + `1}]},{"l":[0,"Digit1"]}`
+  rest = `,{"p":[300,"Digit1",0,62,[],[],null]},{"l":[0,"Digit1"]}`.repeat(1999)
+  `{"entries":[` + first + rest + `],"place":` + old_place + `2000},"stamp":41}` + "\n"
+}
+
+fn all_stored(tab: BrowserTab) -> List<(Text, Text)> {
+  tab.stored_keys(:local).map(key => (key, tab.stored(:local, key) else ""))
+}
+
+// Chromium puts about 3 KB a second on disk, and a large write holds up all that come after it.
+fn expect_little_written(tab: BrowserTab, deed: fn()) {
+  before = all_stored(tab)
+  deed()
+  expect all_stored(tab).filter(it => not before.has(it)).sum(it => it.1.size) < 20_000
+}
+
+test "on a long line, nothing that a player does writes more than a few seconds' worth" {
+  set_time_limit(5m)
+  first = open_tab("/")
+  first.store(:local, "eight-keys.earlier", old_long_line())
+  first.reload()
+  for _ in 0..4 {
+    expect_little_written(first, () => play(first, "1357".repeat(25)))
+  }
+
+  first.reload()
+  second = open_tab("/")
+  for (tab, deed) in [
+    (first, Deed.start_over),
+    (first, Deed.undo),
+    (second, Deed.play),
+    (second, Deed.start_over),
+    (second, Deed.play),
+    (second, Deed.start_over),
+    (second, Deed.use_song),
+    (first, Deed.play),
+    (second, Deed.undo),
+    (first, Deed.space),
+  ] {
+    expect_little_written(tab, () => { _ = carry_out(tab, deed, "1") })
+  }
+
+  first.reload()
+  expect notes_in(saved_midi(first), :right).size == 2401
+}
