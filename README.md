@@ -46,6 +46,7 @@ Mash eight keys in any rising or falling shape, and hear it turned into a piano 
 6. **An octave button makes one jump at most,** and never changes a note that you've played. If you press neither, no note jumps.
 7. **One tap does one thing, once,** whatever your other fingers are doing.
 8. **A replay never hurries to catch up,** and a page that you've left comes back silent. So that a replay doesn't drift, it does make up for a timer that's up to 30 ms late.
+9. **A page that opens gets one tab's line, with no gap in it,** even after the browser was killed.
 
 The first three are about any two of your presses in a row, whatever comes between them, even a reload or an octave button. Only **Start over** begins a new line, whose first press follows nothing, and **Undo** goes back to the old one.
 
@@ -80,6 +81,7 @@ The proofs about the controls take it that Stet's experimental pages behave as i
 - **Rule 7.** On an emulated touch screen, each button is tapped and slid off, with a key held and without, and a tap has to do just what a click does ([taps.tests](site/src/taps.tests)). No button keeps the focus from a pointer, wherever that's let go ([test/called_off.py](test/called_off.py) too).
 - **Rule 8.** [test/leaving.py](test/leaving.py) leaves the built page in Chromium while it's sounding, comes Back, and measures that it's silent. It also freezes, stalls and hides a replay, and times its notes.
 - **Keeping the line.** Drawn lines read back the same, a reload comes to the same as a break, and two tabs take turns at random. [test/long_line.py](test/long_line.py) plays 10,000 notes in Chromium, reloads, and gets the same MIDI file. It checks that a press writes as little there as on a short line, and prints how long each takes. [slow/long_song.py](slow/long_song.py), which is run by hand, does the same over 64 chords, with jumps. A line that was kept before there were songs, or jumps, gives the same MIDI file.
+- **Rule 9, and the two minutes.** Two tabs' drawn lines go in a fake storage, with and without room, and are read back after every write ([shelf.tests](site/src/shelf.tests)). On a long line, no press, Start over, Undo or change of tab writes much. [slow/killed.py](slow/killed.py), which is run by hand, plays for ten minutes on a line of 30,000 notes and kills Chromium. The two minutes rest on how often Chromium writes to its disk, which is about once a minute.
 - **A song's key.** The steps over drawn songs are compared with a slow model of the rule ([songs.tests](site/src/songs.tests)), and Anthem's chords, once typed, play just as Anthem does.
 - **The screen.** At 320×640, 390×800, 800×390 and 1366×768, the eight keys, the current chord and the next stay in view all through 64 chords, and the keys don't move. Both octave buttons are in view with them, with a mouse or a touch screen.
 - **The rest:** that a move keeps to the scale away from the ends, that all 88 notes can be reached, the explanations, the drawings, the keys' place, playback, and what's in the MIDI file.
@@ -88,7 +90,9 @@ The proofs about the controls take it that Stet's experimental pages behave as i
 
 - **A long wait is a break.** Play it back and Save MIDI keep every wait of up to 30 seconds whole, between one press or release and the next. A longer wait, or one across a reload or a visit to another address, counts as four seconds.
 - **A browser keeps one line.** An open tab never changes because of another. A page that opens gets all that was left by the tab where you last changed something, never a mix of two, so a change in one tab replaces what another had kept. A song goes with its tab's line, so yours is replaced too, even if this tab has an older one or none. Opening or closing a tab, a replay, or the end of a note replaces nothing.
-- **The browser decides how much it keeps,** which in Chromium is about 60,000 notes. If it won't keep the line, the page says so, and playing and Save MIDI still work. A reload then brings back the last that it did keep. A browser that crashes or is killed may lose its last minute or so.
+- **The browser decides how much it keeps,** which in Chromium is about 60,000 notes. If it won't keep the line, the page says so, and playing and Save MIDI still work. A reload then brings back the last that it did keep.
+- **A browser that crashes or is killed loses two minutes at most,** however long the line is, while it has room. That goes for a line that an earlier version of the page kept too, from the first visit on. But if that version has just been saving a long line, Chromium may still be behind, by about 12 minutes for each time that it wrote 30,000 notes, until the browser is restarted.
+- **A line that's been cleared or replaced stays in the browser's storage** until its room is needed, though no page opens it. That lets Undo or another tab go back to it without writing it all again. If its room has been taken, it is written again, and Chromium falls behind in the same way.
 - **If what was kept can't be read,** the page opens empty and says so. Your next change replaces it.
 - **A touch screen doesn't ask for a tap first.** A browser allows no sound until the first finger lifts, so a visit's first tap sounds late, and a first slide is silent but for its last note.
 - **The keys' letters are always QWERTY's,** and keys go by their places. On a French keyboard, the one that's shown as A is marked Q.
@@ -102,9 +106,9 @@ The page is all in site/src, where the eight small keys are called pads.
 | Picking a note | notes, chords, progressions, gestures, **picker**, **rules**, reasons |
 | My song | symbols, songs, my_song, and the view song_field |
 | A performance | performance, left_hand, touch, recording, demo, midi |
-| Keeping the line | kept, keeper |
+| Keeping the line | kept, shelf, keeper |
 | Sound | tone, speaker |
 | The page's state | player, stage, replay, keyboard, taps |
 | Drawing | layout and trail, and the views app, piano, pads, threads, roll, why, choices, toolbar, notice |
 
-The page uses Stet's look, icons, toasts and dialog. It leaves out widgets/shortcuts, which runs a command when a character is typed, since an instrument needs each key's place on the keyboard, even for Z and X, and a note needs its release too. The choices are plain buttons and not widgets/menus, so that each is one tap away in the middle of a tune. The song's field is a plain text area and not widgets/combobox's chips, since Edit gives back the text just as it was typed. The messages about the kept line aren't toasts, since one that stayed would cover the keys when a phone is scrolled. The line is in plain `Storage`, since `storage.slot` and `storage.records` follow other tabs.
+The page uses Stet's look, icons, toasts and dialog. It leaves out widgets/shortcuts, which runs a command when a character is typed, since an instrument needs each key's place on the keyboard, even for Z and X, and a note needs its release too. The choices are plain buttons and not widgets/menus, so that each is one tap away in the middle of a tune. The song's field is a plain text area and not widgets/combobox's chips, since Edit gives back the text just as it was typed. The messages about the kept line aren't toasts, since one that stayed would cover the keys when a phone is scrolled. The line is in plain `Storage`, since `storage.slot` and `storage.records` follow other tabs, and not in its `:unsent` area, which copies all its texts at each write.

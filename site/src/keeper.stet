@@ -2,21 +2,20 @@
 // this one. That's why it isn't in a `storage.slot`.
 must not panic
 
-import ./kept { Earlier, Opened }
+import ./kept { Earlier, Opened, latest_key }
 import ./performance { Performance, Place }
 import ./picker { Pick }
 import ./recording { Recording, Wait }
+import ./shelf
 import ./songs { Song }
-
-const earlier_key = "eight-keys.earlier"
-const latest_key = "eight-keys.latest"
 
 // It lasts until a save succeeds.
 pub type Trouble = refused | unreadable
 pub var trouble: Trouble? = none
 
-// The two texts of this tab's line. The browser may have another tab's by now.
-var earlier = Earlier()
+// This tab's line, and the latest part that it read or wrote. The browser may have another tab's by
+// now.
+pub var earlier = Earlier()
 var latest: Text? = none
 
 // What was last read or saved. Every press and choice changes `place`, `last` or `song`. The other
@@ -38,10 +37,10 @@ fn mark_of(progress: Performance, recorded: Recording, song: Frozen<Song>?) -> M
 pub fn open() -> Opened? {
   claim Storage.set never called
 
-  earlier_text = Storage.get(:local, earlier_key)
-  @latest = Storage.get(:local, latest_key)
-  if earlier_text is none and @latest is none { return none }
-  opened = kept.read(earlier_text else "", @latest) else {
+  stored = shelf.all()
+  if not kept.has_line(stored) { return none }
+  @latest = stored.get(latest_key)
+  opened = kept.read(stored) else {
     @trouble = :unreadable
     return none
   }
@@ -57,23 +56,17 @@ pub fn save(progress: Performance, recorded: Recording, song: Frozen<Song>?) {
   if mark == @saved { return }
   is_players_change = (mark.place, mark.last, mark.song) != (@saved.place, @saved.last, @saved.song)
   @saved = mark
-  has_earlier = Storage.get(:local, earlier_key) is some(stored) and @earlier.is_same_as(stored)
-  if not is_players_change and not (has_earlier and Storage.get(:local, latest_key) == @latest) {
-    return
-  }
+  own = if Storage.get(:local, latest_key) == @latest { @latest } else { none }
+  if not is_players_change and own is none { return }
+  @earlier.keep_up(progress, recorded, song)
+  text = @earlier.latest(progress, recorded, song)
 
-  is_kept = if has_earlier and @earlier.is_close_behind(recorded) {
-    set_latest(@earlier.latest(progress, recorded, song))
-  } else {
-    @earlier.catch_up(progress, recorded, song)
-    Storage.set(:local, earlier_key, @earlier.text) and set_latest(none)
-  }
-
+  // Looking for every part of a long line would slow each press.
+  has_earlier = own is some(before) and @earlier.is_followed_by(before)
+  is_kept = (has_earlier and Storage.set(:local, latest_key, text)) or shelf.put(@earlier, text)
+  if is_kept { @latest = text }
   @trouble = if is_kept { none } else { :refused }
 }
 
-fn set_latest(take text: Text?) -> Bool {
-  if not Storage.set(:local, latest_key, text) { return false }
-  @latest = text
-  true
-}
+// Goes back to the parts of a line that was cleared, so that they needn't be written again.
+pub fn go_back_to(take parts: Earlier) { @earlier = parts }

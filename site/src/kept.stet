@@ -1,7 +1,6 @@
-// A line as the browser keeps it, in parts that are each one line of JSON. The earlier parts are
-// one text that seldom changes, and the latest is another, so a press writes little however long
-// the line is. Notes are written down and not picked again, so a change of taste can't alter a kept
-// line.
+// A line as the browser keeps it, in parts that are each a text of JSON. Only the latest part ever
+// changes, so a press writes little however long the line is. Notes are written down and not picked
+// again, so a change of taste can't alter a kept line.
 must not panic
 
 import fnv
@@ -16,6 +15,17 @@ import ./recording { Act, Cue, Recording, Wait }
 import ./songs { Song }
 
 const most_cues_in_latest = 200
+
+const key_prefix = "eight-keys."
+pub const latest_key = "eight-keys.latest"
+
+// The page once kept all the earlier parts here, one to a line, and the last has its own stamp. New
+// parts follow on from that text, so it needn't be written again.
+const old_key = "eight-keys.earlier"
+
+fn key_of(stamp: u32) -> Text { "{key_prefix}part.{stamp}" }
+
+pub fn is_key(key: Str) -> Bool { key.starts_with(key_prefix) }
 
 // A place that has no progression is in a version of the player's song. That's the version that the
 // part's entries last gave, or else the player's song as the part left it.
@@ -56,14 +66,21 @@ Entry is Json {
 }
 
 // `place` and `left_lifted_ms` are how things stood after the last entry. `song` is the text of the
-// player's song, if that has changed since the part before. The latest part only counts if it has
-// the stamp of the one before it, so two tabs' parts are never joined.
+// player's song, if that has changed since the part before. `stamp` names the part before, or is 0
+// if there's none. It's a hash of that part, stamp and all, so two tabs' parts are never joined.
 data Part { entries: List<Entry>, place: KeptPlace, left_lifted_ms: Wait?, song: Text?, stamp: u32 }
 Part is Json { is_saved = true }
 
-// The earlier parts, which hold a line's first `cue_count` cues. The stamp is a hash of them all.
+// A part's text ends with its stamp, so this needn't decode it.
+fn stamp_in(text: Str) -> u32? {
+  digits = try text.trim().strip_suffix("}")?.cut_last(':').1
+  u32.of(try digits.to_int())
+}
+
+// The earlier parts by their keys, which hold a line's first `cue_count` cues. `stamp` names the
+// last of them.
 pub type Earlier {
-  pub readonly text: Text = "",
+  pub readonly texts: Map<Text, Text> = Map(),
   stamp: u32 = 0,
   cue_count: Size = 0,
   song: Frozen<Song>? = none,
@@ -71,13 +88,7 @@ pub type Earlier {
 
 pub fn Earlier.new() -> Earlier { Earlier {} }
 
-// The stamp at the end is enough to tell, and comparing all of a long line would slow each press.
-pub fn Earlier.is_same_as(self, stored: Str) -> Bool { stored.ends_with(":{@stamp}}\n") }
-
-// Whether a latest part is enough to bring these up to date.
-pub fn Earlier.is_close_behind(self, recorded: Recording) -> Bool {
-  not @text.is_empty() and 0 <= recorded.cues.size - @cue_count <= most_cues_in_latest
-}
+pub fn Earlier.is_followed_by(self, latest: Str) -> Bool { stamp_in(latest) == @stamp }
 
 // The part that has the rest of the line.
 pub fn Earlier.latest(
@@ -101,20 +112,30 @@ pub fn Earlier.latest(
   })
 }
 
-// Takes in the rest of the line.
-pub fn Earlier.catch_up(
-  edit self,
-  progress: Performance,
-  recorded: Recording,
-  song: Frozen<Song>?,
-) {
-  has_started_over = recorded.cues.size < @cue_count
-  if has_started_over { self = Earlier() }
-  @stamp = fnv.hash_32(@latest(progress, recorded, song))
-  @text += "{@latest(progress, recorded, song)}\n"
+// Starts over if the line has, and takes in the rest of it once that's too much for a latest part.
+pub fn Earlier.keep_up(edit self, progress: Performance, recorded: Recording, song: Frozen<Song>?) {
+  claim @cue_count <= recorded.cues.size <= @cue_count + most_cues_in_latest
+
+  if recorded.cues.size < @cue_count { self = Earlier() }
+  if recorded.cues.size - @cue_count > most_cues_in_latest { @catch_up(progress, recorded, song) }
+}
+
+fn Earlier.catch_up(edit self, progress: Performance, recorded: Recording, song: Frozen<Song>?) {
+  require @cue_count <= recorded.cues.size
+
+  text = @latest(progress, recorded, song)
+  @stamp = fnv.hash_32(text)
+
+  // Two parts of a long line could have the same hash.
+  while @stamp == 0 or @texts.has(key_of(@stamp)) { @stamp +%= 1 }
+
+  @texts[key_of(@stamp)] = text
   @cue_count = recorded.cues.size
   @song = song
 }
+
+// The only part of a line that has nothing in it.
+pub fn empty_line() -> Text { Earlier().latest(Performance(), Recording(), none) }
 
 // One part's entries so far, and what a reader would take the next place and its song to be.
 type Writer { entries: List<Entry> = [], expected: Place? = none, version: Frozen<Song>? }
@@ -159,30 +180,44 @@ pub data Opened {
   song: Frozen<Song>?,
 }
 
-pub fn read(earlier_text: Str, latest_text: Str?) -> Opened? {
-  var reader = Reader {}, last_part: Part? = none
-  for line in earlier_text.lines() {
-    part = try json.try_decode<Part>(line)
-    if not reader.add(part) { return none }
-    last_part = part
+// Parts that nothing leads back to aren't a line.
+pub fn has_line(stored: Map<Text, Text>) -> Bool { stored.has(latest_key) or stored.has(old_key) }
+
+// The keys and texts that the kept line is made of, from its first part to its latest. If the
+// latest leads back to a part that's missing, the line is just what's under `old_key`.
+pub fn line_in(stored: Map<Text, Text>) -> List<(Text, Text)>? {
+  old_part = stored.get(old_key).map(text => (Text(old_key), Text(text)))
+  var line = List<(Text, Text)>(), seen = Set<u32>(), key: Text = latest_key
+  while stored.get(key) is some(text) {
+    line.push((key, text))
+    stamp = try stamp_in(text)
+    if stamp == 0 { return line.reversed() }
+    if old_part is some(part) and stamp_in(part.1) == stamp { return [part] + line.reversed() }
+    if not seen.add(stamp) { return none }
+    key = key_of(stamp)
   }
 
-  var final = try last_part
-  earlier = Earlier {
-    text: earlier_text,
-    stamp: final.stamp,
-    cue_count: reader.cues.size,
-    song: reader.song,
-  }
+  [try old_part]
+}
 
-  if latest_text is some(text) {
-    latest = try json.try_decode<Part>(text)
-    if latest.stamp == earlier.stamp {
-      if not reader.add(latest) { return none }
-      final = latest
+pub fn read(stored: Map<Text, Text>) -> Opened? {
+  var reader = Reader {}, earlier = Earlier(), last_part: Part? = none
+  for (key, text) in try line_in(stored) {
+    for line in text.lines() {
+      part = try json.try_decode<Part>(line)
+      if not reader.add(part) { return none }
+      last_part = part
+    }
+
+    if key != latest_key {
+      earlier.texts[key] = text
+      earlier.cue_count = reader.cues.size
+      earlier.song = reader.song
     }
   }
 
+  final = try last_part
+  earlier.stamp = final.stamp
   var progress = Performance.at(try reader.place_of(final.place), reader.last)
   progress.pause()
   recorded = Recording.resumed(reader.cues, final.left_lifted_ms)

@@ -17,7 +17,6 @@ type Step =
 test "any line reads back as it was, wherever its parts divide" (steps: List<(u16, Step)>) {
   var progress = Performance(), recorded = Recording(), earlier = Earlier(), now_ms = 0
   var versions = List<Frozen<Song>>()
-  earlier.catch_up(progress, recorded, none)
   for (wait_ms, step) in steps {
     now_ms += wait_ms
     match step {
@@ -45,13 +44,24 @@ test "any line reads back as it was, wherever its parts divide" (steps: List<(u1
     }
   }
 
-  opened = read(earlier.text, earlier.latest(progress, recorded, versions.last()))
+  latest = earlier.latest(progress, recorded, versions.last())
+  var stored = copy earlier.texts
+  stored[latest_key] = latest
+  opened = read(stored)
   progress.pause()
   resumed = Recording.resumed(recorded.cues, recorded.left_lifted_ms())
   expect opened == Opened { earlier, progress, recorded: resumed, song: versions.last() }
-  before = copy earlier
+  expect earlier.is_followed_by(latest)
   earlier.catch_up(progress, recorded, versions.last())
-  expect earlier.is_same_as(earlier.text) and not earlier.is_same_as(before.text)
+  expect not earlier.is_followed_by(latest)
+}
+
+// Reads a line whose earlier parts are all in one text.
+fn read_old(earlier_text: Str, latest_text: Str?) -> Opened? {
+  var stored = Map<Text, Text>()
+  stored[old_key] = earlier_text
+  if latest_text is some(text) { stored[latest_key] = text }
+  read(stored)
 }
 
 // Players' browsers hold texts like these, so every later version has to read them.
@@ -63,9 +73,9 @@ const first_part =
 const second_part = `{"entries":[{"l":[90,"KeyA"]},{"b":5}],"place":` + canon + `,"stamp":41}`
 
 test "a latest part only follows the earlier ones that it was written for" {
-  waits = read(first_part, second_part)?.recorded.cues.map(cue => cue.wait_ms)
-  expect waits == [0, 90, 5] and read(first_part, none)?.progress.last?.note == 62
-  expect read(first_part, second_part.replace("41", "42")) == read(first_part, none)
+  waits = read_old(first_part, second_part)?.recorded.cues.map(cue => cue.wait_ms)
+  expect waits == [0, 90, 5] and read_old(first_part, none)?.progress.last?.note == 62
+  expect read_old(first_part, second_part.replace("41", "42")) == read_old(first_part, none)
 }
 
 // Its note was played over the F of an earlier version, and it was left on the latest one's G.
@@ -79,7 +89,7 @@ const song_part = `{"entries":[{"v":"Am F"},{"p":[0,1,0,60,[],[],`
   + "\n"
 
 test "a part gives the player's song, and each version that was played over" {
-  opened = read(song_part, none) else panic("it wasn't read")
+  opened = read_old(song_part, none) else panic("it wasn't read")
   expect opened.progress.last?.chord.symbol == "F" and opened.progress.chord().symbol == "G"
   expect opened.song?.text == "d, g"
 }
@@ -93,7 +103,7 @@ const jump_part = `{"entries":[{"i":62},{"p":[0,1,0,74,[],[],`
   + "\n"
 
 test "a part gives each note that jumped, and the jump that's waiting" {
-  opened = read(jump_part, none) else panic("it wasn't read")
+  opened = read_old(jump_part, none) else panic("it wasn't read")
   expect opened.recorded.line.beads.reversed().map(bead => bead.stroke.pick.instead_of)
     == [some(62), none]
   expect opened.progress.jump == :down
@@ -109,8 +119,9 @@ test "a song's text is written once, however long the line gets" {
     if i % 30 == 0 { earlier.catch_up(progress, recorded, song) }
   }
 
-  expect (earlier.text + earlier.latest(progress, recorded, song)).split_text(song.text).list().size
-    == 2
+  expect (earlier.texts.values().join("") + earlier.latest(progress, recorded, song)).split_text(
+    song.text
+  ).list().size == 2
 }
 
 test "nonsense in either text is refused" {
@@ -131,7 +142,33 @@ test "nonsense in either text is refused" {
     jump_part.replace("62", "109"),
     jump_part.replace("down", "sideways"),
   )
-  expect read(nonsense, none) is none and read(first_part, nonsense) is none
+  expect read_old(nonsense, none) is none and read_old(first_part, nonsense) is none
 }
 
-expect read(first_part.replace("[],{canon}", "[],null"), none) is none
+expect read_old(first_part.replace("[],{canon}", "[],null"), none) is none
+
+fn stored_as(parts: [(Str, Str)]) -> Map<Text, Text> {
+  Map.of(parts, it => (Text(it.0), Text(it.1)))
+}
+
+// The page keeps each earlier part under the stamp that the next one ends with.
+const start = first_part.trim().replace(":41", ":0")
+
+test "a line's parts are found by their stamps, and a missing part or a ring of them is refused" {
+  opened = read(stored_as([("eight-keys.part.41", start), ("eight-keys.latest", second_part)]))
+  expect opened?.recorded.cues.map(cue => cue.wait_ms) == [0, 90, 5]
+  expect read(stored_as([("eight-keys.part.42", start), (latest_key, second_part)])) is none
+  expect read(stored_as([("eight-keys.part.41", first_part), (latest_key, second_part)])) is none
+}
+
+test "a line that started over doesn't follow the old text that's still there" {
+  expect read_old(first_part, empty_line())?.recorded.cues.size == 0
+}
+
+test "a part never takes the key of another in its line" {
+  var first = Earlier()
+  first.catch_up(Performance(), Recording(), none)
+  var clashing = Earlier { texts: first.texts }
+  clashing.catch_up(Performance(), Recording(), none)
+  expect clashing.texts.size == 2
+}

@@ -3,6 +3,7 @@ import browser
 import ./demo
 import ./gestures { Finger, Jump, Pad }
 import ./keeper
+import ./kept { Earlier }
 import ./left_hand { Style }
 import ./my_song
 import ./performance { Pace, Performance }
@@ -20,7 +21,7 @@ pub var recorded = Recording()
 var opened = Clock.monotonic()
 
 // What Start over cleared, which can be brought back until the next press.
-var cleared: (Performance, Recording)? = none
+var cleared: (Performance, Recording, Earlier)? = none
 pub live can_undo = @cleared is not none
 
 // The next press follows the last note that the player played, whatever has happened since.
@@ -183,7 +184,7 @@ pub fn start_over() {
   replay.stop()
   lift_all()
   lift_left_hand()
-  @cleared = (@progress, @recorded)
+  @cleared = (@progress, @recorded, keeper.earlier)
   @progress.start_over()
   @recorded = Recording()
 
@@ -197,4 +198,5 @@ pub fn undo_start_over() {
   before.0.catch_up(@progress)
   @progress = before.0
   @recorded = before.1
+  keeper.go_back_to(before.2)
 }
