@@ -161,3 +161,16 @@ test "no button has the focus once a pointer is down on it, wherever that's let 
     tab.click(label)
   })
 }
+
+test "taps count once each when they overlap one another, or a slide along the keys" {
+  tab = open_touch_screen(390, 800)
+  tab.finger_down("Octave up", 12.0, 12.0, finger: 2)
+  tab.finger_down("Key 1", 10.0, 30.0)
+  tab.finger_down("Am", 12.0, 12.0, finger: 3)
+  tab.finger_move("Key 3", 10.0, 30.0)
+  tab.finger_move("Am", 16.0, 15.0, finger: 3)
+  for finger in each([1, 2, 3], [3, 2, 1]) { tab.finger_up(finger: finger) }
+
+  expect Speaker.played_by(:right) == "C4 D4 E4"
+  expect chord(tab) == "Am" and chosen(tab)[1] == "Octave up"
+}
