@@ -54,7 +54,7 @@ The first three are about any two of your presses in a row, whatever comes betwe
 
 Three gaps are shared by all of these proofs:
 
-- **The controls and the screen.** It's only tested that each key, finger and button asks for the right thing, once, and that the page draws the answer, such as a light or a thread.
+- **The controls and the screen.** It's only tested that each key, finger and button asks for the right thing, once, and that the page draws the answer, such as a light or a thread. The page clicks a button itself for a tap, and it's only tested that it does so at no other time.
 - **What comes between two presses.** The proofs follow one line as it's played. They wouldn't notice if the page swapped that line for another, as Undo and a reload do on purpose. That it keeps the right last note, light and place in the chords is only tested.
 - **The sound.** The proofs end where a note is sent to the speaker. That you hear that note, and no other, is only tested.
 
@@ -70,7 +70,7 @@ Three gaps are shared by all of these proofs:
 | **The speaker is sent the notes that were picked.** Unless the bass is off, a chord's first press starts it on the root or slash note. It plays nothing lower, and otherwise keeps to the chord ([player.stet](site/src/player.stet), [stage.stet](site/src/stage.stet), [left_hand.stet](site/src/left_hand.stet)). | Which of the chord's notes the bass plays after that, and when, is only tested. |
 | **A wait is recorded whole** up to 30 seconds, and as four seconds if it's longer or spans a reload ([recording.stet](site/src/recording.stet)). | The proof covers only the length of the wait. It's only tested that each press and release is recorded, at the right time, that a replay and the MIDI file follow the recording, and where they end a note that's still held. |
 | **A kept line is only loaded as the page opens** ([app.stet](site/src/app.stet)). | Nothing is proved about what's saved. It's only tested that the line comes back as it was, that the right tab's is kept, and that opening a tab replaces nothing. |
-| **Rule 5.** The page's code can't panic, which means stop on an error of its own, in handling a press, picking its note, making its sound, recording it or drawing it. Nor can it in a choice of chords, an octave button, reading a song, a replay, writing the MIDI file, saving the line, or reading whatever was kept. Picking a note always ends. | The browser and Stet's runtime aren't covered, so Web Audio could still throw an error, or memory could run out. Nor are the libraries that app.stet, toolbar.stet and song_field.stet call, such as the toast that offers Undo, and the field's dialog. |
+| **Rule 5.** The page's code can't panic, which means stop on an error of its own, in handling a press, picking its note, making its sound, recording it or drawing it. Nor can it in hearing a tap, a choice of chords, an octave button, reading a song, a replay, writing the MIDI file, saving the line, or reading whatever was kept. Picking a note always ends. | The browser and Stet's runtime aren't covered, so Web Audio could still throw an error, or memory could run out. Nor are the libraries that app.stet, toolbar.stet and song_field.stet call, such as the toast that offers Undo, and the field's dialog. |
 
 The proofs about the controls take it that Stet's experimental pages behave as its guide says. No rule relies on a check at run time.
 
