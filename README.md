@@ -16,7 +16,7 @@ Mash eight keys in any rising or falling shape, and hear it turned into a piano 
 - **Play it back** and **Save MIDI** keep your timing, with rests and held notes of up to 30 seconds. Save MIDI ends whatever is held as if you'd let go at the click, though the note plays on and the line doesn't change. The eight keys stay put when a replay starts or stops.
 - **Leaving the page stops Show me and Play it back.** In a hidden tab they play on. If they're held up, as in a frozen tab, they go on from where they were, in their own timing.
 - **The page comes back as you left it** when it's reloaded, opened again or reached by Back: the line, the progression, the place in it, the count of notes in that chord, the pace, the bass, a lit octave button and your song. It comes back silent, and time away counts as a pause. In the line, a note or bass that was still held ends halfway through the break, and Save MIDI and Play it back give a held note and its bass that half straight away. Show me is never kept.
-- **Undo** brings back the line that **Start over** cleared, and keeps any chords, pace or bass that you've chosen since. It's on offer for ten seconds, or until a press or a reload.
+- **Undo** brings back the line that **Start over** cleared, and keeps any chords, pace or bass that you've chosen since, but for the first chord (see Limits). It's on offer for ten seconds, or until a press or a reload.
 
 ## Jumping an octave
 
@@ -89,12 +89,16 @@ The proofs about the controls take it that Stet's experimental pages behave as i
 ## Limits
 
 - **A long wait is a break.** Play it back and Save MIDI keep every wait of up to 30 seconds whole, between one press or release and the next. A longer wait, or one across a reload or a visit to another address, counts as four seconds.
-- **A browser keeps one line.** An open tab never changes because of another. A page that opens gets all that was left by the tab where you last changed something, never a mix of two, so a change in one tab replaces what another had kept. A song goes with its tab's line, so yours is replaced too, even if this tab has an older one or none. Opening or closing a tab, a replay, or the end of a note replaces nothing.
-- **The browser decides how much it keeps,** which in Chromium is about 60,000 notes. If it won't keep the line, the page says so, and playing and Save MIDI still work. A reload then brings back the last that it did keep.
-- **A browser that crashes or is killed loses two minutes at most,** however long the line is, while it has room. That goes for a line that an earlier version of the page kept too, from the first visit on. But if that version has just been saving a long line, Chromium may still be behind, by about 12 minutes for each time that it wrote 30,000 notes, until the browser is restarted.
+- **A browser keeps one line.** An open tab never changes because of another. A page that opens gets all that was left by the tab where you last changed something, never a mix of two, so a change in one tab replaces what another had kept. A song goes with its tab's line, so yours is replaced too, even if this tab has an older one or none. Opening or closing a tab, a replay, or the end of a note replaces nothing. Over a one-chord song with A pause, repeated notes aren't kept once another tab has changed something.
+- **The browser decides how much it keeps,** which in Chromium is about 60,000 notes. If it won't keep the line, the page says so, and playing and Save MIDI still work. A reload then brings back the last that it did keep. But with storage full, Start over and Undo lose what was kept.
+- **A browser that crashes or is killed loses two minutes at most,** however long the line is, while it has room. That goes for a line that an earlier version of the page kept too, from the first visit on. But if that version has just been saving a long line, Chromium may still be behind, by about 12 minutes for each time that it wrote 30,000 notes, until the browser is restarted. The twelve minutes were worked out, and not measured.
 - **A line that's been cleared or replaced stays in the browser's storage** until its room is needed, though no page opens it. That lets Undo or another tab go back to it without writing it all again. If its room has been taken, it is written again, and Chromium falls behind in the same way.
 - **If what was kept can't be read,** the page opens empty and says so. Your next change replaces it.
 - **A touch screen doesn't ask for a tap first.** A browser allows no sound until the first finger lifts, so a visit's first tap sounds late, and a first slide is silent but for its last note.
+- **Undo drops a choice of the progression's first chord.**
+- **On a phone of 375×553, the keys start at the screen's bottom edge.**
+- **Enter on a colored key records a note of about 1 ms,** however long it's held.
+- **A hyphen always parts chords,** so `C- F- G7` is read as C F G7.
 - **The keys' letters are always QWERTY's,** and keys go by their places. On a French keyboard, the one that's shown as A is marked Q.
 
 ## The code
