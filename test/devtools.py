@@ -12,6 +12,7 @@ import threading
 import time
 
 import chromium
+import midi
 
 # This runs ahead of the page's own script. It notes when each sound starts, and keeps a saved file.
 WATCH = """
@@ -117,10 +118,10 @@ class Browser:
         box = self.run(f"button({json.dumps(label)}).getBoundingClientRect().toJSON()")
         return {"x": box["x"] + box["width"] / 2, "y": box["y"] + box["height"] / 2}
 
-    def click(self, label):
+    def click(self, label, button="left", pointer="mouse"):
         point = self.middle_of(label)
         for kind in ["mousePressed", "mouseReleased"]:
-            self.send("Input.dispatchMouseEvent", type=kind, button="left", clickCount=1, **point)
+            self.send("Input.dispatchMouseEvent", type=kind, button=button, pointerType=pointer, clickCount=1, **point)
 
     def key(self, kind, digit):
         self.send("Input.dispatchKeyEvent", type=kind, code=f"Digit{digit}", key=str(digit))
@@ -129,17 +130,12 @@ class Browser:
         self.key("keyDown", digit)
         self.key("keyUp", digit)
 
-    def saved_tune(self):
-        """Presses Save MIDI, and gives the notes of the tune. Each event is a wait, and then three bytes."""
+    def saved_file(self):
+        """Presses Save MIDI, and gives the file."""
         self.run("window.download = null")
         self.click("Save MIDI")
         self.wait_until("download")
-        file = base64.b64decode(self.run("download.bytes().then(bytes => bytes.toBase64())"))
-        at, tune = 22, []
-        while at < len(file):
-            while file[at] >= 0x80:
-                at += 1
-            if file[at + 1] == 0x90:
-                tune.append(file[at + 2])
-            at += 4
-        return tune
+        return base64.b64decode(self.run("download.bytes().then(bytes => bytes.toBase64())"))
+
+    def saved_tune(self):
+        return midi.tune_in(self.saved_file())

@@ -7,6 +7,7 @@ import time
 
 sys.dont_write_bytecode = True
 import devtools
+import midi
 
 # `loudest` is the most that has reached the loudspeaker since the page was last shown.
 SCRIPT = """
@@ -42,10 +43,10 @@ def play_twenty(browser):
     return browser.run("started.splice(0)")
 
 
-def leave_and_come_back(browser):
+def leave_and_come_back(browser, seconds=10):
     assert browser.run("loudest") > 0.01, "Nothing could be heard before the page was left."
     browser.send("Page.navigate", url=browser.address + "licenses.txt")
-    time.sleep(10)
+    time.sleep(seconds)
     browser.run("history.back()")
     time.sleep(2)
     browser.wait_until("window.wasCached")
@@ -79,6 +80,21 @@ def leaving_lets_go_of_a_key_and_is_a_pause(browser):
     browser.press(4)
     assert browser.run("document.querySelector('.chord[aria-current=true]').textContent") == "G"
     browser.wait_until("loudest > 0.01")
+
+
+def a_held_key_ends_halfway_through_the_break(browser):
+    c2, c3, c4, e4 = 36, 48, 60, 64
+    browser.key("keyDown", 1)
+    time.sleep(1)
+    browser.wait_until("loudest > 0.01")
+    leave_and_come_back(browser, seconds=7)
+    on_return = browser.saved_file()
+    browser.press(3)
+    played_on = browser.saved_file()
+    for file, later_starts in [(on_return, []), (played_on, [(e4, 4000)])]:
+        (held, *later), bass = midi.notes_in(file, midi.TUNE), midi.notes_in(file, midi.BASS)
+        assert [held] + bass == [(c4, 0, 2000), (c2, 0, 2000), (c3, 0, 2000)], f"It saved {held} over {bass}."
+        assert [note[:2] for note in later] == later_starts, f"The later notes were {later}."
 
 
 def leaving_cuts_off_a_note_that_was_let_go(browser):
@@ -153,6 +169,7 @@ CHECKS = [
     leaving_stops_show_me,
     leaving_stops_play_it_back,
     leaving_lets_go_of_a_key_and_is_a_pause,
+    a_held_key_ends_halfway_through_the_break,
     leaving_cuts_off_a_note_that_was_let_go,
     a_frozen_replay_goes_on,
     a_busy_replay_never_hurries,

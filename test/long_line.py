@@ -7,22 +7,13 @@ import sys
 
 sys.dont_write_bytecode = True
 import chromium
-
-
-def notes_in(file):
-    """Counts the starts of the tune's notes. Each event is a wait, and then three bytes."""
-    at, count = 22, 0
-    while at < len(file):
-        while file[at] >= 0x80:
-            at += 1
-        count += file[at + 1] == 0x90
-        at += 4
-    return count
+import midi
 
 
 def problems(report):
-    if notes_in(report["after"]) != 10_000:
-        yield f"Of 10,000 notes, {notes_in(report['after'])} came back."
+    note_count = len(midi.tune_in(report["after"]))
+    if note_count != 10_000:
+        yield f"Of 10,000 notes, {note_count} came back."
     if report["after"] != report["before"]:
         yield "Save MIDI gave another file after the reload."
     if report["long"]["written"] > 1.5 * report["short"]["written"]:

@@ -1,5 +1,5 @@
 import test_tabs { BrowserTab, css, open_blank_tab, open_tab, wait }
-import ./helpers { Listener, play, use_chords }
+import ./helpers { Listener, lit_octave, play, use_chords }
 import ./speaker { Speaker }
 
 with test_tabs, Speaker = Listener {}
@@ -51,6 +51,34 @@ test "a finger that slides off presses nothing, and a tap counts once with or wi
   tab.tap("Play it back")
   wait(500ms)
   expect Speaker.played_by(:right) == "C4 C4 C4" and Speaker.held_by(:right) == "C4"
+}
+
+test "a finger may wobble over a button's edge, but not slide further" {
+  (drop, expected) = each((7.0, "G"), (25.0, "C"))
+  tab = open_touch_screen(390, 800)
+  tab.finger_down("Key 1", 10.0, 30.0)
+  near_edge = tab.bounding_box("G").height - 2.0
+  tab.finger_down("G", 20.0, near_edge, finger: 2)
+  tab.finger_move("G", 20.0, near_edge + drop, finger: 2)
+  tab.finger_up(finger: 2)
+  expect chord(tab) == expected
+}
+
+test "a tap on a disabled button does nothing" {
+  tab = open_touch_screen(390, 800)
+  for label in ["G", "Octave up"] { tab.tap(label) }
+
+  // A test can't aim at a disabled button, so this aims at its place in the toolbar.
+  toolbar = tab.bounding_box(css(".tools"))
+  for label in ["Start over", "Save MIDI", "Play it back"] {
+    expect tab.is_disabled(label)
+    button = tab.bounding_box(label)
+    tab.finger_down(css(".tools"), button.x - toolbar.x + 12.0, button.y - toolbar.y + 12.0)
+    tab.finger_up()
+  }
+
+  expect chord(tab) == "G" and lit_octave(tab) == "Octave up"
+  expect not tab.is_visible("Undo") and tab.downloads().is_empty()
 }
 
 // A way through the page that passes every button. A finger that's on a key stays there all along.

@@ -183,6 +183,17 @@ test "a chord that's tapped during a replay is the one that's played next" {
   expect tab.texts(css(".chord-bar [aria-pressed=true]")) == ["Canon"]
 }
 
+test "Undo is on offer for ten seconds" {
+  tab = open_tab("/")
+  play(tab, "1")
+  tab.click("Start over")
+  tab.hover("Key 1")
+  wait(9s)
+  expect tab.is_visible("Undo")
+  wait(3s)
+  expect not tab.is_visible("Undo")
+}
+
 test "each Start over has its own Undo, even after one has lapsed" {
   tab = open_tab("/")
   play(tab, "123")
