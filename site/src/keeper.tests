@@ -1,6 +1,7 @@
 import codec
 import test_tabs { BrowserTab, css, open_tab, role, wait }
 import ./helpers { Listener, lit_octave, notes_in, play, saved_midi, use_chords }
+import ./kept_texts
 import ./speaker { Speaker }
 
 with test_tabs, Speaker = Listener {}
@@ -208,6 +209,38 @@ test "a line that was kept before there were jumps opens as it was, and goes on 
   play(tab, "x6")
   reload(tab)
   expect tune(tab) == "C4 E4 C4 F5" and song_text(tab) == "Am F"
+}
+
+fn texts_in_parts() -> List<(Text, Text)> {
+  kept_texts.in_parts.map(((key, bytes)) => (Text(key), bytes.utf8_lossy()))
+}
+
+test "a line that was kept in three parts opens as it was" {
+  tab = open_tab("/")
+  for (key, text) in texts_in_parts() { tab.store(:local, key, text) }
+
+  reload(tab)
+  expect saved_midi(tab) == kept_texts.in_parts_midi and song_text(tab) == "Am F/A C G7"
+}
+
+test "the same playing is still kept as the same three texts" {
+  set_time_limit(5m)
+  tab = open_tab("/")
+  tab.set_frame_rate(1)
+  use_chords(tab, "Am F/A C G7")
+  for i in 0..250 {
+    if i % 25 == 10 {
+      play(tab, if i % 2 == 0 { "x" } else { "z" })
+    }
+
+    key = "{1 + (i * i + i / 8) % 8}"
+    tab.key_down(key)
+    wait(40ms * (1 + i % 3))
+    tab.key_up(key)
+    wait(30ms * (i % 5))
+  }
+
+  expect all_stored(tab).sorted() == texts_in_parts().sorted()
 }
 
 test "a note that jumped is in the file and the replay, with its reasons, after a reload too" {
