@@ -28,12 +28,16 @@ pub view ChordBar(shown: Performance) {
 
 view SongChoice(is_chosen: Bool) {
   fn choose() {
-    if my_song.latest is some(song) { player.choose(:song(song)) } else { song_field.open() }
+    if my_song.last_used is some(song) { player.choose(:song(song)) } else { song_field.open() }
   }
 
   <div class="own">
     <Choice is_chosen={is_chosen} on.choose={choose()}>"My song"</Choice>
-    <button class="plain edit" class.unused={my_song.latest is none} on.click={song_field.open()}>
+    <button
+      class="plain edit"
+      class.unused={my_song.last_used is none}
+      on.click={song_field.open()}
+    >
       "Edit"
     </button>
   </div>

@@ -2,10 +2,11 @@
 // this one. That's why it isn't in a `storage.slot`.
 must not panic
 
-import ./kept { Earlier, Opened, latest_key }
-import ./performance { Performance, Place }
+import ./kept { Earlier, latest_key }
+import ./performance { Place }
 import ./picker { Pick }
-import ./recording { Recording, Wait }
+import ./recording { Wait }
+import ./session { Session }
 import ./shelf
 import ./songs { Song }
 
@@ -16,55 +17,55 @@ pub var trouble: Trouble? = none
 // This tab's line, and the latest part that it read or wrote. The browser may have another tab's by
 // now.
 pub var earlier = Earlier()
-var latest: Text? = none
+var latest_part: Text? = none
 
 // What was last read or saved. Every press and choice changes `place`, `last` or `song`. The other
 // two can change as a note ends, which the player may not have asked for.
 data Mark { place: Place, last: Pick?, song: Frozen<Song>?, cue_count: Size, left_lifted_ms: Wait? }
 
-var saved = mark_of(Performance(), Recording(), none)
+var saved = mark_of(Session {})
 
-fn mark_of(progress: Performance, recorded: Recording, song: Frozen<Song>?) -> Mark {
+fn mark_of(session: Session) -> Mark {
   Mark {
-    place: progress.place(),
-    last: progress.last,
-    song,
-    cue_count: recorded.cues.size,
-    left_lifted_ms: recorded.left_lifted_ms(),
+    place: session.progress.place(),
+    last: session.progress.last,
+    song: session.song,
+    cue_count: session.recorded.cues.size,
+    left_lifted_ms: session.recorded.left_lifted_ms(),
   }
 }
 
-pub fn open() -> Opened? {
+pub fn open() -> Session? {
   claim Storage.set never called
 
   stored = shelf.all()
   if not kept.has_line(stored) { return none }
-  @latest = stored.get(latest_key)
+  @latest_part = stored.get(latest_key)
   opened = kept.read(stored) else {
     @trouble = :unreadable
     return none
   }
 
   @earlier = opened.earlier
-  @saved = mark_of(opened.progress, opened.recorded, opened.song)
-  opened
+  @saved = mark_of(opened.session)
+  opened.session
 }
 
 // It only knows a new line from the last by being given it while it's still empty.
-pub fn save(progress: Performance, recorded: Recording, song: Frozen<Song>?) {
-  mark = mark_of(progress, recorded, song)
+pub fn save(session: Session) {
+  mark = mark_of(session)
   if mark == @saved { return }
   is_players_change = (mark.place, mark.last, mark.song) != (@saved.place, @saved.last, @saved.song)
   @saved = mark
-  own = if Storage.get(:local, latest_key) == @latest { @latest } else { none }
+  own = if Storage.get(:local, latest_key) == @latest_part { @latest_part } else { none }
   if not is_players_change and own is none { return }
-  @earlier.keep_up(progress, recorded, song)
-  text = @earlier.latest(progress, recorded, song)
+  @earlier.add_part_if_due(session)
+  text = @earlier.encode_rest(session)
 
   // Looking for every part of a long line would slow each press.
   has_earlier = own is some(before) and @earlier.is_followed_by(before)
   is_kept = (has_earlier and Storage.set(:local, latest_key, text)) or shelf.put(@earlier, text)
-  if is_kept { @latest = text }
+  if is_kept { @latest_part = text }
   @trouble = if is_kept { none } else { :refused }
 }
 

@@ -12,6 +12,7 @@ import ./performance { Pace, Performance, Place, Stroke }
 import ./picker { Pick }
 import ./progressions { Preset, Progression }
 import ./recording { Act, Cue, Recording, Wait }
+import ./session { Session }
 import ./songs { Song }
 
 const most_cues_in_latest = 200
@@ -88,54 +89,49 @@ pub type Earlier {
 
 pub fn Earlier.new() -> Earlier { Earlier {} }
 
-pub fn Earlier.is_followed_by(self, latest: Str) -> Bool { stamp_in(latest) == @stamp }
+pub fn Earlier.is_followed_by(self, part: Str) -> Bool { stamp_in(part) == @stamp }
 
-// The part that has the rest of the line.
-pub fn Earlier.latest(
-  self,
-  progress: Performance,
-  recorded: Recording,
-  song: Frozen<Song>?,
-) -> Text {
-  require @cue_count <= recorded.cues.size
+// The text of a part that has the rest of the line.
+pub fn Earlier.encode_rest(self, session: Session) -> Text {
+  require @cue_count <= session.recorded.cues.size
 
-  var writer = Writer { version: song }
-  for cue in recorded.cues[@cue_count..] { writer.add(cue) }
+  var writer = Writer { version: session.song }
+  for cue in session.recorded.cues[@cue_count..] { writer.add(cue) }
 
-  place = writer.kept_place(progress.place())
+  place = writer.kept_place(session.progress.place())
   json.encode(Part {
     entries: writer.entries,
     place,
-    left_lifted_ms: recorded.left_lifted_ms(),
-    song: if song == @song { none } else { song?.text },
+    left_lifted_ms: session.recorded.left_lifted_ms(),
+    song: if session.song == @song { none } else { session.song?.text },
     stamp: @stamp,
   })
 }
 
 // Starts over if the line has, and takes in the rest of it once that's too much for a latest part.
-pub fn Earlier.keep_up(edit self, progress: Performance, recorded: Recording, song: Frozen<Song>?) {
-  claim @cue_count <= recorded.cues.size <= @cue_count + most_cues_in_latest
+pub fn Earlier.add_part_if_due(edit self, session: Session) {
+  claim @cue_count <= session.recorded.cues.size <= @cue_count + most_cues_in_latest
 
-  if recorded.cues.size < @cue_count { self = Earlier() }
-  if recorded.cues.size - @cue_count > most_cues_in_latest { @catch_up(progress, recorded, song) }
+  if session.recorded.cues.size < @cue_count { self = Earlier() }
+  if session.recorded.cues.size - @cue_count > most_cues_in_latest { @add_part(session) }
 }
 
-fn Earlier.catch_up(edit self, progress: Performance, recorded: Recording, song: Frozen<Song>?) {
-  require @cue_count <= recorded.cues.size
+fn Earlier.add_part(edit self, session: Session) {
+  require @cue_count <= session.recorded.cues.size
 
-  text = @latest(progress, recorded, song)
+  text = @encode_rest(session)
   @stamp = fnv.hash_32(text)
 
   // Two parts of a long line could have the same hash.
   while @stamp == 0 or @texts.has(key_of(@stamp)) { @stamp +%= 1 }
 
   @texts[key_of(@stamp)] = text
-  @cue_count = recorded.cues.size
-  @song = song
+  @cue_count = session.recorded.cues.size
+  @song = session.song
 }
 
 // The only part of a line that has nothing in it.
-pub fn empty_line() -> Text { Earlier().latest(Performance(), Recording(), none) }
+pub fn empty_line() -> Text { Earlier().encode_rest(Session {}) }
 
 // One part's entries so far, and what a reader would take the next place and its song to be.
 type Writer { entries: List<Entry> = [], expected: Place? = none, version: Frozen<Song>? }
@@ -173,12 +169,7 @@ fn Writer.kept_place(edit self, place: Place) -> KeptPlace {
   }
 }
 
-pub data Opened {
-  earlier: Earlier,
-  progress: Performance,
-  recorded: Recording,
-  song: Frozen<Song>?,
-}
+pub data Opened { session: Session, earlier: Earlier }
 
 // Parts that nothing leads back to aren't a line.
 pub fn has_line(stored: Map<Text, Text>) -> Bool { stored.has(latest_key) or stored.has(old_key) }
@@ -221,7 +212,7 @@ pub fn read(stored: Map<Text, Text>) -> Opened? {
   var progress = Performance.at(try reader.place_of(final.place), reader.last)
   progress.pause()
   recorded = Recording.resumed(reader.cues, final.left_lifted_ms)
-  Opened { earlier, progress, recorded, song: reader.song }
+  Opened { session: Session { progress, recorded, song: reader.song }, earlier }
 }
 
 // The line so far, with its last note.

@@ -12,7 +12,7 @@ type Step =
   | toggle_jump(Jump)
   | skip
   | pause
-  | catch_up
+  | add_part
 
 test "any line reads back as it was, wherever its parts divide" (steps: List<(u16, Step)>) {
   var progress = Performance(), recorded = Recording(), earlier = Earlier(), now_ms = 0
@@ -40,19 +40,20 @@ test "any line reads back as it was, wherever its parts divide" (steps: List<(u1
       :toggle_jump(jump) => progress.toggle_jump(jump)
       :skip => progress.skip_to_next_chord()
       :pause => progress.pause()
-      :catch_up => earlier.catch_up(progress, recorded, versions.last())
+      :add_part => earlier.add_part(Session { progress, recorded, song: versions.last() })
     }
   }
 
-  latest = earlier.latest(progress, recorded, versions.last())
+  left = Session { progress, recorded, song: versions.last() }
+  latest = earlier.encode_rest(left)
   var stored = copy earlier.texts
   stored[latest_key] = latest
   opened = read(stored)
   progress.pause()
   resumed = Recording.resumed(recorded.cues, recorded.left_lifted_ms())
-  expect opened == Opened { earlier, progress, recorded: resumed, song: versions.last() }
+  expect opened == Opened { session: Session { ..left, progress, recorded: resumed }, earlier }
   expect earlier.is_followed_by(latest)
-  earlier.catch_up(progress, recorded, versions.last())
+  earlier.add_part(left)
   expect not earlier.is_followed_by(latest)
 }
 
@@ -73,8 +74,8 @@ const first_part =
 const second_part = `{"entries":[{"l":[90,"KeyA"]},{"b":5}],"place":` + canon + `,"stamp":41}`
 
 test "a latest part only follows the earlier ones that it was written for" {
-  waits = read_old(first_part, second_part)?.recorded.cues.map(cue => cue.wait_ms)
-  expect waits == [0, 90, 5] and read_old(first_part, none)?.progress.last?.note == 62
+  waits = read_old(first_part, second_part)?.session.recorded.cues.map(cue => cue.wait_ms)
+  expect waits == [0, 90, 5] and read_old(first_part, none)?.session.progress.last?.note == 62
   expect read_old(first_part, second_part.replace("41", "42")) == read_old(first_part, none)
 }
 
@@ -89,7 +90,7 @@ const song_part = `{"entries":[{"v":"Am F"},{"p":[0,1,0,60,[],[],`
   + "\n"
 
 test "a part gives the player's song, and each version that was played over" {
-  opened = read_old(song_part, none) else panic("it wasn't read")
+  opened = read_old(song_part, none)?.session else panic("it wasn't read")
   expect opened.progress.last?.chord.symbol == "F" and opened.progress.chord().symbol == "G"
   expect opened.song?.text == "d, g"
 }
@@ -103,7 +104,7 @@ const jump_part = `{"entries":[{"i":62},{"p":[0,1,0,74,[],[],`
   + "\n"
 
 test "a part gives each note that jumped, and the jump that's waiting" {
-  opened = read_old(jump_part, none) else panic("it wasn't read")
+  opened = read_old(jump_part, none)?.session else panic("it wasn't read")
   expect opened.recorded.line.beads.reversed().map(bead => bead.stroke.pick.instead_of)
     == [some(62), none]
   expect opened.progress.jump == :down
@@ -116,12 +117,11 @@ test "a song's text is written once, however long the line gets" {
   for i in 0..100 {
     stroke = progress.press(i % 8)
     recorded.add(i, :press(:pointer(1), stroke, copy progress))
-    if i % 30 == 0 { earlier.catch_up(progress, recorded, song) }
+    if i % 30 == 0 { earlier.add_part(Session { progress, recorded, song }) }
   }
 
-  expect (earlier.texts.values().join("") + earlier.latest(progress, recorded, song)).split_text(
-    song.text
-  ).list().size == 2
+  texts = earlier.texts.values() + [earlier.encode_rest(Session { progress, recorded, song })]
+  expect texts.join("").split_text(song.text).list().size == 2
 }
 
 test "nonsense in either text is refused" {
@@ -156,19 +156,19 @@ const start = first_part.trim().replace(":41", ":0")
 
 test "a line's parts are found by their stamps, and a missing part or a ring of them is refused" {
   opened = read(stored_as([("eight-keys.part.41", start), ("eight-keys.latest", second_part)]))
-  expect opened?.recorded.cues.map(cue => cue.wait_ms) == [0, 90, 5]
+  expect opened?.session.recorded.cues.map(cue => cue.wait_ms) == [0, 90, 5]
   expect read(stored_as([("eight-keys.part.42", start), (latest_key, second_part)])) is none
   expect read(stored_as([("eight-keys.part.41", first_part), (latest_key, second_part)])) is none
 }
 
 test "a line that started over doesn't follow the old text that's still there" {
-  expect read_old(first_part, empty_line())?.recorded.cues.size == 0
+  expect read_old(first_part, empty_line())?.session.recorded.cues.size == 0
 }
 
 test "a part never takes the key of another in its line" {
   var first = Earlier()
-  first.catch_up(Performance(), Recording(), none)
+  first.add_part(Session {})
   var clashing = Earlier { texts: first.texts }
-  clashing.catch_up(Performance(), Recording(), none)
+  clashing.add_part(Session {})
   expect clashing.texts.size == 2
 }

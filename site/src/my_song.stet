@@ -1,7 +1,7 @@
-// The latest version of the player's song. It has a file to itself, so that a claim can say what
-// may change it.
+// The player's song, as they last used it in the field. It has a file to itself, so that a claim
+// can say what may change it.
 import ./songs { Song }
 
-pub var latest: Frozen<Song>? = none
+pub var last_used: Frozen<Song>? = none
 
-pub fn set(take song: Frozen<Song>) { @latest = song }
+pub fn set(take song: Frozen<Song>) { @last_used = song }

@@ -53,7 +53,9 @@ pub type Performance {
   // Whatever comes between two presses, the second follows the first, so the rules hold across it.
   claim every method except [press, start_over] { @last == old @last }
   // A jump waits through a pause and any other choice, and none of those asks for one.
-  claim every method except [press, toggle_jump, start_over, catch_up] { @jump == old @jump }
+  claim every method except [press, toggle_jump, start_over, take_choices_from] {
+    @jump == old @jump
+  }
 
 pub fn Performance.new() -> Performance { Performance {} }
 
@@ -203,7 +205,7 @@ pub fn Performance.start_over(edit self) {
 }
 
 // Takes on what's been chosen in `newer`, which started over from this performance.
-pub fn Performance.catch_up(edit self, newer: Performance) {
+pub fn Performance.take_choices_from(edit self, newer: Performance) {
   claim (@progression, @pace, @style) == (newer.progression, newer.pace, newer.style)
   claim @jump == newer.jump
 

@@ -10,6 +10,7 @@ import ./performance { Pace, Performance }
 import ./progressions { Progression }
 import ./recording { Cue, Recording }
 import ./replay
+import ./session { Session }
 import ./songs { Song }
 import ./speaker { Speaker }
 import ./stage
@@ -37,9 +38,13 @@ task reopen {
 // This follows the vars, so no way of changing them is left out, and it runs after a note has
 // sounded.
 task keep {
-  restart on @progress, @recorded.cues.size, @recorded.left_lifted_ms(), my_song.latest
+  restart on @progress, @recorded.cues.size, @recorded.left_lifted_ms(), my_song.last_used
 
-  keeper.save(@progress, @recorded, my_song.latest)
+  keeper.save(whole_session())
+}
+
+fn whole_session() -> Session {
+  Session { progress: @progress, recorded: @recorded, song: my_song.last_used }
 }
 
 fn now_ms() -> Int { (Clock.monotonic() - @opened).ms() }
@@ -189,13 +194,13 @@ pub fn start_over() {
   @recorded = Recording()
 
   // The keeper has to see the empty line, and a task may only see the last of several changes.
-  keeper.save(@progress, @recorded, my_song.latest)
+  keeper.save(whole_session())
 }
 
 pub fn undo_start_over() {
   var before = @cleared.take() else return
   replay.stop()
-  before.0.catch_up(@progress)
+  before.0.take_choices_from(@progress)
   @progress = before.0
   @recorded = before.1
   keeper.go_back_to(before.2)

@@ -1,6 +1,6 @@
 import page { StorageArea }
-import ./performance { Performance }
-import ./recording { Cue, Recording }
+import ./recording { Cue }
+import ./session { Session }
 
 // A browser's storage with so much room. A killed browser could be left with any of its `states`.
 data Disk { room: Int, texts: Map<Text, Text> = Map(), states: List<Map<Text, Text>> = [] }
@@ -24,29 +24,23 @@ Disk is Storage {
   forward set_if_unchanged, get_file, set_file, files
 }
 
-data Line {
-  progress: Performance = Performance(),
-  recorded: Recording = Recording(),
-  earlier: Earlier = Earlier(),
-}
+data Line { session: Session = Session {}, earlier: Earlier = Earlier() }
 
 // Each press comes after the same wait, which tells one tab's notes from another's.
 fn Line.play(edit self, count: Int, wait_ms: Int) {
   for _ in 0..count {
-    beat = @recorded.cues.size
-    stroke = @progress.press(beat % 8)
-    @recorded.add(beat * wait_ms, :press(:pointer(1), stroke, copy @progress))
-    @earlier.keep_up(@progress, @recorded, none)
+    beat = @session.recorded.cues.size
+    stroke = @session.progress.press(beat % 8)
+    @session.recorded.add(beat * wait_ms, :press(:pointer(1), stroke, copy @session.progress))
+    @earlier.add_part_if_due(@session)
   }
 }
 
-fn Line.latest(self) -> Text { @earlier.latest(@progress, @recorded, none) }
-
-fn Line.put(self) -> Bool { put(@earlier, @latest()) }
+fn Line.put(self) -> Bool { put(@earlier, @earlier.encode_rest(@session)) }
 
 fn cues_in(stored: Map<Text, Text>) -> List<Cue> {
   if not kept.has_line(stored) { return [] }
-  kept.read(stored)?.recorded.cues else panic("the kept line can't be read")
+  kept.read(stored)?.session.recorded.cues else panic("the kept line can't be read")
 }
 
 type Deed = play_one | play_many | start_over | open
@@ -71,19 +65,17 @@ test "a browser that's killed at any write has one tab's whole line" (deeds: Dee
         :play_many => line.play(220, if is_first { 100 } else { 200 })
         :start_over => line = Line {}
         :open => if kept.read(all()) is some(opened) {
-          line = Line {
-            progress: opened.progress,
-            recorded: opened.recorded,
-            earlier: opened.earlier,
-          }
+          line = Line { session: opened.session, earlier: opened.earlier }
         }
       }
 
       (before, state_count) = (cues_in(Storage.texts), Storage.states.size)
       is_kept = line.put()
-      expect cues_in(Storage.texts) == if is_kept { line.recorded.cues } else { before }
+      expect cues_in(Storage.texts) == if is_kept { line.session.recorded.cues } else { before }
       for cues in Storage.states[state_count..].map(cues_in) {
-        expect cues == before or cues == line.recorded.cues or (cues == [] and room != :ample)
+        expect cues == before
+          or cues == line.session.recorded.cues
+          or (cues == [] and room != :ample)
       }
 
       if room == :ample { expect is_kept }
@@ -97,7 +89,7 @@ test "lines that were cleared give up their room, however many there are" {
       var line = Line {}
       expect line.put()
       line.play(620, wait_ms)
-      expect line.put() and cues_in(Storage.texts) == line.recorded.cues
+      expect line.put() and cues_in(Storage.texts) == line.session.recorded.cues
     }
   }
 }
@@ -107,9 +99,9 @@ test "another tab's line gives up its room, but only to one that will fit" {
     var first = Line {}, second = Line {}
     first.play(620, 100)
     second.play(420, 200)
-    expect first.put() and second.put() and cues_in(Storage.texts) == second.recorded.cues
+    expect first.put() and second.put() and cues_in(Storage.texts) == second.session.recorded.cues
     first.play(400, 100)
-    expect not first.put() and cues_in(Storage.texts) == second.recorded.cues
+    expect not first.put() and cues_in(Storage.texts) == second.session.recorded.cues
   }
 }
 
@@ -119,6 +111,6 @@ test "a browser that refuses every write keeps the line that it had" {
     line.play(420, 100)
     expect line.put()
     Storage.room = 0
-    expect not Line {}.put() and cues_in(Storage.texts) == line.recorded.cues
+    expect not Line {}.put() and cues_in(Storage.texts) == line.session.recorded.cues
   }
 }

@@ -27,7 +27,7 @@ fn sentence(refusal: Refusal) -> Text {
 }
 
 pub view SongField() {
-  var text: Text = my_song.latest?.text else ""
+  var text: Text = my_song.last_used?.text else ""
   var refusal: Refusal? = none
 
   fn use_chords() {
