@@ -2,7 +2,8 @@
 // this one. That's why it isn't in a `storage.slot`.
 must not panic
 
-import ./kept { Earlier, latest_key }
+import ./chain { latest_key }
+import ./kept { Earlier }
 import ./performance { Place }
 import ./picker { Pick }
 import ./recording { Wait }
@@ -39,16 +40,19 @@ pub fn open() -> Session? {
   claim Storage.set never called
 
   stored = shelf.all()
-  if not kept.has_line(stored) { return none }
   @latest_part = stored.get(latest_key)
-  opened = kept.read(stored) else {
-    @trouble = :unreadable
-    return none
+  match shelf.contents_of(stored) {
+    :nothing => none
+    :unreadable => {
+      @trouble = :unreadable
+      none
+    }
+    :line(opened) => {
+      @earlier = opened.earlier
+      @saved = mark_of(opened.session)
+      opened.session
+    }
   }
-
-  @earlier = opened.earlier
-  @saved = mark_of(opened.session)
-  opened.session
 }
 
 // It only knows a new line from the last by being given it while it's still empty.

@@ -1,10 +1,11 @@
 // A line as the browser keeps it, in parts that are each a text of JSON. Only the latest part ever
 // changes, so a press writes little however long the line is. Notes are written down and not picked
-// again, so a change of taste can't alter a kept line.
+// again, so a change of taste can't alter a kept line. chain.stet says where the parts are stored.
 must not panic
 
 import fnv
 import json { Json }
+import ./chain { Chain, key_of, no_stamp, stamp_in }
 import ./gestures { Finger, Gesture, Jump, Pad }
 import ./left_hand { Style }
 import ./notes { Note }
@@ -16,17 +17,6 @@ import ./session { Session }
 import ./songs { Song }
 
 const most_cues_in_latest = 200
-
-const key_prefix = "eight-keys."
-pub const latest_key = "eight-keys.latest"
-
-// The page once kept all the earlier parts here, one to a line, and the last has its own stamp. New
-// parts follow on from that text, so it needn't be written again.
-const old_key = "eight-keys.earlier"
-
-fn key_of(stamp: u32) -> Text { "{key_prefix}part.{stamp}" }
-
-pub fn is_key(key: Str) -> Bool { key.starts_with(key_prefix) }
 
 // A place that has no progression is in a version of the player's song. That's the version that the
 // part's entries last gave, or else the player's song as the part left it.
@@ -72,17 +62,11 @@ Entry is Json {
 data Part { entries: List<Entry>, place: KeptPlace, left_lifted_ms: Wait?, song: Text?, stamp: u32 }
 Part is Json { is_saved = true }
 
-// A part's text ends with its stamp, so this needn't decode it.
-fn stamp_in(text: Str) -> u32? {
-  digits = try text.trim().strip_suffix("}")?.cut_last(':').1
-  u32.of(try digits.to_int())
-}
-
 // The earlier parts by their keys, which hold a line's first `cue_count` cues. `stamp` names the
 // last of them.
 pub type Earlier {
   pub readonly texts: Map<Text, Text> = Map(),
-  stamp: u32 = 0,
+  stamp: u32 = no_stamp,
   cue_count: Size = 0,
   song: Frozen<Song>? = none,
 }
@@ -123,7 +107,7 @@ fn Earlier.add_part(edit self, session: Session) {
   @stamp = fnv.hash_32(text)
 
   // Two parts of a long line could have the same hash.
-  while @stamp == 0 or @texts.has(key_of(@stamp)) { @stamp +%= 1 }
+  while @stamp == no_stamp or @texts.has(key_of(@stamp)) { @stamp +%= 1 }
 
   @texts[key_of(@stamp)] = text
   @cue_count = session.recorded.cues.size
@@ -171,48 +155,22 @@ fn Writer.kept_place(edit self, place: Place) -> KeptPlace {
 
 pub data Opened { session: Session, earlier: Earlier }
 
-// Parts that nothing leads back to aren't a line.
-pub fn has_line(stored: Map<Text, Text>) -> Bool { stored.has(latest_key) or stored.has(old_key) }
+// It's none if there are no parts, or one of them makes no sense.
+pub fn read(found: Chain) -> Opened? {
+  var reader = Reader {}, last_part: Part? = none
+  for text in found.earlier { last_part = try reader.decode(text) }
 
-// The keys and texts that the kept line is made of, from its first part to its latest. If the
-// latest leads back to a part that's missing, the line is just what's under `old_key`.
-pub fn line_in(stored: Map<Text, Text>) -> List<(Text, Text)>? {
-  old_part = stored.get(old_key).map(text => (Text(old_key), Text(text)))
-  var line = List<(Text, Text)>(), seen = Set<u32>(), key: Text = latest_key
-  while stored.get(key) is some(text) {
-    line.push((key, text))
-    stamp = try stamp_in(text)
-    if stamp == 0 { return line.reversed() }
-    if old_part is some(part) and stamp_in(part.1) == stamp { return [part] + line.reversed() }
-    if not seen.add(stamp) { return none }
-    key = key_of(stamp)
-  }
-
-  [try old_part]
-}
-
-pub fn read(stored: Map<Text, Text>) -> Opened? {
-  var reader = Reader {}, earlier = Earlier(), last_part: Part? = none
-  for (key, text) in try line_in(stored) {
-    for line in text.lines() {
-      part = try json.try_decode<Part>(line)
-      if not reader.add(part) { return none }
-      last_part = part
-    }
-
-    if key != latest_key {
-      earlier.texts[key] = text
-      earlier.cue_count = reader.cues.size
-      earlier.song = reader.song
-    }
-  }
-
-  final = try last_part
-  earlier.stamp = final.stamp
-  var progress = Performance.at(try reader.place_of(final.place), reader.last)
+  (cue_count, song) = (reader.cues.size, copy reader.song)
+  if found.latest is some(text) { last_part = try reader.decode(text) }
+  Part { place, left_lifted_ms, stamp, .. } = try last_part
+  var progress = Performance.at(try reader.place_of(place), reader.last)
   progress.pause()
-  recorded = Recording.resumed(reader.cues, final.left_lifted_ms)
-  Opened { session: Session { progress, recorded, song: reader.song }, earlier }
+  recorded = Recording.resumed(reader.cues, left_lifted_ms)
+  texts = Map.of(found.sources, item => (item.key, item.text))
+  Opened {
+    session: Session { progress, recorded, song: reader.song },
+    earlier: Earlier { texts, stamp, cue_count, song },
+  }
 }
 
 // The line so far, with its last note.
@@ -222,6 +180,11 @@ type Reader {
   expected: Place? = none,
   song: Frozen<Song>? = none,
   version: Frozen<Song>? = none,
+}
+
+fn Reader.decode(edit self, text: Str) -> Part? {
+  part = try json.try_decode<Part>(text)
+  if @add(part) { part } else { none }
 }
 
 // Gives whether the part made sense.

@@ -1,4 +1,15 @@
+import ./chain { latest_key }
+import ./one_text
+import ./shelf
 import ./symbols { Symbol }
+
+fn read_stored(stored: Map<Text, Text>) -> Opened? {
+  match shelf.contents_of(stored) {
+    :nothing => panic("no line was found")
+    :unreadable => none
+    :line(opened) => opened
+  }
+}
 
 type Step =
   | press(Finger, Pad)
@@ -48,7 +59,7 @@ test "any line reads back as it was, wherever its parts divide" (steps: List<(u1
   latest = earlier.encode_rest(left)
   var stored = copy earlier.texts
   stored[latest_key] = latest
-  opened = read(stored)
+  opened = read_stored(stored)
   progress.pause()
   resumed = Recording.resumed(recorded.cues, recorded.left_lifted_ms())
   expect opened == Opened { session: Session { ..left, progress, recorded: resumed }, earlier }
@@ -60,9 +71,9 @@ test "any line reads back as it was, wherever its parts divide" (steps: List<(u1
 // Reads a line whose earlier parts are all in one text.
 fn read_old(earlier_text: Str, latest_text: Str?) -> Opened? {
   var stored = Map<Text, Text>()
-  stored[old_key] = earlier_text
+  stored[one_text.key] = earlier_text
   if latest_text is some(text) { stored[latest_key] = text }
-  read(stored)
+  read_stored(stored)
 }
 
 // Players' browsers hold texts like these, so every later version has to read them.
@@ -155,10 +166,12 @@ fn stored_as(parts: [(Str, Str)]) -> Map<Text, Text> {
 const start = first_part.trim().replace(":41", ":0")
 
 test "a line's parts are found by their stamps, and a missing part or a ring of them is refused" {
-  opened = read(stored_as([("eight-keys.part.41", start), ("eight-keys.latest", second_part)]))
+  opened =
+    read_stored(stored_as([("eight-keys.part.41", start), ("eight-keys.latest", second_part)]))
   expect opened?.session.recorded.cues.map(cue => cue.wait_ms) == [0, 90, 5]
-  expect read(stored_as([("eight-keys.part.42", start), (latest_key, second_part)])) is none
-  expect read(stored_as([("eight-keys.part.41", first_part), (latest_key, second_part)])) is none
+  expect read_stored(stored_as([("eight-keys.part.42", start), (latest_key, second_part)])) is none
+  expect read_stored(stored_as([("eight-keys.part.41", first_part), (latest_key, second_part)]))
+    is none
 }
 
 test "a line that started over doesn't follow the old text that's still there" {

@@ -7,15 +7,29 @@
 must not panic
 
 import page { Storage }
-import ./kept { Earlier, latest_key }
+import ./chain { Chain, Item, latest_key }
+import ./kept { Earlier, Opened }
+import ./one_text
 
 pub fn all() -> Map<Text, Text> {
   var texts = Map<Text, Text>()
   for key in Storage.keys(:local) {
-    if kept.is_key(key) and Storage.get(:local, key) is some(text) { texts[key] = text }
+    if chain.is_key(key) and Storage.get(:local, key) is some(text) { texts[key] = text }
   }
 
   texts
+}
+
+pub type Contents = nothing | unreadable | line(Opened)
+
+pub fn contents_of(stored: Map<Text, Text>) -> Contents {
+  found = line_in(stored) else return :unreadable
+  if found.is_empty() { return :nothing }
+  :line(kept.read(found) else return :unreadable)
+}
+
+fn line_in(stored: Map<Text, Text>) -> Chain? {
+  if stored.has(one_text.key) { one_text.find(stored) } else { chain.find(stored) }
 }
 
 // Makes this the line that's kept, and gives whether there was room.
@@ -30,24 +44,22 @@ pub fn put(earlier: Earlier, latest: Str) -> Bool {
 
 // The newest part goes first, since it's the likeliest to be refused.
 fn write(earlier: Earlier, latest: Str) -> Bool {
-  for (key, text) in reverse parts_of(earlier) {
-    if is_missing(key, text) and not Storage.set(:local, key, text) { return false }
+  for item in reverse items_of(earlier) {
+    if is_missing(item) and not Storage.set(:local, item.key, item.text) { return false }
   }
 
   Storage.set(:local, latest_key, latest)
 }
 
-fn parts_of(earlier: Earlier) -> List<(Text, Text)> {
-  earlier.texts.map((key, text) => (Text(key), Text(text)))
-}
+fn items_of(earlier: Earlier) -> List<Item> { earlier.texts.map((key, text) => Item { key, text }) }
 
-fn is_missing(key: Str, text: Str) -> Bool { Storage.get(:local, key) != text }
+fn is_missing(item: Item) -> Bool { Storage.get(:local, item.key) != item.text }
 
 // Removes the parts that are in neither this line nor the kept one, and gives whether there were
 // any.
 fn remove_spare_parts(earlier: Earlier) -> Bool {
   stored = all()
-  in_kept_line = Set.of((kept.line_in(stored) else []).map(part => part.0))
+  in_kept_line = Set.of((line_in(stored)?.sources else []).map(item => item.key))
   spare = stored.keys().filter(key => is_foreign(key, earlier) and not in_kept_line.has(key))
   for key in spare { _ = Storage.set(:local, key, none) }
 
@@ -57,16 +69,15 @@ fn remove_spare_parts(earlier: Earlier) -> Bool {
 // Puts an empty line in the kept one's place, but only if that makes room for the whole of this
 // one.
 fn give_up_kept_line(earlier: Earlier, latest: Str) -> Bool {
-  line = kept.line_in(all()) else return false
-  freed = size_of(line.filter(part => is_foreign(part.0, earlier)))
-  needed =
-    size_of(parts_of(earlier).filter(part => is_missing(part.0, part.1)) + [(latest_key, latest)])
+  line = line_in(all()) else return false
+  freed = size_of(line.sources.filter(item => is_foreign(item.key, earlier)))
+  needed = size_of(items_of(earlier).filter(is_missing) + [Item { key: latest_key, text: latest }])
   freed >= needed and Storage.set(:local, latest_key, kept.empty_line())
 }
 
 // Whether the key is that of another line's part.
 fn is_foreign(key: Str, earlier: Earlier) -> Bool {
-  kept.is_key(key) and key != latest_key and not earlier.texts.has(key)
+  chain.is_key(key) and key != latest_key and not earlier.texts.has(key)
 }
 
-fn size_of(parts: [(Text, Text)]) -> i128 { parts.sum(part => i128(part.0.size + part.1.size)) }
+fn size_of(items: [Item]) -> i128 { items.sum(item => i128(item.key.size + item.text.size)) }

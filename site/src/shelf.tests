@@ -39,8 +39,11 @@ fn Line.play(edit self, count: Int, wait_ms: Int) {
 fn Line.put(self) -> Bool { put(@earlier, @earlier.encode_rest(@session)) }
 
 fn cues_in(stored: Map<Text, Text>) -> List<Cue> {
-  if not kept.has_line(stored) { return [] }
-  kept.read(stored)?.session.recorded.cues else panic("the kept line can't be read")
+  match contents_of(stored) {
+    :nothing => []
+    :unreadable => panic("the kept line can't be read")
+    :line(opened) => opened.session.recorded.cues
+  }
 }
 
 type Deed = play_one | play_many | start_over | open
@@ -64,7 +67,7 @@ test "a browser that's killed at any write has one tab's whole line" (deeds: Dee
         :play_one => line.play(1, if is_first { 100 } else { 200 })
         :play_many => line.play(220, if is_first { 100 } else { 200 })
         :start_over => line = Line {}
-        :open => if kept.read(all()) is some(opened) {
+        :open => if contents_of(all()) is :line(opened) {
           line = Line { session: opened.session, earlier: opened.earlier }
         }
       }
