@@ -32,14 +32,15 @@ fn line_in(stored: Map<Text, Text>) -> Chain? {
   if stored.has(one_text.key) { one_text.find(stored) } else { chain.find(stored) }
 }
 
-// Makes this the line that's kept, and gives whether there was room.
+// Makes this the line that's kept, and gives whether there was room. It tries three times, and each
+// try takes more room from other lines than the one before.
 pub fn put(earlier: Earlier, latest: Str) -> Bool {
   if write(earlier, latest) { return true }
 
   // Once this line has filled the storage, every press comes here, and mustn't read it all again.
   if not Storage.keys(:local).any(key => is_foreign(key, earlier)) { return false }
-  if remove_spare_parts(earlier) and write(earlier, latest) { return true }
-  give_up_kept_line(earlier, latest) and remove_spare_parts(earlier) and write(earlier, latest)
+  if write_over_spare_parts(earlier, latest) { return true }
+  write_over_kept_line(earlier, latest)
 }
 
 // The newest part goes first, since it's the likeliest to be refused.
@@ -51,29 +52,32 @@ fn write(earlier: Earlier, latest: Str) -> Bool {
   Storage.set(:local, latest_key, latest)
 }
 
-fn items_of(earlier: Earlier) -> List<Item> { earlier.texts.map((key, text) => Item { key, text }) }
-
-fn is_missing(item: Item) -> Bool { Storage.get(:local, item.key) != item.text }
-
-// Removes the parts that are in neither this line nor the kept one, and gives whether there were
-// any.
-fn remove_spare_parts(earlier: Earlier) -> Bool {
+// A part is spare if it's in neither this line nor the kept one.
+fn write_over_spare_parts(earlier: Earlier, latest: Str) -> Bool {
   stored = all()
   in_kept_line = Set.of((line_in(stored)?.sources else []).map(item => item.key))
   spare = stored.keys().filter(key => is_foreign(key, earlier) and not in_kept_line.has(key))
+  if spare.is_empty() { return false }
   for key in spare { _ = Storage.set(:local, key, none) }
 
-  not spare.is_empty()
+  write(earlier, latest)
 }
 
-// Puts an empty line in the kept one's place, but only if that makes room for the whole of this
-// one.
-fn give_up_kept_line(earlier: Earlier, latest: Str) -> Bool {
+// The kept line is only given up if that makes room for the whole of this one.
+fn write_over_kept_line(earlier: Earlier, latest: Str) -> Bool {
   line = line_in(all()) else return false
-  freed = size_of(line.sources.filter(item => is_foreign(item.key, earlier)))
-  needed = size_of(items_of(earlier).filter(is_missing) + [Item { key: latest_key, text: latest }])
-  freed >= needed and Storage.set(:local, latest_key, kept.empty_line())
+  freed = line.sources.filter(item => is_foreign(item.key, earlier))
+  needed = items_of(earlier).filter(is_missing) + [Item { key: latest_key, text: latest }]
+  if size_of(freed) < size_of(needed) { return false }
+
+  // Once an empty line is kept in its place, its parts are spare.
+  if not Storage.set(:local, latest_key, kept.empty_line()) { return false }
+  write_over_spare_parts(earlier, latest)
 }
+
+fn items_of(earlier: Earlier) -> List<Item> { earlier.texts.map((key, text) => Item { key, text }) }
+
+fn is_missing(item: Item) -> Bool { Storage.get(:local, item.key) != item.text }
 
 // Whether the key is that of another line's part.
 fn is_foreign(key: Str, earlier: Earlier) -> Bool {
