@@ -24,13 +24,17 @@ import ./stage
 import ./taps
 import ./threads { Threads }
 import ./toolbar { Invitation, Toolbar }
+import ./undo
 import ./why { Why }
 
 with Speaker = WebAudio {}
 
 // Only Start over has a performance forget its last note. The demo does that to a copy.
-claim never uses Performance.start_over except [player.start_over, demo.cues]
-claim never uses player.start_over except [Toolbar]
+claim never uses Performance.start_over except [undo.start_over, demo.cues]
+claim never uses undo.start_over except [Toolbar]
+
+// Only Start over, Undo and the page's opening swap the line for another.
+claim never uses player.switch_to except [undo.start_over, undo.bring_back, keeper.reopen]
 
 // Only the two octave buttons and their keys ask for a jump.
 claim never uses Performance.toggle_jump except [player.toggle_jump]
@@ -40,10 +44,10 @@ claim never uses player.toggle_jump except [keyboard.key_down, choices.OctaveBut
 claim never uses Storage except [keeper.open, keeper.save]
 claim never uses Performance.at except [kept.read]
 claim never uses kept.read except [keeper.open]
-claim never uses keeper.open except [player.reopen]
+claim never uses keeper.open except [keeper.reopen]
 
 // Only the field changes the player's song, once the page has opened with the one that was kept.
-claim never uses my_song.set except [player.replace_song, player.reopen]
+claim never uses my_song.set except [player.replace_song, keeper.reopen]
 claim never uses player.replace_song except [player.use_song]
 claim never uses player.use_song except [SongField]
 

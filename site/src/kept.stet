@@ -75,9 +75,11 @@ pub fn Earlier.new() -> Earlier { Earlier {} }
 
 pub fn Earlier.is_followed_by(self, part: Str) -> Bool { stamp_in(part) == @stamp }
 
+pub fn Earlier.fits(self, session: Session) -> Bool { @cue_count <= session.recorded.cues.size }
+
 // The text of a part that has the rest of the line.
 pub fn Earlier.encode_rest(self, session: Session) -> Text {
-  require @cue_count <= session.recorded.cues.size
+  require @fits(session)
 
   var writer = Writer { version: session.song }
   for cue in session.recorded.cues[@cue_count..] { writer.add(cue) }
@@ -92,16 +94,16 @@ pub fn Earlier.encode_rest(self, session: Session) -> Text {
   })
 }
 
-// Starts over if the line has, and takes in the rest of it once that's too much for a latest part.
+// Takes in the rest of the line once that's too much for a latest part.
 pub fn Earlier.add_part_if_due(edit self, session: Session) {
+  require @fits(session)
   claim @cue_count <= session.recorded.cues.size <= @cue_count + most_cues_in_latest
 
-  if session.recorded.cues.size < @cue_count { self = Earlier() }
   if session.recorded.cues.size - @cue_count > most_cues_in_latest { @add_part(session) }
 }
 
 fn Earlier.add_part(edit self, session: Session) {
-  require @cue_count <= session.recorded.cues.size
+  require @fits(session)
 
   text = @encode_rest(session)
   @stamp = fnv.hash_32(text)

@@ -2,18 +2,16 @@
 import browser
 import ./demo
 import ./gestures { Finger, Jump, Pad }
-import ./keeper
-import ./kept { Earlier }
 import ./left_hand { Style }
 import ./my_song
 import ./performance { Pace, Performance }
 import ./progressions { Progression }
 import ./recording { Cue, Recording }
 import ./replay
-import ./session { Session }
 import ./songs { Song }
 import ./speaker { Speaker }
 import ./stage
+import ./undo
 
 const shortest_pause = 500ms
 
@@ -21,30 +19,13 @@ pub var progress = Performance()
 pub var recorded = Recording()
 var opened = Clock.monotonic()
 
-// What Start over cleared, which can be brought back until the next press.
-var cleared: (Performance, Recording, Earlier)? = none
-pub live can_undo = @cleared is not none
-
 // The next press follows the last note that the player played, whatever has happened since.
 tested claim @progress.last == @recorded.line.beads.first()?.stroke.pick
 
-task reopen {
-  left = keeper.open() else return
-  @progress = left.progress
-  @recorded = left.recorded
-  if left.song is some(song) { my_song.set(song) }
-}
-
-// This follows the vars, so no way of changing them is left out, and it runs after a note has
-// sounded.
-task keep {
-  restart on @progress, @recorded.cues.size, @recorded.left_lifted_ms(), my_song.last_used
-
-  keeper.save(whole_session())
-}
-
-fn whole_session() -> Session {
-  Session { progress: @progress, recorded: @recorded, song: my_song.last_used }
+// Goes on with another line in place of this one.
+pub fn switch_to(take progress: Performance, take recorded: Recording) {
+  @progress = progress
+  @recorded = recorded
 }
 
 fn now_ms() -> Int { (Clock.monotonic() - @opened).ms() }
@@ -53,7 +34,7 @@ pub fn press(finger: Finger, pad: Pad) {
   claim Speaker.strike(:right) called
 
   replay.stop()
-  @cleared = none
+  undo.forget()
   lift(finger)
   listen_for_pause.stop()
   sound(finger, pad)
@@ -82,9 +63,16 @@ pub fn lift_all() {
   }
 }
 
+// The player's bass rings on, as it does whenever their keys are up.
 pub fn stop_playing() {
   replay.stop()
   lift_all()
+}
+
+// Ends the bass too, and records that, so the line is complete before it's replayed or cleared.
+pub fn fall_silent() {
+  stop_playing()
+  lift_left_hand()
 }
 
 fn lift_left_hand() {
@@ -178,30 +166,8 @@ pub fn skip_to_next_chord() {
 pub fn whole_line() -> List<Cue> { @recorded.ended(now_ms()) }
 
 pub fn play_back() {
-  lift_all()
-  lift_left_hand()
+  fall_silent()
   replay.start(whole_line())
 }
 
 pub fn play_demo() { replay.start(demo.cues(@progress)) }
-
-pub fn start_over() {
-  replay.stop()
-  lift_all()
-  lift_left_hand()
-  @cleared = (@progress, @recorded, keeper.earlier)
-  @progress.start_over()
-  @recorded = Recording()
-
-  // The keeper has to see the empty line, and a task may only see the last of several changes.
-  keeper.save(whole_session())
-}
-
-pub fn undo_start_over() {
-  var before = @cleared.take() else return
-  replay.stop()
-  before.0.take_choices_from(@progress)
-  @progress = before.0
-  @recorded = before.1
-  keeper.go_back_to(before.2)
-}

@@ -5,15 +5,16 @@ import ./keyboard
 import ./midi
 import ./player
 import ./replay
+import ./undo
 
 fn save_midi() {
   Files.download(Files.from_bytes("eight-keys.mid", "audio/midi", midi.file(player.whole_line())))
 }
 
 task offer_undo {
-  run while player.can_undo
+  run while undo.is_possible
 
-  if await toasts.show_with_button("Your line was cleared.", "Undo") { player.undo_start_over() }
+  if await toasts.show_with_button("Your line was cleared.", "Undo") { undo.bring_back() }
 }
 
 pub view Toolbar() {
@@ -37,7 +38,7 @@ pub view Toolbar() {
       <Icon name={icons.download}/>
       "Save MIDI"
     </button>
-    <button class="ghost small" disabled={is_empty} on.click={player.start_over()}>
+    <button class="ghost small" disabled={is_empty} on.click={undo.start_over()}>
       <Icon name={icons.rotate_ccw}/>
       "Start over"
     </button>
