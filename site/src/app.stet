@@ -4,11 +4,13 @@ must only panic explicitly
 
 import widgets/toasts
 import ./choices { ChordBar, LeftHandChoices, OctaveChoices, PaceChoices }
+import ./chooser
 import ./demo
 import ./gestures { pad_count }
 import ./keeper
 import ./kept
 import ./keyboard
+import ./leaving
 import ./my_song
 import ./notes
 import ./notice { Notice }
@@ -36,9 +38,19 @@ claim never uses undo.start_over except [Toolbar]
 // Only Start over, Undo and the page's opening swap the line for another.
 claim never uses player.switch_to except [undo.start_over, undo.bring_back, keeper.reopen]
 
+// Only a choice is handed the performance to change.
+claim never uses player.make_choice except [
+  chooser.choose,
+  chooser.set_pace,
+  chooser.set_style,
+  chooser.toggle_jump,
+  chooser.skip_to,
+  chooser.skip_to_next_chord,
+]
+
 // Only the two octave buttons and their keys ask for a jump.
-claim never uses Performance.toggle_jump except [player.toggle_jump]
-claim never uses player.toggle_jump except [keyboard.key_down, choices.OctaveButton]
+claim never uses Performance.toggle_jump except [chooser.toggle_jump]
+claim never uses chooser.toggle_jump except [keyboard.key_down, choices.OctaveButton]
 
 // A kept line is only taken up as the page opens, so no other tab can change this one.
 claim never uses Storage except [keeper.open, keeper.save]
@@ -47,9 +59,9 @@ claim never uses kept.read except [keeper.open]
 claim never uses keeper.open except [keeper.reopen]
 
 // Only the field changes the player's song, once the page has opened with the one that was kept.
-claim never uses my_song.set except [player.replace_song, keeper.reopen]
-claim never uses player.replace_song except [player.use_song]
-claim never uses player.use_song except [SongField]
+claim never uses my_song.set except [chooser.replace_song, keeper.reopen]
+claim never uses chooser.replace_song except [chooser.use_song]
+claim never uses chooser.use_song except [SongField]
 
 // Timing stays in the player's hands. A note starts only on a press or in a replay, a press comes
 // only from the keyboard or the pads, and a replay only from its two buttons. Stopping a replay

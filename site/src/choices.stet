@@ -1,11 +1,11 @@
 // The controls for choosing chords, and how they're played.
 must not panic
 
+import ./chooser
 import ./gestures { Jump }
 import ./left_hand { Style }
 import ./my_song
 import ./performance { Pace, Performance }
-import ./player
 import ./progressions { Preset }
 import ./song_field
 
@@ -15,7 +15,7 @@ pub view ChordBar(shown: Performance) {
       for preset in Preset.all {
         <Choice
           is_chosen={shown.progression == :preset(preset)}
-          on.choose={player.choose(:preset(preset))}
+          on.choose={chooser.choose(:preset(preset))}
         >
           {preset.title}
         </Choice>
@@ -28,7 +28,7 @@ pub view ChordBar(shown: Performance) {
 
 view SongChoice(is_chosen: Bool) {
   fn choose() {
-    if my_song.last_used is some(song) { player.choose(:song(song)) } else { song_field.open() }
+    if my_song.last_used is some(song) { chooser.choose(:song(song)) } else { song_field.open() }
   }
 
   <div class="own">
@@ -70,7 +70,7 @@ view ChordStrip(shown: Performance) {
           class.following={not is_current and position == shown.following_position()}
           class.coming={not is_current and position == shown.coming_position()}
           aria-current={is_current}
-          on.click={player.skip_to(shown.progression, position)}
+          on.click={chooser.skip_to(shown.progression, position)}
         >
           <span class="symbol" style.--letters={chord.symbol.char_count()}>{chord.symbol}</span>
           if is_current and shown.pace.notes is some(notes) {
@@ -96,7 +96,7 @@ view OctaveButton(jump: Jump, is_lit: Bool) {
   <button
     class="plain choice"
     aria-pressed={is_lit}
-    on.click={player.toggle_jump(jump)}
+    on.click={chooser.toggle_jump(jump)}
     // A browser clicks a button again and again while Enter is held on it.
     on.keydown.enter={if event.repeat { event.prevent_default() }}
   >
@@ -108,7 +108,7 @@ pub view PaceChoices(chosen: Pace) {
   <div class="pace">
     <Choices title="Next chord after">
       for pace in Pace.all {
-        <Choice is_chosen={pace == chosen} on.choose={player.set_pace(pace)}>{pace.label}</Choice>
+        <Choice is_chosen={pace == chosen} on.choose={chooser.set_pace(pace)}>{pace.label}</Choice>
       }
     </Choices>
     <p>"Or press Space, or tap any chord."</p>
@@ -119,7 +119,7 @@ pub view LeftHandChoices(chosen: Style) {
   <div class="accompaniment">
     <Choices title="Bass under your notes">
       for style in Style.all {
-        <Choice is_chosen={style == chosen} on.choose={player.set_style(style)}>
+        <Choice is_chosen={style == chosen} on.choose={chooser.set_style(style)}>
           {style.label}
         </Choice>
       }

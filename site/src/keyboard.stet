@@ -1,6 +1,7 @@
 // The computer's keyboard. Keys are known by their places, so any layout has them in a row.
 must not panic
 
+import ./chooser
 import ./gestures { Jump, Pad }
 import ./player
 import ./speaker { Speaker }
@@ -37,12 +38,12 @@ pub fn key_down(event: KeyEvent) {
   if event.ctrl or event.meta or event.alt { return }
   if is_chord_key(event) {
     event.prevent_default()
-    if not event.repeat { player.skip_to_next_chord() }
+    if not event.repeat { chooser.skip_to_next_chord() }
   }
 
   if jump_of(event.code) is some(jump) {
     event.prevent_default()
-    if not event.repeat { player.toggle_jump(jump) }
+    if not event.repeat { chooser.toggle_jump(jump) }
   }
 
   pad = pad_of(event.code) else return

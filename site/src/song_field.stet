@@ -1,5 +1,6 @@
 // The field that the player types their song's chords in.
 import widgets/dialog
+import ./chooser
 import ./chords { Quality }
 import ./keyboard
 import ./my_song
@@ -31,7 +32,7 @@ pub view SongField() {
   var refusal: Refusal? = none
 
   fn use_chords() {
-    player.use_song(@text) catch why {
+    chooser.use_song(@text) catch why {
       @refusal = why
       return
     }
