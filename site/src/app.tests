@@ -1,6 +1,6 @@
 import random
 import test_tabs { css, open_tab, wait }
-import ./helpers { Listener, lit_note, notes_in, play, saved_midi }
+import ./helpers { Listener, lit_note, notes_in, on_offer, play, saved_midi }
 import ./speaker { Speaker }
 
 with test_tabs, Speaker = Listener {}
@@ -18,7 +18,7 @@ test "the home row and the digits both play from low to high" {
   tab = open_tab("/")
   expected = ["C4", "D4", "E4", "G4", "A4", "C5", "E5", "G5"]
   for i, key in each("asdfjkl;", "12345678").bytes {
-    expect tab.texts(css(".pad small"))[i] == expected[i]
+    expect on_offer(tab)[i] == expected[i]
     tab.press("{Char(key)}")
     expect lit_note(tab) == expected[i]
   }

@@ -1,10 +1,11 @@
-import test_tabs { BoundingBox, BrowserTab, css, open_blank_tab, open_tab, wait }
-import ./helpers { Listener, lit_octave, play, saved_midi, use_chords }
+import test_tabs { BoundingBox, BrowserTab, css, open_tab, wait }
+import ./helpers {
+  Listener, chord_strip, chosen_progression, current_chord, lit_octave, on_offer, open_touch_screen,
+  play, saved_midi, use_chords,
+}
 import ./speaker { Speaker }
 
 with test_tabs, Speaker = Listener {}
-
-fn current_chord(tab: BrowserTab) -> Text { tab.texts(css(".chord[aria-current=true]")).join(" ") }
 
 test "a chord counts down eight notes, and waits for the ninth however long that takes" {
   tab = open_tab("/")
@@ -24,7 +25,7 @@ test "a new progression starts at its first chord, and the line goes on from whe
   play(tab, "12")
   tab.click("F")
   tab.click("Rainfall")
-  expect tab.texts(css(".chord")) == ["Cm", "A♭", "E♭", "Gm"] and current_chord(tab) == "Cm"
+  expect chord_strip(tab) == "Cm A♭ E♭ Gm" and current_chord(tab) == "Cm"
   play(tab, "3")
   expect Speaker.played_by(:right) == "C4 D4 D♯4"
 }
@@ -115,7 +116,7 @@ test "Space moves on from the chord on show, at any point of a replay over other
     tab.click("Play it back")
     wait(500ms + 1s * seconds)
     expect_space_changes_chord(tab)
-    expect tab.texts(css(".chord-bar [aria-pressed=true]")) == ["Canon"]
+    expect chosen_progression(tab) == "Canon"
   }
 }
 
@@ -163,13 +164,11 @@ test "the bass can play block chords, or nothing" {
   expect Speaker.played_by(:left) == "C2 G2 C3 E3"
 }
 
-fn on_offer(tab: BrowserTab) -> Text { tab.texts(css(".pad small")).join(" ") }
-
 test "an octave button lights in silence, and the next note jumps, once" {
   tab = open_tab("/")
   tab.click("Octave up")
   expect Speaker.heard.is_empty() and lit_octave(tab) == "Octave up"
-  expect on_offer(tab) == "C5 E5 G5 C6 E6 G6 C7 E7"
+  expect on_offer(tab).join(" ") == "C5 E5 G5 C6 E6 G6 C7 E7"
   play(tab, "1")
   expect lit_octave(tab) == ""
   play(tab, "1")
@@ -236,9 +235,9 @@ test "holding an octave's key, or Enter on its button, counts once, and a shortc
 test "while a jump waits, the keys offer it only where it keeps the rules" {
   tab = open_tab("/")
   play(tab, "13")
-  expect on_offer(tab) == "C4 D4 E4 G4 G4 G4 C5 C5"
+  expect on_offer(tab).join(" ") == "C4 D4 E4 G4 G4 G4 C5 C5"
   play(tab, "x")
-  expect on_offer(tab) == "C4 D4 E4 G5 G5 G5 C6 C6"
+  expect on_offer(tab).join(" ") == "C4 D4 E4 G5 G5 G5 C6 C6"
   play(tab, "32")
   expect lit_octave(tab) == "Octave up" and not tab.has_text(css(".why"), "jumped")
   play(tab, "3")
@@ -283,9 +282,7 @@ test "all through 64 chords, the current one and the next are in view, and so ar
 
 test "the keys and the chords are in view on a touch screen too" {
   set_time_limit(120s)
-  tab = open_blank_tab()
-  tab.add_touch_screen()
-  tab.visit("/")
+  tab = open_touch_screen(1280, 800)
   use_chords(tab, "C G Am F ".repeat(16))
   for (width, height) in screens {
     tab.resize(width, height)
@@ -352,9 +349,7 @@ test "a long name stays on the screen after a jump to either end" {
 
 test "both octave buttons are in view with the keys, and cover nothing" {
   set_time_limit(120s)
-  tab = open_blank_tab()
-  if each(false, true) { tab.add_touch_screen() }
-  tab.visit("/")
+  tab = if each(false, true) { open_touch_screen(1280, 800) } else { open_tab("/") }
   for (width, height) in screens {
     tab.resize(width, height)
     window = BoundingBox { x: 0.0, y: 0.0, width: F64(width), height: F64(height) }
@@ -373,10 +368,7 @@ test "both octave buttons are in view with the keys, and cover nothing" {
 }
 
 test "a jump is tapped on a small phone, and the keys never move" {
-  tab = open_blank_tab()
-  tab.add_touch_screen()
-  tab.resize(320, 640)
-  tab.visit("/")
+  tab = open_touch_screen(320, 640)
   keys = tab.bounding_box(css(".pads"))
   for label in ["Key 1", "Octave up", "Key 3"] {
     tab.tap(label)
@@ -387,9 +379,7 @@ test "a jump is tapped on a small phone, and the keys never move" {
 }
 
 test "one finger presses an octave button while another holds a key" {
-  tab = open_blank_tab()
-  tab.add_touch_screen()
-  tab.visit("/")
+  tab = open_touch_screen(1280, 800)
   tab.finger_down("Key 1", 10.0, 30.0)
   tab.finger_down("Octave up", 20.0, 10.0, finger: 2)
   tab.finger_up(finger: 2)
@@ -406,10 +396,7 @@ test "one finger presses an octave button while another holds a key" {
 }
 
 test "a finger that scrolls the page from an octave button doesn't press it" {
-  tab = open_blank_tab()
-  tab.add_touch_screen()
-  tab.resize(320, 640)
-  tab.visit("/")
+  tab = open_touch_screen(320, 640)
   keys = tab.bounding_box(css(".pads"))
   tab.finger_down("Octave up", 20.0, 10.0)
   for y in [-20.0, -100.0] { tab.finger_move("Octave up", 20.0, y) }

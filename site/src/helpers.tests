@@ -1,5 +1,5 @@
 // What the page tests share.
-import test_tabs { BrowserTab, css }
+import test_tabs { BrowserTab, css, open_blank_tab }
 import ./notes { Note }
 import ./speaker { Hand, Speaker }
 
@@ -41,6 +41,14 @@ fn names_for(struck: [(Hand, Text)], hand: Hand) -> Text {
   struck.filter(it => it.0 == hand).map(it => it.1).join(" ")
 }
 
+pub fn open_touch_screen(width: Int, height: Int, browser: Str = "tab") -> BrowserTab {
+  tab = open_blank_tab(browser: browser)
+  tab.add_touch_screen()
+  tab.resize(width, height)
+  tab.visit("/")
+  tab
+}
+
 // Presses and lets go of each key in turn.
 pub fn play(tab: BrowserTab, keys: Str) {
   for key in keys.chars { tab.press("{key}") }
@@ -56,6 +64,25 @@ pub fn use_chords(tab: BrowserTab, text: Str) {
   tab.type(css("textarea"), text)
   tab.click("Use these chords")
 }
+
+pub fn current_chord(tab: BrowserTab) -> Text {
+  tab.texts(css(".chord[aria-current=true]")).join(" ")
+}
+
+// All the chords on show, in order.
+pub fn chord_strip(tab: BrowserTab) -> Text { tab.texts(css(".chord")).join(" ") }
+
+pub fn chosen_progression(tab: BrowserTab) -> Text {
+  tab.texts(css(".chord-bar [aria-pressed=true]")).join(" ")
+}
+
+// The progression, any lit octave button, the pace and the bass.
+pub fn all_chosen(tab: BrowserTab) -> List<Text> { tab.texts(css("[aria-pressed=true]")) }
+
+// The note that each of the eight keys would play next.
+pub fn on_offer(tab: BrowserTab) -> List<Text> { tab.texts(css(".pad small")) }
+
+pub fn bead_count(tab: BrowserTab) -> Int { tab.count(css(".bead")) }
 
 // The one key of the piano that's lit.
 pub fn lit_note(tab: BrowserTab) -> Text? { tab.attribute(css(".key.lit"), "data-note") }

@@ -1,6 +1,9 @@
 import codec
 import test_tabs { BrowserTab, css, open_tab, role, wait }
-import ./helpers { Listener, lit_octave, notes_in, play, saved_midi, use_chords }
+import ./helpers {
+  Listener, all_chosen, bead_count, chord_strip, chosen_progression, current_chord, lit_octave,
+  notes_in, play, saved_midi, use_chords,
+}
 import ./kept_texts
 import ./speaker { Speaker }
 
@@ -10,12 +13,6 @@ fn reload(tab: BrowserTab) {
   wait(2s)
   tab.reload()
 }
-
-fn chosen(tab: BrowserTab) -> List<Text> { tab.texts(css("[aria-pressed=true]")) }
-
-fn chord(tab: BrowserTab) -> Text { tab.texts(css(".chord[aria-current=true]")).join(" ") }
-
-fn beads(tab: BrowserTab) -> Int { tab.count(css(".bead")) }
 
 test "a reload brings back the line and the choices in silence, and the next press follows on" {
   tab = open_tab("/")
@@ -27,13 +24,13 @@ test "a reload brings back the line and the choices in silence, and the next pre
   reload(tab)
   wait(5s)
   expect Speaker.heard == heard
-  expect chosen(tab) == ["Canon", "4 notes", "Block chords"] and beads(tab) == 3
-  expect chord(tab) == "D" and tab.count(css(".pips .used")) == 3
+  expect all_chosen(tab) == ["Canon", "4 notes", "Block chords"] and bead_count(tab) == 3
+  expect current_chord(tab) == "D" and tab.count(css(".pips .used")) == 3
   expect saved_midi(tab) == file
   play(tab, "6")
-  expect chord(tab) == "D"
+  expect current_chord(tab) == "D"
   play(tab, "2")
-  expect chord(tab) == "A" and Speaker.played_by(:right) == "D4 F♯4 A4 A4 C♯4"
+  expect current_chord(tab) == "A" and Speaker.played_by(:right) == "D4 F♯4 A4 A4 C♯4"
 }
 
 test "time away is a pause, and counts as four seconds" {
@@ -42,7 +39,7 @@ test "time away is a pause, and counts as four seconds" {
   play(tab, "1")
   reload(tab)
   play(tab, "1")
-  expect chord(tab) == "G"
+  expect current_chord(tab) == "G"
   expect notes_in(saved_midi(tab), :right) == [("C4", 0, 0), ("B3", 4000, 4000)]
 }
 
@@ -64,10 +61,12 @@ test "Start over is kept, but neither its offer of Undo nor the demo is" {
   tab.click("Start over")
   expect tab.is_visible("Undo")
   reload(tab)
-  expect beads(tab) == 0 and chosen(tab)[0] == "Flamenco" and not tab.is_visible("Undo")
+  expect bead_count(tab) == 0
+    and chosen_progression(tab) == "Flamenco"
+    and not tab.is_visible("Undo")
   tab.click("Show me")
   reload(tab)
-  expect beads(tab) == 0 and tab.is_visible("Show me") and tab.is_disabled("Play it back")
+  expect bead_count(tab) == 0 and tab.is_visible("Show me") and tab.is_disabled("Play it back")
 }
 
 test "Undo is kept" {
@@ -78,10 +77,8 @@ test "Undo is kept" {
   tab.click("Start over")
   tab.click("Undo")
   reload(tab)
-  expect beads(tab) == 3 and saved_midi(tab) == file
+  expect bead_count(tab) == 3 and saved_midi(tab) == file
 }
-
-fn strip(tab: BrowserTab) -> Text { tab.texts(css(".chord")).join(" ") }
 
 // The text that Edit opens with, if there's a song.
 fn song_text(tab: BrowserTab) -> Text? {
@@ -105,12 +102,12 @@ test "notes keep their chords through an edit and a reload, and a replay can go 
   use_chords(tab, "D G")
   expect saved_midi(tab) == file
   play(tab, "1")
-  expect Speaker.played_by(:right) == "C4 C4 C4 C4 C4 D4" and chord(tab) == "D"
+  expect Speaker.played_by(:right) == "C4 C4 C4 C4 C4 D4" and current_chord(tab) == "D"
   reload(tab)
   tab.click("Play it back")
   wait(500ms)
   for over in ["Am", "Am", "Am", "Am", "F"] {
-    expect strip(tab) == "Am F" and chord(tab) == over
+    expect chord_strip(tab) == "Am F" and current_chord(tab) == over
     wait(1s)
   }
 
@@ -120,10 +117,14 @@ test "notes keep their chords through an edit and a reload, and a replay can go 
   if each(false, true) { tab.click(css(".chord", text: "F")) } else { tab.press("space") }
   play(tab, "1")
   if each(false, true) { reload(tab) }
-  expect strip(tab) == "Am F" and chord(tab) == "F" and tab.texts(css(".tag"))[3] == "C4 in F"
-  expect chosen(tab)[0] == "My song" and song_text(tab) == "D G" and strip(tab) == "Am F"
+  expect chord_strip(tab) == "Am F"
+    and current_chord(tab) == "F"
+    and tab.texts(css(".tag"))[3] == "C4 in F"
+  expect chosen_progression(tab) == "My song"
+    and song_text(tab) == "D G"
+    and chord_strip(tab) == "Am F"
   tab.click("My song")
-  expect strip(tab) == "D G" and chord(tab) == "D"
+  expect chord_strip(tab) == "D G" and current_chord(tab) == "D"
 }
 
 test "a song outlasts Start over, Undo and a reload, while other chords are chosen" {
@@ -134,9 +135,9 @@ test "a song outlasts Start over, Undo and a reload, while other chords are chos
   tab.click("Start over")
   if each(false, true) { tab.click("Undo") }
   reload(tab)
-  expect chosen(tab)[0] == "Canon"
+  expect chosen_progression(tab) == "Canon"
   tab.click("My song")
-  expect strip(tab) == "G D"
+  expect chord_strip(tab) == "G D"
 }
 
 test "Undo doesn't undo an edit" {
@@ -147,7 +148,9 @@ test "Undo doesn't undo an edit" {
   use_chords(tab, "e  a")
   tab.click("Undo")
   reload(tab)
-  expect strip(tab) == "E A" and song_text(tab) == "e  a" and tab.texts(css(".roll text")) == ["G"]
+  expect chord_strip(tab) == "E A"
+    and song_text(tab) == "e  a"
+    and tab.texts(css(".roll text")) == ["G"]
 }
 
 // The page wrote these, and this file, before it had songs.
@@ -174,7 +177,9 @@ test "a line that was kept before there were songs opens as it was, and goes on 
   tab.store(:local, "eight-keys.latest", old_latest)
   reload(tab)
   expect tune(tab) == "D4 F♯4 A4" and codec.hex(saved_midi(tab)) == old_file
-  expect chosen(tab)[0] == "Canon" and tab.count(role(:alert)) == 0 and song_text(tab) is none
+  expect chosen_progression(tab) == "Canon"
+    and tab.count(role(:alert)) == 0
+    and song_text(tab) is none
   use_chords(tab, "F")
   play(tab, "6")
   reload(tab)
@@ -270,7 +275,7 @@ test "a light outlasts a change of chord, a reload and a replay" {
   wait(1s)
   expect lit_octave(tab) == "Octave up"
   play(tab, "4")
-  expect Speaker.played_by(:right) == "C4 C4 G5" and chord(tab) == "G"
+  expect Speaker.played_by(:right) == "C4 C4 G5" and current_chord(tab) == "G"
   reload(tab)
   expect lit_octave(tab) == ""
 }
@@ -318,7 +323,7 @@ test "with nonsense in place of what was kept, the page opens empty and says so"
   play(tab, "123")
   spoil(tab)
   reload(tab)
-  expect beads(tab) == 0 and tab.texts(role(:alert)) == [unreadable]
+  expect bead_count(tab) == 0 and tab.texts(role(:alert)) == [unreadable]
   play(tab, "1")
   expect tune(tab) == "C4" and tab.count(role(:alert)) == 0
   reload(tab)
@@ -350,9 +355,9 @@ test "a new tab gets the line of the tab that was last played in" {
   first = open_tab("/")
   play(first, "12")
   second = open_tab("/")
-  expect beads(second) == 2
+  expect bead_count(second) == 2
   play(second, "3")
-  expect beads(first) == 2
+  expect bead_count(first) == 2
   play(first, "11")
   wait(2s)
   second.close()
@@ -427,7 +432,7 @@ type State = (List<Text>, Int, List<u8>)
 fn state_of(tab: BrowserTab) -> State {
   if tab.is_visible("Stop") { tab.click("Stop") }
   file = if tab.is_disabled("Save MIDI") { [] } else { saved_midi(tab) }
-  (chosen(tab) + [chord(tab), strip(tab)], tab.count(css(".pips .used")), file)
+  (all_chosen(tab) + [current_chord(tab), chord_strip(tab)], tab.count(css(".pips .used")), file)
 }
 
 // The notes of a file, with none ending later than the last one starts.
@@ -458,7 +463,7 @@ fn carry_out(tab: BrowserTab, deed: Deed, key: Str) -> Bool {
     :start_over if tab.is_enabled("Start over") => tab.click("Start over")
     :undo if tab.is_visible("Undo") => tab.click("Undo")
     :start_over | :undo => return false
-    :replay => tab.click(if beads(tab) == 0 { "Show me" } else { "Play it back" })
+    :replay => tab.click(if bead_count(tab) == 0 { "Show me" } else { "Play it back" })
     :leave => {
       tab.hide()
       tab.show()

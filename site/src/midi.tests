@@ -84,11 +84,11 @@ test "a key that's held for six seconds lasts for six" {
 // Waits gather around a whole number of seconds, so that both sides of a limit are tried.
 type Seconds = Int where 1 <= it <= 40
 type Nudge = Int where -1 <= it <= 1
-type Wait { seconds: Seconds, nudge_ms: Nudge }
-type Rhythm = List<(Wait, Wait, Bool)> where it.size <= 4
+type Span { seconds: Seconds, nudge_ms: Nudge }
+type Rhythm = List<(Span, Span, Bool)> where it.size <= 4
 
 // Gives how many milliseconds the wait should count for.
-fn sit_through(span: Wait) -> Int {
+fn sit_through(span: Span) -> Int {
   ms = 1000 * span.seconds + span.nudge_ms
   wait(Duration.from_ms(ms))
   if ms > 30_000 { 4000 } else { ms }
@@ -146,7 +146,7 @@ test "a key that was held at a reload has its half of the break straight away" {
 
 type Digit = Int where 1 <= it <= 3
 type Move = hold(Digit) | let_go(Digit) | end_bass | next_chord | save
-type Moves = List<(Move, Wait)> where it.size <= 4
+type Moves = List<(Move, Span)> where it.size <= 4
 
 // Begins with key 1 down, and gives the keys that are down at the end.
 fn make_moves(tab: BrowserTab, moves: Moves, is_saving: Bool) -> List<Digit> {

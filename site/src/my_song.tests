@@ -1,12 +1,10 @@
 // Plays over songs on the page itself.
 import random
-import test_tabs { BrowserTab, css, open_tab, wait }
-import ./helpers { Listener, play, saved_midi, use_chords }
+import test_tabs { BrowserTab, open_tab, wait }
+import ./helpers { Listener, chord_strip, on_offer, play, saved_midi, use_chords }
 import ./speaker { Speaker }
 
 with test_tabs, Speaker = Listener {}
-
-fn on_offer(tab: BrowserTab) -> List<Text> { tab.texts(css(".pad small")) }
 
 // What's heard from Show me, and then the file for a shape with some Spaces in it.
 fn outcome_over(tab: BrowserTab) -> (List<(speaker.Hand, Text)>, List<u8>) {
@@ -43,7 +41,7 @@ test "a line opens on the notes of any kind of chord, named to suit it" {
     ("Fm", "Fm", "C4 F4 A♭4 C5"),
   ] {
     use_chords(tab, typed)
-    expect tab.texts(css(".chord")) == [shown] and on_offer(tab)[..4].join(" ") == offered
+    expect chord_strip(tab) == shown and on_offer(tab)[..4].join(" ") == offered
   }
 }
 

@@ -1,7 +1,9 @@
 // Uses every control between presses, and checks the rules by ear.
 import test_tabs { BrowserTab, css, open_tab, wait }
 import ./gestures { Jump, Pad }
-import ./helpers { Listener, lit_octave, notes_in, play, saved_midi, use_chords }
+import ./helpers {
+  Listener, all_chosen, current_chord, lit_octave, notes_in, on_offer, play, saved_midi, use_chords,
+}
 import ./left_hand { Style }
 import ./performance { Pace }
 import ./progressions { Preset }
@@ -9,7 +11,7 @@ import ./speaker { Speaker }
 
 with test_tabs, Speaker = Listener {}
 
-type Place = Int where 1 <= it <= 4
+type ChordNumber = Int where 1 <= it <= 4
 
 // Between them, these have every kind of chord, and one chord under several names.
 table Typed   | text: Str {
@@ -25,7 +27,7 @@ type Aside =
   | set_style(Style)
   | choose(Preset)
   | type_song(Typed)
-  | tap_chord(Place)
+  | tap_chord(ChordNumber)
   | toggle_jump(Jump)
   | space
   | rest
@@ -44,7 +46,7 @@ fn take_aside(tab: BrowserTab, aside: Aside) {
       use_chords(tab, typed.text)
       if typed == :refused { tab.click("Cancel") }
     }
-    :tap_chord(place) => tab.click(css(".chord:nth-child({place})"))
+    :tap_chord(number) => tab.click(css(".chord:nth-child({number})"))
     :toggle_jump(jump) => tab.click(jump.label)
     :space => tab.press("space")
     :rest => wait(5s)
@@ -120,7 +122,7 @@ fn press_and_listen(tab: BrowserTab, pad: Pad) -> Heard {
   play(tab, "{pad + 1}")
   expect Speaker.heard.count(it => it.0 == :right) == notes_before + 1
   expect tab.attribute(css(".played path"), "d") == promised
-  symbol = tab.texts(css(".chord[aria-current=true]"))[0]
+  symbol = current_chord(tab)
   Heard { pad, note: Speaker.latest, symbol: symbol.cut('/').0.replace("D♭", "C♯") }
 }
 
@@ -262,7 +264,7 @@ test "whatever came before it, a reload comes to the same as a break" (visits: V
 
 // What's chosen, and the chord that's sounding or is about to.
 fn choices_shown(tab: BrowserTab) -> List<Text> {
-  tab.texts(css("[aria-pressed=true]")) + tab.texts(css(".chord[aria-current=true], .coming"))
+  all_chosen(tab) + tab.texts(css(".chord[aria-current=true], .coming"))
 }
 
 test "a choice or a pause comes to the same, whether it's before Undo or after it" {
@@ -287,7 +289,7 @@ test "a choice or a pause comes to the same, whether it's before Undo or after i
     if is_before { take_aside(tab, aside) }
     tab.click("Undo")
     if not is_before { take_aside(tab, aside) }
-    outcomes.push(choices_shown(tab) + tab.texts(css(".pad small")))
+    outcomes.push(choices_shown(tab) + on_offer(tab))
     tab.close()
   }
 

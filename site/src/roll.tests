@@ -1,5 +1,5 @@
 import test_tabs { css, open_tab, wait }
-import ./helpers { Listener, play }
+import ./helpers { Listener, bead_count, play }
 import ./speaker { Speaker }
 
 with test_tabs, Speaker = Listener {}
@@ -26,6 +26,6 @@ test "each note leaves a bead over its key, spaced by the rhythm" {
 test "the roll marks each chord, and keeps only the latest sixty notes" {
   tab = open_tab("/")
   play(tab, "12345678".repeat(9))
-  expect tab.count(css(".bead")) == 60
+  expect bead_count(tab) == 60
   expect tab.texts(css(".roll text")).reversed() == ["Am", "F", "C", "G", "Am", "F", "C"]
 }

@@ -1,31 +1,31 @@
-import test_tabs { BrowserTab, css, open_tab, role, wait }
-import ./helpers { Listener, open_field, play, use_chords }
+import test_tabs { css, open_tab, role, wait }
+import ./helpers {
+  Listener, chord_strip, chosen_progression, current_chord, open_field, play, use_chords,
+}
 import ./speaker { Speaker }
 
 with test_tabs, Speaker = Listener {}
 
 fn field() -> Text { css("textarea") }
 
-fn strip(tab: BrowserTab) -> Text { tab.texts(css(".chord")).join(" ") }
-
-fn current(tab: BrowserTab) -> Text { tab.texts(css(".chord[aria-current=true]")).join(" ") }
-
-fn chosen(tab: BrowserTab) -> List<Text> { tab.texts(css(".chord-bar [aria-pressed=true]")) }
-
 test "My song opens the field the first time, and chooses the song after that" {
   tab = open_tab("/")
   expect not tab.is_visible("Edit") and tab.count(field()) == 0
   tab.click("My song")
-  expect tab.is_focused(field()) and tab.value(field()) == "" and chosen(tab) == ["Anthem"]
+  expect tab.is_focused(field())
+    and tab.value(field()) == ""
+    and chosen_progression(tab) == "Anthem"
   expect tab.texts(css(".kinds")) == ["m, 7, maj7, m7, 6, add9, sus2, sus4, 7sus4, dim, aug, m7b5"]
   tab.type(field(), "c - g | Am,\nF")
   tab.click("Use these chords")
-  expect tab.count(field()) == 0 and strip(tab) == "C G Am F" and chosen(tab) == ["My song"]
+  expect tab.count(field()) == 0
+    and chord_strip(tab) == "C G Am F"
+    and chosen_progression(tab) == "My song"
   play(tab, "12345678")
   expect Speaker.played_by(:right) == "C4 D4 E4 G4 A4 C5 E5 G5"
   tab.click("Canon")
   tab.click("My song")
-  expect tab.count(field()) == 0 and strip(tab) == "C G Am F" and current(tab) == "C"
+  expect tab.count(field()) == 0 and chord_strip(tab) == "C G Am F" and current_chord(tab) == "C"
   tab.click("Edit")
   expect tab.value(field()) == "c - g | Am,\nF"
 }
@@ -48,8 +48,10 @@ test "text that's refused stays in the field, and changes nothing" {
   }
 
   tab.press("escape")
-  expect tab.count(field()) == 0 and not tab.is_visible("Edit") and chosen(tab) == ["Anthem"]
-  expect current(tab) == "C" and tab.count(css(".pips .used")) == 2
+  expect tab.count(field()) == 0
+    and not tab.is_visible("Edit")
+    and chosen_progression(tab) == "Anthem"
+  expect current_chord(tab) == "C" and tab.count(css(".pips .used")) == 2
   play(tab, "3")
   expect Speaker.played_by(:right) == "C4 E4 E4"
 }
@@ -61,7 +63,7 @@ test "Cancel and Escape throw away what was typed, and its message" {
   use_chords(tab, "E H")
   tab.type(field(), "E A")
   if each(false, true) { tab.click("Cancel") } else { tab.press("escape") }
-  expect strip(tab) == "G D" and current(tab) == "D"
+  expect chord_strip(tab) == "G D" and current_chord(tab) == "D"
   tab.click("Edit")
   expect tab.value(field()) == "G D" and tab.count(role(:alert)) == 0
 }
@@ -77,7 +79,7 @@ test "no key plays or changes the chord while the field is open" {
   play(tab, "a1")
   tab.press("space")
   tab.press_in("Cancel", "a")
-  expect Speaker.heard.is_empty() and current(tab) == "C"
+  expect Speaker.heard.is_empty() and current_chord(tab) == "C"
 }
 
 test "however the field closes, the keys and Space work at once" {
@@ -95,7 +97,7 @@ test "however the field closes, the keys and Space work at once" {
     }
 
     tab.press("space")
-    expect tab.count(field()) == 0 and current(tab) == "G"
+    expect tab.count(field()) == 0 and current_chord(tab) == "G"
     heard = Speaker.heard.size
     play(tab, "a")
     expect Speaker.heard.size > heard

@@ -1,25 +1,16 @@
-import test_tabs { BrowserTab, css, open_blank_tab, open_tab, wait }
-import ./helpers { Listener, lit_octave, play, use_chords }
+import test_tabs { BrowserTab, css, open_tab, wait }
+import ./helpers {
+  Listener, bead_count, chosen_progression, current_chord, lit_octave, open_touch_screen, play,
+  use_chords,
+}
 import ./speaker { Speaker }
 
 with test_tabs, Speaker = Listener {}
-
-fn open_touch_screen(width: Int, height: Int, browser: Str = "tab") -> BrowserTab {
-  tab = open_blank_tab(browser: browser)
-  tab.add_touch_screen()
-  tab.resize(width, height)
-  tab.visit("/")
-  tab
-}
 
 fn tap_with_second_finger(tab: BrowserTab, target: Str) {
   tab.finger_down(target, 12.0, 12.0, finger: 2)
   tab.finger_up(finger: 2)
 }
-
-fn chord(tab: BrowserTab) -> Text { tab.texts(css(".chord[aria-current=true]")).join(" ") }
-
-fn chosen(tab: BrowserTab) -> List<Text> { tab.texts(css("[aria-pressed=true]")) }
 
 test "a chord takes a tap while another finger holds a key" {
   set_time_limit(120s)
@@ -27,7 +18,7 @@ test "a chord takes a tap while another finger holds a key" {
   tab = open_touch_screen(width, height)
   tab.finger_down("Key 1", 10.0, 30.0)
   tap_with_second_finger(tab, "Am")
-  expect chord(tab) == "Am" and tab.texts(css(".pad.down b")) == ["A"]
+  expect current_chord(tab) == "Am" and tab.texts(css(".pad.down b")) == ["A"]
   tab.finger_up()
   tab.tap("Key 5")
   expect Speaker.played_by(:right) == "C4 A4"
@@ -41,9 +32,9 @@ test "a finger that slides off presses nothing, and a tap counts once with or wi
   tab.finger_down("G", 20.0, 20.0, finger: 2)
   tab.finger_move("G", 20.0, 150.0, finger: 2)
   tab.finger_up(finger: 2)
-  expect chord(tab) == "C"
+  expect current_chord(tab) == "C"
   tap_with_second_finger(tab, "Canon")
-  expect chosen(tab)[0] == "Canon"
+  expect chosen_progression(tab) == "Canon"
   tap_with_second_finger(tab, "Play it back")
   expect Speaker.played_by(:right) == "C4 C4"
   tab.finger_up()
@@ -61,7 +52,7 @@ test "a finger may wobble over a button's edge, but not slide further" {
   tab.finger_down("G", 20.0, near_edge, finger: 2)
   tab.finger_move("G", 20.0, near_edge + drop, finger: 2)
   tab.finger_up(finger: 2)
-  expect chord(tab) == expected
+  expect current_chord(tab) == expected
 }
 
 test "a tap on a disabled button does nothing" {
@@ -77,7 +68,7 @@ test "a tap on a disabled button does nothing" {
     tab.finger_up()
   }
 
-  expect chord(tab) == "G" and lit_octave(tab) == "Octave up"
+  expect current_chord(tab) == "G" and lit_octave(tab) == "Octave up"
   expect not tab.is_visible("Undo") and tab.downloads().is_empty()
 }
 
@@ -140,7 +131,7 @@ test "a tap doesn't go on to press what it has brought under the finger" {
   tab = open_touch_screen(390, 800)
   use_chords(tab, "C D E F G A B Cm Dm Em Fm Gm Am Bm")
   tab.tap("E")
-  expect chord(tab) == "E"
+  expect current_chord(tab) == "E"
   tab.tap("Edit")
   expect tab.is_focused(css("textarea"))
 }
@@ -155,13 +146,13 @@ test "Space changes the chord after a click on Start over that was called off" {
   tab.point_at("Start over", 190.0, 10.0)
   tab.pointer_up()
   tab.press("space")
-  expect chord(tab) == "G" and tab.count(css(".bead")) == 3
+  expect current_chord(tab) == "G" and bead_count(tab) == 3
   for _ in 0..30 {
     if not tab.is_focused("Start over") { tab.press("tab") }
   }
 
   tab.press("space")
-  expect tab.count(css(".bead")) == 0
+  expect bead_count(tab) == 0
 }
 
 test "no button has the focus once a pointer is down on it, wherever that's let go" {
@@ -200,5 +191,5 @@ test "taps count once each when they overlap one another, or a slide along the k
   for finger in each([1, 2, 3], [3, 2, 1]) { tab.finger_up(finger: finger) }
 
   expect Speaker.played_by(:right) == "C4 D4 E4"
-  expect chord(tab) == "Am" and chosen(tab)[1] == "Octave up"
+  expect current_chord(tab) == "Am" and lit_octave(tab) == "Octave up"
 }

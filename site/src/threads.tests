@@ -1,5 +1,5 @@
 import test_tabs { BrowserTab, css, open_tab, wait }
-import ./helpers { Listener, lit_note, play }
+import ./helpers { Listener, lit_note, on_offer, play }
 import ./speaker { Speaker }
 
 with test_tabs, Speaker = Listener {}
@@ -39,7 +39,7 @@ test "a key plays the note that it shows during a replay" {
   wait(1s)
   play(tab, "2345678")
   tab.click("Play it back")
-  promised = tab.texts(css(".pad small"))[1]
+  promised = on_offer(tab)[1]
   play(tab, "2")
   expect lit_note(tab) == promised
 }

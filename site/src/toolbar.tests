@@ -1,5 +1,8 @@
-import test_tabs { BoundingBox, BrowserTab, css, open_blank_tab, open_tab, wait }
-import ./helpers { Listener, lit_note, lit_octave, play }
+import test_tabs { BoundingBox, BrowserTab, css, open_tab, wait }
+import ./helpers {
+  Listener, all_chosen, bead_count, chosen_progression, current_chord, lit_note, lit_octave,
+  on_offer, open_touch_screen, play,
+}
 import ./speaker { Speaker }
 
 with test_tabs, Speaker = Listener {}
@@ -20,16 +23,16 @@ test "a line is played back with its own timing" {
   tab.click("Play it back")
   wait(950ms)
   expect Speaker.held_by(:right) == "C4" and lit_note(tab) == "C4"
-  expect tab.texts(css(".pad.down b")) == ["A"] and tab.count(css(".bead")) == 1
+  expect tab.texts(css(".pad.down b")) == ["A"] and bead_count(tab) == 1
   expect tab.texts(css(".why dd"))[3] == "A line starts inside its chord, so it's C4."
   expect tab.texts(css(".tag"))[3] == "C4 in C"
-  expect tab.texts(css(".pad small"))[..4] == ["C4", "D4", "E4", "G4"]
+  expect on_offer(tab)[..4] == ["C4", "D4", "E4", "G4"]
   wait(1s)
   expect Speaker.played_by(:right) == "C4 D4 C4" and Speaker.held_by(:right) == ""
   wait(100ms)
   expect Speaker.played_by(:right) == "C4 D4 C4 D4"
   expect Speaker.ringing.is_empty() and tab.is_visible("Play it back")
-  expect tab.count(css(".bead")) == 2
+  expect bead_count(tab) == 2
 }
 
 test "Stop, or any other control, ends a replay and leaves nothing ringing" {
@@ -62,7 +65,7 @@ test "the demo plays over the chosen chords, and isn't recorded" {
   wait(7s)
   expect tab.texts(css(".roll text")).reversed() == ["Am", "G", "F", "E"]
     and not tab.is_visible("Show me")
-  expect tab.texts(css(".chord[aria-current=true]")) == ["E"]
+  expect current_chord(tab) == "E"
   expect tab.name_of(css(".piano")) == "A piano, with the notes of E marked"
   wait(15s)
   expect Speaker.heard.count(it => it.0 == :right) == 65 and Speaker.ringing.is_empty()
@@ -75,7 +78,7 @@ test "a press takes over from the demo" {
   wait(200ms)
   play(tab, ";")
   wait(5s)
-  expect Speaker.played_by(:right) == "C4 D4 E6" and tab.count(css(".bead")) == 1
+  expect Speaker.played_by(:right) == "C4 D4 E6" and bead_count(tab) == 1
 }
 
 test "starting over clears the line, and can be undone" {
@@ -83,9 +86,9 @@ test "starting over clears the line, and can be undone" {
   play(tab, "123456781")
   tab.click("Start over")
   expect tab.count(css(".bead, .key.lit, .key.left-hand")) == 0 and tab.is_visible("Show me")
-  expect tab.texts(css(".chord[aria-current=true]")) == ["C"]
+  expect current_chord(tab) == "C"
   tab.click("Undo")
-  expect tab.count(css(".bead")) == 9 and tab.texts(css(".chord[aria-current=true]")) == ["G"]
+  expect bead_count(tab) == 9 and current_chord(tab) == "G"
 }
 
 test "Undo brings the line back, and keeps what's been chosen since" {
@@ -94,8 +97,8 @@ test "Undo brings the line back, and keeps what's been chosen since" {
   tab.click("Start over")
   for label in ["Canon", "4 notes", "Off", "Undo"] { tab.click(label) }
 
-  expect tab.count(css(".bead")) == 3
-  expect tab.texts(css("[aria-pressed=true]")) == ["Canon", "4 notes", "Off"]
+  expect bead_count(tab) == 3
+  expect all_chosen(tab) == ["Canon", "4 notes", "Off"]
 }
 
 test "a jump that's off the piano waits, Start over puts it out, and Undo leaves the light alone" {
@@ -107,7 +110,7 @@ test "a jump that's off the piano waits, Start over puts it out, and Undo leaves
   lit = each("", "Octave down", "Octave up")
   if lit != "" { tab.click(lit) }
   tab.click("Undo")
-  expect tab.count(css(".bead")) == 3 and lit_octave(tab) == lit
+  expect bead_count(tab) == 3 and lit_octave(tab) == lit
 }
 
 test "the demo neither makes a jump nor uses it up" {
@@ -150,9 +153,7 @@ test "a key can be played on a phone while Undo is on offer" {
 // If the toast came up over Start over, a double tap could dismiss it.
 test "on any screen, the offer of Undo shows, and covers neither a key nor Start over" {
   set_time_limit(120s)
-  tab = open_blank_tab()
-  if each(false, true) { tab.add_touch_screen() }
-  tab.visit("/")
+  tab = if each(false, true) { open_touch_screen(1280, 800) } else { open_tab("/") }
   play(tab, "1")
   tab.click("Start over")
   wait(1s)
@@ -179,8 +180,8 @@ test "a chord that's tapped during a replay is the one that's played next" {
   (place, symbol) = each((3, "Bm"), (7, "G"))
   tab.click(css(".chord:nth-child({place})"))
   play(tab, "a")
-  expect tab.texts(css(".chord[aria-current=true]")) == [symbol]
-  expect tab.texts(css(".chord-bar [aria-pressed=true]")) == ["Canon"]
+  expect current_chord(tab) == symbol
+  expect chosen_progression(tab) == "Canon"
 }
 
 test "Undo is on offer for ten seconds" {
@@ -203,7 +204,7 @@ test "each Start over has its own Undo, even after one has lapsed" {
   play(tab, "12")
   tab.click("Start over")
   tab.click("Undo")
-  expect tab.count(css(".bead")) == 2
+  expect bead_count(tab) == 2
 }
 
 test "the keys stay put on a narrow phone when a replay starts and stops" {
