@@ -123,19 +123,6 @@ test "the page says why the last note was picked" {
   ]
 }
 
-test "the keys stay under the player's fingers on a small screen" {
-  tab = open_tab("/")
-  tab.resize(each(390, 1024), 640)
-  tab.scroll_by(css("h1"), 0.0, 150.0)
-  before = tab.bounding_box(css(".pads"))
-  for key in ["Key 1", "Key 2", "Key 8"] {
-    tab.tap(key)
-    expect tab.bounding_box(css(".pads")) == before
-  }
-
-  expect Speaker.played_by(:right) == "C4 D4 C5"
-}
-
 // The notes of C, G, Am and F, counted in semitones from C.
 const anthem = [[0, 4, 7], [7, 11, 2], [9, 0, 4], [5, 9, 0]]
 

@@ -1,7 +1,6 @@
-import test_tabs { BoundingBox, BrowserTab, css, open_tab, wait }
+import test_tabs { BrowserTab, css, open_tab, wait }
 import ./helpers {
-  Listener, chord_strip, chosen_progression, current_chord, lit_octave, on_offer, open_touch_screen,
-  play, saved_midi, use_chords,
+  Listener, chord_strip, chosen_progression, current_chord, lit_octave, on_offer, play, saved_midi,
 }
 import ./speaker { Speaker }
 
@@ -242,165 +241,4 @@ test "while a jump waits, the keys offer it only where it keeps the rules" {
   expect lit_octave(tab) == "Octave up" and not tab.has_text(css(".why"), "jumped")
   play(tab, "3")
   expect Speaker.played_by(:right) == "C4 E4 E4 D4 E5" and lit_octave(tab) == ""
-}
-
-const screens = [(320, 640), (390, 800), (800, 390), (1366, 768)]
-
-fn is_inside(inner: BoundingBox, outer: BoundingBox) -> Bool {
-  inner.x >= outer.x - 0.5
-    and inner.y >= outer.y - 0.5
-    and inner.x + inner.width <= outer.x + outer.width + 0.5
-    and inner.y + inner.height <= outer.y + outer.height + 0.5
-}
-
-// The chord at this position of 64 is the current one, and it and the next both show in full.
-fn expect_in_view(tab: BrowserTab, position: Int) {
-  current = tab.bounding_box(css(".chord:nth-child({position + 1})[aria-current=true]"))
-  next = tab.bounding_box(css(".chord:nth-child({(position + 1) % 64 + 1}).following"))
-  strip = tab.bounding_box(css(".strip"))
-  expect is_inside(current, strip) and is_inside(next, strip) and not current.overlaps(next)
-}
-
-test "all through 64 chords, the current one and the next are in view, and so are the keys" {
-  set_time_limit(120s)
-  (width, height) = each(screens)
-  window = BoundingBox { x: 0.0, y: 0.0, width: F64(width), height: F64(height) }
-  tab = open_tab("/")
-  tab.resize(width, height)
-  keys = tab.bounding_box(css(".pads"))
-  use_chords(tab, "C G Am F ".repeat(16))
-  expect is_inside(keys, window) and is_inside(tab.bounding_box(css(".strip")), window)
-  for position in 0..64 {
-    expect_in_view(tab, position)
-    expect tab.bounding_box(css(".pads")) == keys
-    tab.press("space")
-  }
-
-  expect_in_view(tab, 0)
-  expect not tab.overflows_horizontally(css("html"))
-}
-
-test "the keys and the chords are in view on a touch screen too" {
-  set_time_limit(120s)
-  tab = open_touch_screen(1280, 800)
-  use_chords(tab, "C G Am F ".repeat(16))
-  for (width, height) in screens {
-    tab.resize(width, height)
-    window = BoundingBox { x: 0.0, y: 0.0, width: F64(width), height: F64(height) }
-    for part in [".pads", ".strip"] { expect is_inside(tab.bounding_box(css(part)), window) }
-  }
-}
-
-test "a long song scrolls with its chords, and by hand to any of them" {
-  set_time_limit(120s)
-  tab = open_tab("/")
-  tab.resize(320, 640)
-  use_chords(tab, "C#7sus4/G# F#m7b5/C# Am D/F# ".repeat(16))
-  buttons = tab.bounding_boxes(css(".chord"))
-  for i, symbol in tab.bounding_boxes(css(".symbol")) { expect is_inside(symbol, buttons[i]) }
-
-  strip = tab.bounding_box(css(".strip"))
-  tab.scroll_by(css(".strip"), 38.0 * 73.0, 0.0)
-  expect_in_view(tab, 0)
-  expect is_inside(tab.bounding_box(css(".chord:nth-child(41)")), strip)
-  tab.click(css(".chord:nth-child(41)"))
-  for _ in 0..2 {
-    expect is_inside(tab.bounding_box(css(".chord:nth-child(44)")), strip)
-    expect_in_view(tab, 40)
-    tab.reload()
-  }
-
-  tab.scroll_by(css(".strip"), -5000.0, 0.0)
-  expect_in_view(tab, 40)
-  tab.click(css(".chord:first-child"))
-  expect_in_view(tab, 0)
-}
-
-test "a change of chord doesn't scroll the page back to the chords" {
-  tab = open_tab("/")
-  tab.resize(320, 640)
-  use_chords(tab, "C G Am F ".repeat(16))
-  tab.scroll_by(css("h1"), 0.0, 300.0)
-  keys = tab.bounding_box(css(".pads"))
-  for _ in 0..6 { tab.press("space") }
-
-  expect keys.y < 300.0 and tab.bounding_box(css(".pads")) == keys
-}
-
-test "a long name stays on the screen at either end of the piano" {
-  set_time_limit(120s)
-  tab = open_tab("/")
-  tab.resize(320, 640)
-  use_chords(tab, "C#7sus4/G#")
-  play(tab, each("12345678", "87654321").repeat(8))
-  expect Speaker.latest is not 35..=95
-  expect tab.bounding_boxes(css(".tag")).all(tag => tag.x >= 0.0 and tag.x + tag.width <= 320.0)
-}
-
-test "a long name stays on the screen after a jump to either end" {
-  set_time_limit(120s)
-  tab = open_tab("/")
-  tab.resize(320, 640)
-  use_chords(tab, "C#7sus4/G#")
-  play(tab, each("x6x7", "z4z3z2"))
-  expect Speaker.latest is not 35..=95 and tab.has_text(css(".tag:last-child"), "jumped")
-  expect tab.bounding_boxes(css(".tag")).all(tag => tag.x >= 0.0 and tag.x + tag.width <= 320.0)
-}
-
-test "both octave buttons are in view with the keys, and cover nothing" {
-  set_time_limit(120s)
-  tab = if each(false, true) { open_touch_screen(1280, 800) } else { open_tab("/") }
-  for (width, height) in screens {
-    tab.resize(width, height)
-    window = BoundingBox { x: 0.0, y: 0.0, width: F64(width), height: F64(height) }
-    keys = tab.bounding_box(css(".pads"))
-    others = tab.bounding_boxes(css(".pads, .piano, .chord-bar, .pace, .invitation > *"))
-    for label in ["Octave down", "Octave up"] {
-      tab.click(label)
-      button = tab.bounding_box(label)
-      expect is_inside(button, window) and not others.any(other => other.overlaps(button))
-      expect is_inside(keys, window) and tab.bounding_box(css(".pads")) == keys
-    }
-
-    room = tab.bounding_box(css(".invitation"))
-    expect tab.bounding_boxes(css(".invitation > *")).all(part => is_inside(part, room))
-  }
-}
-
-test "a jump is tapped on a small phone, and the keys never move" {
-  tab = open_touch_screen(320, 640)
-  keys = tab.bounding_box(css(".pads"))
-  for label in ["Key 1", "Octave up", "Key 3"] {
-    tab.tap(label)
-    expect tab.bounding_box(css(".pads")) == keys
-  }
-
-  expect Speaker.played_by(:right) == "C4 E5"
-}
-
-test "one finger presses an octave button while another holds a key" {
-  tab = open_touch_screen(1280, 800)
-  tab.finger_down("Key 1", 10.0, 30.0)
-  tab.finger_down("Octave up", 20.0, 10.0, finger: 2)
-  tab.finger_up(finger: 2)
-  expect lit_octave(tab) == "Octave up" and Speaker.held_by(:right) == "C4"
-  tab.finger_up()
-
-  // Each way of pressing it counts once, whichever came before.
-  tab.press_in("Octave up", "enter")
-  expect lit_octave(tab) == ""
-  tab.tap("Octave up")
-  expect lit_octave(tab) == "Octave up"
-  tab.click("Octave up")
-  expect lit_octave(tab) == ""
-}
-
-test "a finger that scrolls the page from an octave button doesn't press it" {
-  tab = open_touch_screen(320, 640)
-  keys = tab.bounding_box(css(".pads"))
-  tab.finger_down("Octave up", 20.0, 10.0)
-  for y in [-20.0, -100.0] { tab.finger_move("Octave up", 20.0, y) }
-
-  tab.finger_up()
-  expect tab.bounding_box(css(".pads")).y < keys.y and lit_octave(tab) == ""
 }

@@ -193,3 +193,30 @@ test "taps count once each when they overlap one another, or a slide along the k
   expect Speaker.played_by(:right) == "C4 D4 E4"
   expect current_chord(tab) == "Am" and lit_octave(tab) == "Octave up"
 }
+
+test "one finger presses an octave button while another holds a key" {
+  tab = open_touch_screen(1280, 800)
+  tab.finger_down("Key 1", 10.0, 30.0)
+  tab.finger_down("Octave up", 20.0, 10.0, finger: 2)
+  tab.finger_up(finger: 2)
+  expect lit_octave(tab) == "Octave up" and Speaker.held_by(:right) == "C4"
+  tab.finger_up()
+
+  // Each way of pressing it counts once, whichever came before.
+  tab.press_in("Octave up", "enter")
+  expect lit_octave(tab) == ""
+  tab.tap("Octave up")
+  expect lit_octave(tab) == "Octave up"
+  tab.click("Octave up")
+  expect lit_octave(tab) == ""
+}
+
+test "a finger that scrolls the page from an octave button doesn't press it" {
+  tab = open_touch_screen(320, 640)
+  keys = tab.bounding_box(css(".pads"))
+  tab.finger_down("Octave up", 20.0, 10.0)
+  for y in [-20.0, -100.0] { tab.finger_move("Octave up", 20.0, y) }
+
+  tab.finger_up()
+  expect tab.bounding_box(css(".pads")).y < keys.y and lit_octave(tab) == ""
+}

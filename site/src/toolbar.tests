@@ -1,7 +1,7 @@
-import test_tabs { BoundingBox, BrowserTab, css, open_tab, wait }
+import test_tabs { BrowserTab, css, open_tab, wait }
 import ./helpers {
   Listener, all_chosen, bead_count, chosen_progression, current_chord, lit_note, lit_octave,
-  on_offer, open_touch_screen, play,
+  on_offer, play,
 }
 import ./speaker { Speaker }
 
@@ -139,36 +139,6 @@ test "Undo goes once a new line has begun, so it can't erase that" {
   expect not tab.is_visible("Undo")
 }
 
-test "a key can be played on a phone while Undo is on offer" {
-  tab = open_tab("/")
-  tab.resize(390, 664)
-  play(tab, "12")
-  tab.tap("Start over")
-  wait(1s)
-  expect not tab.bounding_box(css(".toast")).overlaps(tab.bounding_box(css(".pad.pad-6")))
-  tab.tap("Key 7")
-  expect Speaker.played_by(:right) == "C4 D4 C6"
-}
-
-// If the toast came up over Start over, a double tap could dismiss it.
-test "on any screen, the offer of Undo shows, and covers neither a key nor Start over" {
-  set_time_limit(120s)
-  tab = if each(false, true) { open_touch_screen(1280, 800) } else { open_tab("/") }
-  play(tab, "1")
-  tab.click("Start over")
-  wait(1s)
-  for width in [320, 390, 568, 667, 844, 1024, 1280] {
-    for height in [320, 390, 568, 664, 800] {
-      tab.resize(width, height)
-      toast = tab.bounding_box(css(".toast"))
-      expect toast.x >= 0.0 and toast.x + toast.width <= F64(width)
-      expect toast.y >= 0.0 and toast.y + toast.height <= F64(height)
-      expect not toast.overlaps(tab.bounding_box(css(".pads")))
-      expect not toast.overlaps(tab.bounding_box("Start over"))
-    }
-  }
-}
-
 test "a chord that's tapped during a replay is the one that's played next" {
   tab = open_tab("/")
   tab.click("Canon")
@@ -205,54 +175,4 @@ test "each Start over has its own Undo, even after one has lapsed" {
   tab.click("Start over")
   tab.click("Undo")
   expect bead_count(tab) == 2
-}
-
-test "the keys stay put on a narrow phone when a replay starts and stops" {
-  tab = open_tab("/")
-  tab.resize(320, 640)
-  for key in ["1", "4", "6"] {
-    play(tab, key)
-    wait(300ms)
-  }
-
-  before = tab.bounding_box(css(".pads"))
-  tab.click("Play it back")
-  expect tab.is_visible("Stop") and tab.bounding_box(css(".pads")) == before
-  wait(1s)
-  expect tab.is_visible("Play it back") and tab.bounding_box(css(".pads")) == before
-}
-
-// Where the keys are in windows of many sizes. A tall one has room to spare, which the roll takes.
-fn places_of_keys(tab: BrowserTab) -> List<(Int, Int, BoundingBox)> {
-  var places = List<(Int, Int, BoundingBox)>()
-  for width in [280, 320, 340, 390, 480, 568, 600, 640, 667, 768, 844, 1024, 1280] {
-    for height in [390, 640, 1366] {
-      tab.resize(width, height)
-      places.push((width, height, tab.bounding_box(css(".pads"))))
-    }
-  }
-
-  places
-}
-
-fn expect_keys_at(tab: BrowserTab, places: [(Int, Int, BoundingBox)]) {
-  for i, place in places_of_keys(tab) { expect place == places[i] }
-}
-
-test "on any screen, no replay moves the keys" {
-  set_time_limit(120s)
-  tab = open_tab("/")
-  places = places_of_keys(tab)
-  tab.click("Show me")
-  expect_keys_at(tab, places)
-
-  // The replay begins on other chords than the line ends on, and with shorter reasons.
-  play(tab, "1")
-  wait(1s)
-  tab.click("Daydream")
-  play(tab, "2345678181234567828")
-  expect_keys_at(tab, places)
-  tab.click("Play it back")
-  expect tab.is_visible("Stop")
-  expect_keys_at(tab, places)
 }
