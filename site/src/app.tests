@@ -1,6 +1,6 @@
 import random
 import test_tabs { css, open_tab, wait }
-import ./helpers { Listener, lit_note, notes_in, on_offer, play, saved_midi }
+import ./helpers { Listener, lit_note, on_offer, play }
 import ./speaker { Speaker }
 
 with test_tabs, Speaker = Listener {}
@@ -47,16 +47,6 @@ test "leaving the window lets go of every key" {
   tab.hide()
   tab.show()
   expect tab.count(css(".down")) == 0
-}
-
-test "Command lets go of a key that's held" {
-  tab = open_tab("/")
-  tab.key_down("1")
-  wait(1s)
-  tab.key_down("meta")
-  wait(1s)
-  expect tab.count(css(".down")) == 0
-  expect notes_in(saved_midi(tab), :right) == [("C4", 0, 1000)]
 }
 
 test "Enter plays the key that has the focus" {

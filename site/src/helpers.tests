@@ -1,5 +1,5 @@
 // What the page tests share.
-import test_tabs { BrowserTab, css, open_blank_tab }
+import test_tabs { BrowserTab, css, open_blank_tab, wait }
 import ./notes { Note }
 import ./speaker { Hand, Speaker }
 
@@ -49,6 +49,11 @@ pub fn open_touch_screen(width: Int, height: Int, browser: Str = "tab") -> Brows
   tab
 }
 
+pub fn wait_and_reload(tab: BrowserTab) {
+  wait(2s)
+  tab.reload()
+}
+
 // Presses and lets go of each key in turn.
 pub fn play(tab: BrowserTab, keys: Str) {
   for key in keys.chars { tab.press("{key}") }
@@ -63,6 +68,15 @@ pub fn use_chords(tab: BrowserTab, text: Str) {
   open_field(tab)
   tab.type(css("textarea"), text)
   tab.click("Use these chords")
+}
+
+// The text that Edit opens with, if there's a song.
+pub fn song_text(tab: BrowserTab) -> Text? {
+  if not tab.is_visible("Edit") { return none }
+  tab.click("Edit")
+  text = tab.value(css("textarea"))
+  tab.click("Cancel")
+  text
 }
 
 pub fn current_chord(tab: BrowserTab) -> Text {
@@ -96,6 +110,10 @@ pub fn lit_octave(tab: BrowserTab) -> Text {
 pub fn saved_midi(tab: BrowserTab) -> List<u8> {
   tab.click("Save MIDI")
   tab.downloads().last()?.body else panic("nothing was saved")
+}
+
+pub fn saved_tune(tab: BrowserTab) -> Text {
+  notes_in(saved_midi(tab), :right).map(note => note.0).join(" ")
 }
 
 // The notes of one hand in a saved file, each with the milliseconds at which it starts and ends.

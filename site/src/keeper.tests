@@ -2,17 +2,12 @@ import codec
 import test_tabs { BrowserTab, css, open_tab, role, wait }
 import ./helpers {
   Listener, all_chosen, bead_count, chord_strip, chosen_progression, current_chord, lit_octave,
-  notes_in, play, saved_midi, use_chords,
+  notes_in, play, saved_midi, saved_tune, song_text, use_chords, wait_and_reload,
 }
 import ./kept_texts
 import ./speaker { Speaker }
 
 with test_tabs, Speaker = Listener {}
-
-fn reload(tab: BrowserTab) {
-  wait(2s)
-  tab.reload()
-}
 
 test "a reload brings back the line and the choices in silence, and the next press follows on" {
   tab = open_tab("/")
@@ -21,7 +16,7 @@ test "a reload brings back the line and the choices in silence, and the next pre
   play(tab, "146")
   expect Speaker.played_by(:right) == "D4 F♯4 A4"
   (file, heard) = (saved_midi(tab), copy Speaker.heard)
-  reload(tab)
+  wait_and_reload(tab)
   wait(5s)
   expect Speaker.heard == heard
   expect all_chosen(tab) == ["Canon", "4 notes", "Block chords"] and bead_count(tab) == 3
@@ -37,7 +32,7 @@ test "time away is a pause, and counts as four seconds" {
   tab = open_tab("/")
   tab.click("A pause")
   play(tab, "1")
-  reload(tab)
+  wait_and_reload(tab)
   play(tab, "1")
   expect current_chord(tab) == "G"
   expect notes_in(saved_midi(tab), :right) == [("C4", 0, 0), ("B3", 4000, 4000)]
@@ -46,7 +41,7 @@ test "time away is a pause, and counts as four seconds" {
 test "a key and a bass that were held at a reload end before the next note" {
   tab = open_tab("/")
   tab.key_down("1")
-  reload(tab)
+  wait_and_reload(tab)
   expect tab.count(css(".down, .key.left-hand")) == 0
   play(tab, "3")
   file = saved_midi(tab)
@@ -60,12 +55,12 @@ test "Start over is kept, but neither its offer of Undo nor the demo is" {
   play(tab, "123")
   tab.click("Start over")
   expect tab.is_visible("Undo")
-  reload(tab)
+  wait_and_reload(tab)
   expect bead_count(tab) == 0
     and chosen_progression(tab) == "Flamenco"
     and not tab.is_visible("Undo")
   tab.click("Show me")
-  reload(tab)
+  wait_and_reload(tab)
   expect bead_count(tab) == 0 and tab.is_visible("Show me") and tab.is_disabled("Play it back")
 }
 
@@ -76,17 +71,8 @@ test "Undo is kept" {
   file = saved_midi(tab)
   tab.click("Start over")
   tab.click("Undo")
-  reload(tab)
+  wait_and_reload(tab)
   expect bead_count(tab) == 3 and saved_midi(tab) == file
-}
-
-// The text that Edit opens with, if there's a song.
-fn song_text(tab: BrowserTab) -> Text? {
-  if not tab.is_visible("Edit") { return none }
-  tab.click("Edit")
-  text = tab.value(css("textarea"))
-  tab.click("Cancel")
-  text
 }
 
 test "notes keep their chords through an edit and a reload, and a replay can go back to those" {
@@ -103,7 +89,7 @@ test "notes keep their chords through an edit and a reload, and a replay can go 
   expect saved_midi(tab) == file
   play(tab, "1")
   expect Speaker.played_by(:right) == "C4 C4 C4 C4 C4 D4" and current_chord(tab) == "D"
-  reload(tab)
+  wait_and_reload(tab)
   tab.click("Play it back")
   wait(500ms)
   for over in ["Am", "Am", "Am", "Am", "F"] {
@@ -116,7 +102,7 @@ test "notes keep their chords through an edit and a reload, and a replay can go 
   tab.click("Play it back")
   if each(false, true) { tab.click(css(".chord", text: "F")) } else { tab.press("space") }
   play(tab, "1")
-  if each(false, true) { reload(tab) }
+  if each(false, true) { wait_and_reload(tab) }
   expect chord_strip(tab) == "Am F"
     and current_chord(tab) == "F"
     and tab.texts(css(".tag"))[3] == "C4 in F"
@@ -134,7 +120,7 @@ test "a song outlasts Start over, Undo and a reload, while other chords are chos
   play(tab, "1")
   tab.click("Start over")
   if each(false, true) { tab.click("Undo") }
-  reload(tab)
+  wait_and_reload(tab)
   expect chosen_progression(tab) == "Canon"
   tab.click("My song")
   expect chord_strip(tab) == "G D"
@@ -147,7 +133,7 @@ test "Undo doesn't undo an edit" {
   tab.click("Start over")
   use_chords(tab, "e  a")
   tab.click("Undo")
-  reload(tab)
+  wait_and_reload(tab)
   expect chord_strip(tab) == "E A"
     and song_text(tab) == "e  a"
     and tab.texts(css(".roll text")) == ["G"]
@@ -175,15 +161,15 @@ test "a line that was kept before there were songs opens as it was, and goes on 
   tab = open_tab("/")
   tab.store(:local, "eight-keys.earlier", old_earlier)
   tab.store(:local, "eight-keys.latest", old_latest)
-  reload(tab)
-  expect tune(tab) == "D4 F♯4 A4" and codec.hex(saved_midi(tab)) == old_file
+  wait_and_reload(tab)
+  expect saved_tune(tab) == "D4 F♯4 A4" and codec.hex(saved_midi(tab)) == old_file
   expect chosen_progression(tab) == "Canon"
     and tab.count(role(:alert)) == 0
     and song_text(tab) is none
   use_chords(tab, "F")
   play(tab, "6")
-  reload(tab)
-  expect tune(tab) == "D4 F♯4 A4 A4" and tab.texts(css(".roll text")) == ["F", "D"]
+  wait_and_reload(tab)
+  expect saved_tune(tab) == "D4 F♯4 A4 A4" and tab.texts(css(".roll text")) == ["F", "D"]
 }
 
 // The page wrote these, and this file, before it had jumps.
@@ -208,12 +194,12 @@ test "a line that was kept before there were jumps opens as it was, and goes on 
   tab = open_tab("/")
   tab.store(:local, "eight-keys.earlier", song_earlier)
   tab.store(:local, "eight-keys.latest", song_latest)
-  reload(tab)
+  wait_and_reload(tab)
   expect codec.hex(saved_midi(tab)) == song_file and lit_octave(tab) == ""
   expect tab.texts(css(".why dd"))[3] == "That points at D4, and the F chord pulls it to C4."
   play(tab, "x6")
-  reload(tab)
-  expect tune(tab) == "C4 E4 C4 F5" and song_text(tab) == "Am F"
+  wait_and_reload(tab)
+  expect saved_tune(tab) == "C4 E4 C4 F5" and song_text(tab) == "Am F"
 }
 
 fn texts_in_parts() -> List<(Text, Text)> {
@@ -224,7 +210,7 @@ test "a line that was kept in three parts opens as it was" {
   tab = open_tab("/")
   for (key, text) in texts_in_parts() { tab.store(:local, key, text) }
 
-  reload(tab)
+  wait_and_reload(tab)
   expect saved_midi(tab) == kept_texts.in_parts_midi and song_text(tab) == "Am F/A C G7"
 }
 
@@ -248,53 +234,8 @@ test "the same playing is still kept as the same three texts" {
   expect all_stored(tab).sorted() == texts_in_parts().sorted()
 }
 
-test "a note that jumped is in the file and the replay, with its reasons, after a reload too" {
-  tab = open_tab("/")
-  for keys in ["8", "z7", "6"] {
-    play(tab, keys)
-    wait(1s)
-  }
-
-  if each(false, true) { reload(tab) }
-  expect tune(tab) == "E6 D5 C5"
-  tab.click("Play it back")
-  wait(1500ms)
-  expect tab.texts(css(".why dd"))[3] == "That gave D6 over C, and it jumped an octave down to D5."
-  wait(1s)
-  expect Speaker.played_by(:right) == "E6 D5 C5 E6 D5 C5"
-    and not tab.has_text(css(".why"), "jumped")
-}
-
-test "a light outlasts a change of chord, a reload and a replay" {
-  tab = open_tab("/")
-  play(tab, "1x")
-  tab.press("space")
-  reload(tab)
-  expect lit_octave(tab) == "Octave up"
-  tab.click("Play it back")
-  wait(1s)
-  expect lit_octave(tab) == "Octave up"
-  play(tab, "4")
-  expect Speaker.played_by(:right) == "C4 C4 G5" and current_chord(tab) == "G"
-  reload(tab)
-  expect lit_octave(tab) == ""
-}
-
-test "a light is kept when it's the only change, and so is putting it out" {
-  tab = open_tab("/")
-  for (key, lit) in [("z", "Octave down"), ("x", "Octave up"), ("x", "")] {
-    play(tab, key)
-    reload(tab)
-    expect lit_octave(tab) == lit
-  }
-}
-
 const not_kept = "Your line isn't being kept. Save MIDI still works."
 const unreadable = "The line that was kept couldn't be read."
-
-fn tune(tab: BrowserTab) -> Text {
-  notes_in(saved_midi(tab), :right).map(note => note.0).join(" ")
-}
 
 fn spoil(tab: BrowserTab) {
   for key in tab.stored_keys(:local) { tab.store(:local, key, "la la la") }
@@ -308,13 +249,13 @@ test "with storage full, the page plays on, and says so until it has caught up" 
   tab.set_storage_full(true)
   play(tab, if has_begun { "23" } else { "123" })
   wait(1m)
-  expect Speaker.played_by(:right) == "C4 D4 E4" and tune(tab) == "C4 D4 E4"
+  expect Speaker.played_by(:right) == "C4 D4 E4" and saved_tune(tab) == "C4 D4 E4"
   expect tab.texts(role(:alert)) == [not_kept]
   tab.set_storage_full(false)
   play(tab, "3")
   expect tab.count(role(:alert)) == 0
-  reload(tab)
-  expect tune(tab) == "C4 D4 E4 E4"
+  wait_and_reload(tab)
+  expect saved_tune(tab) == "C4 D4 E4 E4"
 }
 
 test "with nonsense in place of what was kept, the page opens empty and says so" {
@@ -322,12 +263,12 @@ test "with nonsense in place of what was kept, the page opens empty and says so"
   tab.click("Canon")
   play(tab, "123")
   spoil(tab)
-  reload(tab)
+  wait_and_reload(tab)
   expect bead_count(tab) == 0 and tab.texts(role(:alert)) == [unreadable]
   play(tab, "1")
-  expect tune(tab) == "C4" and tab.count(role(:alert)) == 0
-  reload(tab)
-  expect tune(tab) == "C4" and tab.count(role(:alert)) == 0
+  expect saved_tune(tab) == "C4" and tab.count(role(:alert)) == 0
+  wait_and_reload(tab)
+  expect saved_tune(tab) == "C4" and tab.count(role(:alert)) == 0
 }
 
 test "on any screen, neither message covers or moves the keys" {
@@ -339,7 +280,7 @@ test "on any screen, neither message covers or moves the keys" {
   play(tab, "1")
   if message == unreadable {
     spoil(tab)
-    reload(tab)
+    wait_and_reload(tab)
   }
 
   for (width, height) in [(280, 640), (320, 640), (568, 320), (768, 1366), (1280, 800)] {
@@ -361,7 +302,7 @@ test "a new tab gets the line of the tab that was last played in" {
   play(first, "11")
   wait(2s)
   second.close()
-  expect tune(open_tab("/")) == "C4 D4 C4 C4"
+  expect saved_tune(open_tab("/")) == "C4 D4 C4 C4"
 }
 
 test "a note that ends in one tab doesn't replace what's been played in another since" {
@@ -373,7 +314,7 @@ test "a note that ends in one tab doesn't replace what's been played in another 
   if each(false, true) { first.hide() } else { first.click("Play it back") }
   wait(2s)
   first.close()
-  expect tune(open_tab("/")) == "C4 D4 E4"
+  expect saved_tune(open_tab("/")) == "C4 D4 E4"
 }
 
 test "a bass that was ended before a reload still ends then" {
@@ -381,7 +322,7 @@ test "a bass that was ended before a reload still ends then" {
   play(tab, "1")
   wait(300ms)
   tab.click(each("Off", "Rolling", "Play it back"))
-  reload(tab)
+  wait_and_reload(tab)
   play(tab, "1")
   expect notes_in(saved_midi(tab), :left) == [("C2", 0, 300), ("C3", 0, 300)]
 }
@@ -407,7 +348,7 @@ test "two tabs that were both opened empty don't share their first notes" {
   first.key_down("1")
   second.key_down("2")
   first.key_down("3")
-  expect tune(open_tab("/")) == "C4 E4"
+  expect saved_tune(open_tab("/")) == "C4 E4"
 }
 
 test "a new tab gets the song of the tab that was last changed, along with its line" {

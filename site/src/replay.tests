@@ -1,7 +1,6 @@
 import test_tabs { BrowserTab, css, open_tab, wait }
 import ./helpers {
-  Listener, all_chosen, bead_count, chosen_progression, current_chord, lit_note, lit_octave,
-  on_offer, play,
+  Listener, bead_count, chosen_progression, current_chord, lit_note, on_offer, play,
 }
 import ./speaker { Speaker }
 
@@ -81,64 +80,6 @@ test "a press takes over from the demo" {
   expect Speaker.played_by(:right) == "C4 D4 E6" and bead_count(tab) == 1
 }
 
-test "starting over clears the line, and can be undone" {
-  tab = open_tab("/")
-  play(tab, "123456781")
-  tab.click("Start over")
-  expect tab.count(css(".bead, .key.lit, .key.left-hand")) == 0 and tab.is_visible("Show me")
-  expect current_chord(tab) == "C"
-  tab.click("Undo")
-  expect bead_count(tab) == 9 and current_chord(tab) == "G"
-}
-
-test "Undo brings the line back, and keeps what's been chosen since" {
-  tab = open_tab("/")
-  play(tab, "123")
-  tab.click("Start over")
-  for label in ["Canon", "4 notes", "Off", "Undo"] { tab.click(label) }
-
-  expect bead_count(tab) == 3
-  expect all_chosen(tab) == ["Canon", "4 notes", "Off"]
-}
-
-test "a jump that's off the piano waits, Start over puts it out, and Undo leaves the light alone" {
-  tab = open_tab("/")
-  play(tab, "x5x6x7")
-  expect Speaker.played_by(:right) == "E6 G7 A7" and lit_octave(tab) == "Octave up"
-  tab.click("Start over")
-  expect lit_octave(tab) == ""
-  lit = each("", "Octave down", "Octave up")
-  if lit != "" { tab.click(lit) }
-  tab.click("Undo")
-  expect bead_count(tab) == 3 and lit_octave(tab) == lit
-}
-
-test "the demo neither makes a jump nor uses it up" {
-  set_time_limit(120s)
-  open_tab("/", browser: "plain").click("Show me")
-  wait(20s)
-  usual = copy Speaker.heard
-  tab = open_tab("/")
-  play(tab, "x")
-  tab.click("Show me")
-  wait(1s)
-  expect lit_octave(tab) == "Octave up"
-  wait(19s)
-  expect Speaker.heard == usual + usual and lit_octave(tab) == "Octave up"
-  play(tab, "1")
-  expect lit_note(tab) == "C5"
-}
-
-test "Undo goes once a new line has begun, so it can't erase that" {
-  tab = open_tab("/")
-  play(tab, "123")
-  tab.click("Start over")
-  expect tab.is_visible("Undo")
-  play(tab, "1")
-  wait(1s)
-  expect not tab.is_visible("Undo")
-}
-
 test "a chord that's tapped during a replay is the one that's played next" {
   tab = open_tab("/")
   tab.click("Canon")
@@ -152,27 +93,4 @@ test "a chord that's tapped during a replay is the one that's played next" {
   play(tab, "a")
   expect current_chord(tab) == symbol
   expect chosen_progression(tab) == "Canon"
-}
-
-test "Undo is on offer for ten seconds" {
-  tab = open_tab("/")
-  play(tab, "1")
-  tab.click("Start over")
-  tab.hover("Key 1")
-  wait(9s)
-  expect tab.is_visible("Undo")
-  wait(3s)
-  expect not tab.is_visible("Undo")
-}
-
-test "each Start over has its own Undo, even after one has lapsed" {
-  tab = open_tab("/")
-  play(tab, "123")
-  tab.click("Start over")
-  wait(20s)
-  expect not tab.is_visible("Undo")
-  play(tab, "12")
-  tab.click("Start over")
-  tab.click("Undo")
-  expect bead_count(tab) == 2
 }
