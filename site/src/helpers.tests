@@ -106,6 +106,10 @@ pub fn lit_octave(tab: BrowserTab) -> Text {
   tab.texts(css(".octave [aria-pressed=true]")).join(" ")
 }
 
+pub fn all_stored(tab: BrowserTab) -> List<(Text, Text)> {
+  tab.stored_keys(:local).map(key => (key, tab.stored(:local, key) else ""))
+}
+
 // Presses Save MIDI, and gives the file.
 pub fn saved_midi(tab: BrowserTab) -> List<u8> {
   tab.click("Save MIDI")

@@ -1,4 +1,8 @@
 import ./chain { latest_key }
+import ./kept_texts {
+  canon_place, keyed_first_part, latest_after_41, one_text_plain, one_text_with_jump,
+  one_text_with_song,
+}
 import ./one_text
 import ./shelf
 import ./symbols { Symbol }
@@ -69,53 +73,30 @@ test "any line reads back as it was, wherever its parts divide" (steps: List<(u1
 }
 
 // Reads a line whose earlier parts are all in one text.
-fn read_old(earlier_text: Str, latest_text: Str?) -> Opened? {
+fn read_one_text(earlier_text: Str, latest_text: Str?) -> Opened? {
   var stored = Map<Text, Text>()
   stored[one_text.key] = earlier_text
   if latest_text is some(text) { stored[latest_key] = text }
   read_stored(stored)
 }
 
-// Players' browsers hold texts like these, so every later version has to read them.
-const canon = `{"progression":"canon","pace":"every_four","style":"off","position":0,"count":1}`
-
-const first_part =
-  `{"entries":[{"p":[0,"KeyA",0,62,[],[],` + canon + `]}],"place":` + canon + `,"stamp":41}` + "\n"
-
-const second_part = `{"entries":[{"l":[90,"KeyA"]},{"b":5}],"place":` + canon + `,"stamp":41}`
-
 test "a latest part only follows the earlier ones that it was written for" {
-  waits = read_old(first_part, second_part)?.session.recorded.cues.map(cue => cue.wait_ms)
-  expect waits == [0, 90, 5] and read_old(first_part, none)?.session.progress.last?.note == 62
-  expect read_old(first_part, second_part.replace("41", "42")) == read_old(first_part, none)
+  waits =
+    read_one_text(one_text_plain, latest_after_41)?.session.recorded.cues.map(cue => cue.wait_ms)
+  expect waits == [0, 90, 5]
+    and read_one_text(one_text_plain, none)?.session.progress.last?.note == 62
+  expect read_one_text(one_text_plain, latest_after_41.replace("41", "42"))
+    == read_one_text(one_text_plain, none)
 }
 
-// Its note was played over the F of an earlier version, and it was left on the latest one's G.
-const own = `{"pace":"by_hand","style":"off","position":1,"count":1}`
-
-const song_part = `{"entries":[{"v":"Am F"},{"p":[0,1,0,60,[],[],`
-  + own
-  + `]},{"v":"d, g"}],"place":`
-  + own
-  + `,"song":"d, g","stamp":41}`
-  + "\n"
-
 test "a part gives the player's song, and each version that was played over" {
-  opened = read_old(song_part, none)?.session else panic("it wasn't read")
+  opened = read_one_text(one_text_with_song, none)?.session else panic("it wasn't read")
   expect opened.progress.last?.chord.symbol == "F" and opened.progress.chord().symbol == "G"
   expect opened.song?.text == "d, g"
 }
 
-// Its first note jumped up from D4, and its second didn't. It was left with Octave down lit.
-const jump_part = `{"entries":[{"i":62},{"p":[0,1,0,74,[],[],`
-  + canon
-  + `]},{"p":[0,1,0,74,[],[],null]}],"place":`
-  + `{"progression":"canon","pace":"every_four","style":"off","position":0,"count":2,"jump":"down"}`
-  + `,"stamp":41}`
-  + "\n"
-
 test "a part gives each note that jumped, and the jump that's waiting" {
-  opened = read_old(jump_part, none)?.session else panic("it wasn't read")
+  opened = read_one_text(one_text_with_jump, none)?.session else panic("it wasn't read")
   expect opened.recorded.line.beads.reversed().map(bead => bead.stroke.pick.instead_of)
     == [some(62), none]
   expect opened.progress.jump == :down
@@ -142,40 +123,44 @@ test "nonsense in either text is refused" {
     "\{}",
     "[]",
     "la la la",
-    first_part[..60],
-    first_part.replace("62", "109"),
-    first_part.replace("[0,", "[30001,"),
-    first_part.replace(`"position":0`, `"position":8`),
-    first_part.replace(`"progression":"canon",`, ""),
-    song_part.replace("Am F", "Am"),
-    song_part.replace("Am F", "Am H"),
-    song_part.replace(`"song":"d, g"`, `"song":""`),
-    jump_part.replace("62", "109"),
-    jump_part.replace("down", "sideways"),
+    one_text_plain[..60],
+    one_text_plain.replace("62", "109"),
+    one_text_plain.replace("[0,", "[30001,"),
+    one_text_plain.replace(`"position":0`, `"position":8`),
+    one_text_plain.replace(`"progression":"canon",`, ""),
+    one_text_with_song.replace("Am F", "Am"),
+    one_text_with_song.replace("Am F", "Am H"),
+    one_text_with_song.replace(`"song":"d, g"`, `"song":""`),
+    one_text_with_jump.replace("62", "109"),
+    one_text_with_jump.replace("down", "sideways"),
   )
-  expect read_old(nonsense, none) is none and read_old(first_part, nonsense) is none
+  expect read_one_text(nonsense, none) is none and read_one_text(one_text_plain, nonsense) is none
 }
 
-expect read_old(first_part.replace("[],{canon}", "[],null"), none) is none
+expect read_one_text(one_text_plain.replace("[],{canon_place}", "[],null"), none) is none
 
 fn stored_as(parts: [(Str, Str)]) -> Map<Text, Text> {
   Map.of(parts, it => (Text(it.0), Text(it.1)))
 }
 
-// The page keeps each earlier part under the stamp that the next one ends with.
-const start = first_part.trim().replace(":41", ":0")
-
 test "a line's parts are found by their stamps, and a missing part or a ring of them is refused" {
-  opened =
-    read_stored(stored_as([("eight-keys.part.41", start), ("eight-keys.latest", second_part)]))
+  opened = read_stored(stored_as([
+    ("eight-keys.part.41", keyed_first_part),
+    ("eight-keys.latest", latest_after_41),
+  ]))
   expect opened?.session.recorded.cues.map(cue => cue.wait_ms) == [0, 90, 5]
-  expect read_stored(stored_as([("eight-keys.part.42", start), (latest_key, second_part)])) is none
-  expect read_stored(stored_as([("eight-keys.part.41", first_part), (latest_key, second_part)]))
-    is none
+  expect read_stored(stored_as([
+    ("eight-keys.part.42", keyed_first_part),
+    (latest_key, latest_after_41),
+  ])) is none
+  expect read_stored(stored_as([
+    ("eight-keys.part.41", one_text_plain),
+    (latest_key, latest_after_41),
+  ])) is none
 }
 
 test "a line that started over doesn't follow the old text that's still there" {
-  expect read_old(first_part, empty_line())?.session.recorded.cues.size == 0
+  expect read_one_text(one_text_plain, empty_line())?.session.recorded.cues.size == 0
 }
 
 test "a part never takes the key of another in its line" {
