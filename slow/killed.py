@@ -13,26 +13,12 @@ import time
 
 sys.dont_write_bytecode = True
 sys.path.insert(0, str(pathlib.Path(__file__).resolve().parents[1] / "test"))
-import devtools
-
-# Nothing here listens, and a browser would hold back the sound of every note.
-SCRIPT = """
-delete window.AudioContext;
-window.playQuickly = async count => {
-  for (let i = 0; i < count; i++) {
-    for (const type of ["keydown", "keyup"]) {
-      const event = new KeyboardEvent(type, { code: `Digit${1 + (i * i + (i >> 3)) % 8}`, bubbles: true });
-      document.getElementById("instrument").dispatchEvent(event);
-      await Promise.resolve();
-    }
-  }
-};
-"""
+import chromium
 
 
 def run(browser):
     for _ in range(100):
-        browser.run("playQuickly(300)")
+        browser.call("play", 300)
     browser.close()
     browser.start()
     if "undo" in sys.argv:
@@ -57,5 +43,5 @@ def run(browser):
         return "They aren't the first that were played."
 
 
-with devtools.Browser(SCRIPT) as browser:
+with chromium.Browser("long_line.js") as browser:
     sys.exit(run(browser))

@@ -4,7 +4,7 @@ import sys
 import time
 
 sys.dont_write_bytecode = True
-import devtools
+import chromium
 
 
 def let_go_above_the_page(browser, point):
@@ -27,14 +27,12 @@ def rest_a_finger_and_slide_off(browser, point):
 
 def problems():
     for call_off in [let_go_above_the_page, open_the_menu, rest_a_finger_and_slide_off]:
-        with devtools.Browser() as browser:
+        with chromium.Browser() as browser:
             for digit in [1, 2, 3]:
                 browser.press(digit)
             call_off(browser, browser.middle_of("Start over"))
-            for kind in ["keyDown", "keyUp"]:
-                browser.send("Input.dispatchKeyEvent", type=kind, code="Space", key=" ", text=" ", windowsVirtualKeyCode=32)
-            chord = browser.run("document.querySelector('.chord[aria-current=true]').textContent")
-            if chord != "G" or browser.saved_tune() != [60, 62, 64]:
+            browser.press(" ")
+            if browser.current_chord() != "G" or browser.saved_tune() != [60, 62, 64]:
                 yield f"After {call_off.__name__}, Space didn't just change the chord to G."
 
 

@@ -6,32 +6,8 @@ import sys
 import time
 
 sys.dont_write_bytecode = True
-import devtools
+import chromium
 import midi
-
-# `loudest` is the most that has reached the loudspeaker since the page was last shown.
-SCRIPT = """
-const connect = AudioNode.prototype.connect;
-AudioNode.prototype.connect = function (next) {
-  if (next === this.context.destination) connect.call(this, window.ear ??= this.context.createAnalyser());
-  return connect.call(this, next);
-};
-
-addEventListener("pageshow", event => {
-  window.wasCached = event.persisted;
-  window.loudest = 0;
-  window.shownAt = window.ear?.context.currentTime;
-  started.length = 0;
-});
-
-setInterval(() => {
-  const samples = new Float32Array(2048);
-
-  // Until then, it still holds samples from before the page was left.
-  if (window.ear?.context.currentTime > (shownAt ?? 0) + 0.1) ear.getFloatTimeDomainData(samples);
-  window.loudest = Math.max(window.loudest, ...samples);
-}, 20);
-"""
 
 
 def play_twenty(browser):
@@ -78,7 +54,7 @@ def leaving_lets_go_of_a_key_and_is_a_pause(browser):
     leave_and_come_back(browser)
     assert not browser.run("Boolean(document.querySelector('.down, .left-hand'))"), "A key is still down."
     browser.press(4)
-    assert browser.run("document.querySelector('.chord[aria-current=true]').textContent") == "G"
+    assert browser.current_chord() == "G"
     browser.wait_until("loudest > 0.01")
 
 
@@ -158,7 +134,7 @@ def a_hidden_replay_plays_on(browser):
 
 
 def problem_in(check):
-    with devtools.Browser(SCRIPT) as browser:
+    with chromium.Browser("leaving.js") as browser:
         try:
             check(browser)
         except AssertionError as error:

@@ -34,27 +34,13 @@ AudioBufferSourceNode.prototype.connect = function (next) {
   return isMuted ? next : AudioNode.prototype.connect.call(this, next);
 };
 
-const settle = () => new Promise(done => setTimeout(done));
 const litNote = () => document.querySelector(".key.lit").dataset.note;
 
-async function click(label) {
-  [...document.querySelectorAll("button")].find(it => it.textContent.trim() === label).click();
-  await settle();
-}
-
-async function key(type, code) {
-  document.getElementById("instrument").dispatchEvent(new KeyboardEvent(type, { code, bubbles: true }));
-  await settle();
-}
-
-async function tap(code, isSilent) {
-  isMuted = isSilent;
-  await key("keydown", code);
-  await key("keyup", code);
+async function pressSilently(code) {
+  isMuted = true;
+  await press(code);
   isMuted = false;
 }
-
-const tapSilently = code => tap(code, true);
 
 let rendered;
 
@@ -85,25 +71,25 @@ async function playEachNoteOnce() {
       await click(progression);
       for (let bar = 0; bar < 12; bar++) {
         for (const digit of shape) {
-          await tapSilently(`Digit${digit}`);
+          await pressSilently(`Digit${digit}`);
           if (!pressedAt.has(litNote())) pressedAt.set(litNote(), await hold(`Digit${digit}`, 0.25));
         }
         document.activeElement.blur();
-        await tapSilently("Space");
+        await pressSilently("Space");
       }
     }
   }
   return pressedAt;
 }
 
-// Begins a line in silence, and taps all its keys at one instant of the audio's clock, which it gives.
-async function tapAllAtOnce(bass, digits, during, mutedCount = 0) {
+// Begins a line in silence, and presses all its keys at one instant of the audio's clock, which it gives.
+async function pressAllAtOnce(bass, digits, during, mutedCount = 0) {
   await advanceTo(++slotsUsed * slot);
   await click("Start over");
   await click(bass);
   await advanceTo(++slotsUsed * slot);
   phase = during;
-  for (const [i, digit] of [...digits].entries()) await tap(`Digit${digit}`, i < mutedCount);
+  for (const [i, digit] of [...digits].entries()) await (i < mutedCount ? pressSilently : press)(`Digit${digit}`);
   phase = "running";
   return audio.currentTime;
 }
@@ -118,9 +104,9 @@ async function playEarlyAndOnTime() {
     ["Block chords", "181833333", "refused"],
     ["Rolling", "135", "starting"],
   ]) {
-    const earlyAt = await tapAllAtOnce(bass, digits, during);
+    const earlyAt = await pressAllAtOnce(bass, digits, during);
     const mutedCount = during === "refused" ? digits.length - 1 : 0;
-    const onTimeAt = await tapAllAtOnce(bass, digits, "running", mutedCount);
+    const onTimeAt = await pressAllAtOnce(bass, digits, "running", mutedCount);
     pairs.push({ digits, during, earlyAt, onTimeAt });
   }
   return pairs;
@@ -163,11 +149,11 @@ async function measure() {
   // A line that begins with these keys comes to D4, which isn't in the chord, so it's damped.
   await click("Start over");
   await click("Anthem");
-  await tapSilently("Digit1");
+  await pressSilently("Digit1");
   const releasedAt = await hold("Digit2", 0.2);
   const heldAt = await hold("Digit2", 2.5);
 
-  const slidAt = await tapAllAtOnce("Off", "12345678", "refused");
+  const slidAt = await pressAllAtOnce("Off", "12345678", "refused");
   const slidTo = litNote();
   const pairs = await playEarlyAndOnTime();
 
@@ -193,7 +179,3 @@ async function measure() {
     }),
   };
 }
-
-const report = found => fetch("/report", { method: "POST", body: JSON.stringify(found) });
-
-addEventListener("load", () => measure().then(report, error => report({ error: error.stack })));

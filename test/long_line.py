@@ -10,6 +10,18 @@ import chromium
 import midi
 
 
+def measure(song, jumps):
+    with chromium.Browser("long_line.js") as browser:
+        report = {"short": browser.call("playLongLine", 10_000, song, jumps), "before": browser.saved_file()}
+        browser.open()
+        report["opened_ms"] = browser.run("openedMs")
+        report["after"] = browser.saved_file()
+        report["long"] = browser.call("play", 500, jumps)
+        report["chords"] = browser.run("document.querySelectorAll('.chord').length")
+        report["kept"] = browser.run("Object.values(localStorage).join('').length")
+        return report
+
+
 def problems(report):
     note_count = len(midi.tune_in(report["after"]))
     if note_count != 10_000:
@@ -21,7 +33,7 @@ def problems(report):
 
 
 def run(song, chord_count, jumps=False):
-    report = chromium.report_of("long_line.js", song=song, jumps=jumps)
+    report = measure(song, jumps)
     print({name: report[name] for name in ["short", "long", "opened_ms", "kept"]})
     found = list(problems(report))
     if report["chords"] != chord_count:

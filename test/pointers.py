@@ -3,7 +3,7 @@
 import sys
 
 sys.dont_write_bytecode = True
-import devtools
+import chromium
 
 
 def problems(browser):
@@ -22,5 +22,5 @@ def problems(browser):
             yield "A pen's tap on Octave up didn't count once."
 
 
-with devtools.Browser() as browser:
+with chromium.Browser() as browser:
     sys.exit("\n".join(problems(browser)) or 0)

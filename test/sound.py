@@ -2,7 +2,7 @@
 """Plays the built page in Chromium, and measures the sound that comes out of Web Audio.
 
 The page tests put a fake in the speaker's place, so this is the only check of the real one.
-listen.js plays and measures, and this file serves it with the page and judges what it heard.
+listen.js plays and measures, and this file judges what it heard.
 """
 import math
 import sys
@@ -53,4 +53,5 @@ def problems(report):
             yield "Keys {digits}, played while sound was {during}, were {error:.0%} off.".format(**early)
 
 
-sys.exit("\n".join(problems(chromium.report_of("listen.js"))) or 0)
+with chromium.Browser("listen.js") as browser:
+    sys.exit("\n".join(problems(browser.call("measure"))) or 0)
