@@ -88,7 +88,7 @@ task prepare_sounds {
 // A replay takes over the page for as long as it lasts.
 live shown = replay.progress else player.progress
 
-live line = if replay.is_playing { replay.line } else { player.recorded.line }
+live trail = if replay.is_playing { replay.trail } else { player.recorded.trail }
 
 live down = stage.held.values()
 
@@ -108,7 +108,7 @@ view Page() {
     </header>
     <ChordBar shown={@shown}/>
     <OctaveChoices lit={player.progress.jump}/>
-    if @line.beads.is_empty() { <Invitation/> } else { <Roll line={@line}/> }
+    if @trail.beads.is_empty() { <Invitation/> } else { <Roll trail={@trail}/> }
     <Piano chord={@shown.chord()} last={@shown.last} down={@down} left_notes={stage.left_notes}/>
     <Threads previews={@previews} last={@shown.last}/>
     <Notice/>

@@ -1,5 +1,6 @@
 // What the page tests share.
 import test_tabs { BrowserTab, css, open_blank_tab, wait }
+import ./dynamics { Force }
 import ./notes { Note }
 import ./speaker { Hand, Speaker }
 
@@ -15,7 +16,7 @@ pub data Listener {
 pub Listener is Speaker {
   fn prepare(edit self, _note: Note) {}
 
-  fn strike(edit self, hand: Hand, note: Note, _force: Int) {
+  fn strike(edit self, hand: Hand, note: Note, _force: Force) {
     @damp(hand, note, 0s)
     if hand == :right {
       @latest = note

@@ -97,7 +97,7 @@ test "a part gives the player's song, and each version that was played over" {
 
 test "a part gives each note that jumped, and the jump that's waiting" {
   opened = read_one_text(one_text_with_jump, none)?.session else panic("it wasn't read")
-  expect opened.recorded.line.beads.reversed().map(bead => bead.stroke.pick.instead_of)
+  expect opened.recorded.trail.beads.reversed().map(bead => bead.stroke.pick.instead_of)
     == [some(62), none]
   expect opened.progress.jump == :down
 }

@@ -1,11 +1,11 @@
 // Writes a recording as a Standard MIDI File, with the tune and the bass on channels of their own.
 must not panic
 
+import ./dynamics { Force }
 import ./gestures { Finger }
 import ./notes { Note }
 import ./performance { Stroke }
 import ./recording { Cue }
-import ./touch { Force }
 
 // At MIDI's default tempo, this makes a tick one millisecond.
 const ticks_per_beat = 500
@@ -57,8 +57,8 @@ fn track_of(cues: [Cue]) -> List<u8> {
 fn Track.press(edit self, finger: Finger, stroke: Stroke) {
   if stroke.starts_chord { @silence(bass) }
   @held[finger] = stroke.pick.note
-  @note_on(tune, stroke.pick.note, touch.force(stroke.pick))
-  for note in stroke.left_notes { @note_on(bass, note, touch.left_force) }
+  @note_on(tune, stroke.pick.note, dynamics.force(stroke.pick))
+  for note in stroke.left_notes { @note_on(bass, note, dynamics.left_force) }
 }
 
 fn Track.lift(edit self, finger: Finger) {

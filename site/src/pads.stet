@@ -24,7 +24,7 @@ fn slide(event: PointerEvent) {
 }
 
 // Enter and screen readers click a button without any pointer going down.
-fn tap(pad: Pad) {
+fn play_by_enter(pad: Pad) {
   claim Speaker.strike(:right) called
 
   player.press(:keyboard("Enter"), pad)
@@ -48,7 +48,7 @@ pub view Pads(previews: [Pick], down: [Pick]) {
         class="plain pad pad-{next.pad}"
         class.down={down.any(pick => pick.pad == next.pad)}
         aria-label="Key {next.pad + 1}"
-        on.click={if event.click_count == 0 { tap(next.pad) }}
+        on.click={if event.click_count == 0 { play_by_enter(next.pad) }}
       >
         <small>{next.chord.name_of(next.note)}</small>
         <b>{keyboard.letters[next.pad]}</b>

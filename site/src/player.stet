@@ -15,7 +15,7 @@ pub var recorded = Recording()
 var opened = Clock.monotonic()
 
 // The next press follows the last note that the player played, whatever has happened since.
-tested claim @progress.last == @recorded.line.beads.first()?.stroke.pick
+tested claim @progress.last == @recorded.trail.beads.first()?.stroke.pick
 
 fn now_ms() -> Int { (Clock.monotonic() - @opened).ms() }
 

@@ -24,7 +24,7 @@ pub data Cue { wait_ms: Wait, act: Act }
 // leave down.
 pub type Recording {
   pub readonly cues: List<Cue> = [],
-  pub readonly line: Trail = Trail(),
+  pub readonly trail: Trail = Trail(),
   last_ms: Int? = none,
   endings: List<Cue> = [],
   held: Set<Finger> = Set(),
@@ -119,7 +119,7 @@ fn Recording.push(edit self, cue: Cue) {
     :lift_left_hand => {}
   }
 
-  @line.add(cue)
+  @trail.add(cue)
   @cues.push(cue)
 }
 
@@ -152,7 +152,7 @@ test "a resumed recording goes on after a break, in which whatever was held ends
   left.add(250, :lift(:pointer(2)))
   left.lift_left_hand(550)
   var resumed = Recording.resumed(left.cues, left.left_lifted_ms())
-  expect resumed.cues == left.cues and resumed.line == left.line
+  expect resumed.cues == left.cues and resumed.trail == left.trail
   resumed.add(7, :lift(:pointer(3)))
   expect resumed.cues[3..] == [
     Cue { wait_ms: 300, act: :lift_left_hand },

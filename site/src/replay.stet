@@ -8,8 +8,8 @@ import ./trail { Trail }
 // A cue that's later than this has been held up, and the rest are timed from it.
 const most_made_up = 30ms
 
-// The notes that have been played so far, and the performance as they left it.
-pub var line = Trail()
+// The latest notes that have been played, and the performance as they left it.
+pub var trail = Trail()
 pub var progress: Performance? = none
 
 pub live is_playing = @progress is not none
@@ -62,11 +62,11 @@ fn perform(cue: Cue) {
     :lift_left_hand => stage.lift_left_hand()
   }
 
-  @line.add(cue)
+  @trail.add(cue)
 }
 
 fn clear() {
   stage.lift_all()
-  @line = Trail()
+  @trail = Trail()
   @progress = none
 }

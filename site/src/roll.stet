@@ -1,4 +1,4 @@
-// The line that's been played, as beads that rise from their keys.
+// The latest notes, as beads that rise from their keys.
 must not panic
 
 import ./layout
@@ -7,16 +7,16 @@ import ./trail { Bead, Trail }
 // How many pixels above the piano the newest bead is.
 const clearance = 22
 
-pub view Roll(line: Trail) {
+pub view Roll(trail: Trail) {
   <svg
     class="roll"
     role="img"
-    aria-label="The shape of the last {line.beads.size.with_noun("note", "notes")}"
+    aria-label="The shape of the last {trail.beads.size.with_noun("note", "notes")}"
   >
     <svg y="100%">
-      <g class="scroll" style.translate="0 {-line.depth() - clearance}px">
+      <g class="scroll" style.translate="0 {-trail.depth() - clearance}px">
         // Older beads are drawn later, so they cover the ends of the links that lead from them.
-        for bead in line.beads { <Row bead={bead}/> }
+        for bead in trail.beads { <Row bead={bead}/> }
       </g>
     </svg>
   </svg>

@@ -33,7 +33,7 @@ pub spec fn are_kept(before: Pick, after: Pick) -> Bool {
     and same_key_repeats(before, after)
     and large_leap_lands_in_chord(before, after)
     and only_sticks_at_the_ends(before, after)
-    and same_key_never_jumps(before, after)
+    and same_key_slips_four_at_most(before, after)
 }
 
 pub spec fn octave_from(note: Int, jump: Jump) -> Int {
@@ -94,6 +94,6 @@ spec fn only_sticks_at_the_ends(before: Pick, after: Pick) -> Bool {
     and (if after.pad < before.pad and after.note >= before.note { after.note <= 21 + most_back })
 }
 
-spec fn same_key_never_jumps(before: Pick, after: Pick) -> Bool {
+spec fn same_key_slips_four_at_most(before: Pick, after: Pick) -> Bool {
   if after.pad == before.pad { (after.note - before.note).abs() <= 4 }
 }

@@ -78,7 +78,7 @@ test "Anthem's chords come out as Anthem" {
   expect read("C G Am F").chords == Preset.anthem.chords()
 }
 
-// A slow model of the ticket's words. Notes are semitones above C.
+// A slow model of README.md's rule for a song's key. Notes are semitones above C.
 table semitones(quality: Quality) -> [Int] {
   :major             => [0, 4, 7]
   :minor             => [0, 3, 7]

@@ -1,5 +1,6 @@
 // Plays notes through Web Audio. It's behind a port so that tests can hear what the page plays.
 import browser
+import ./dynamics { Force, hardest }
 import ./notes { Note, highest, lowest }
 import ./tone
 
@@ -9,8 +10,7 @@ pub port Speaker {
   // Works out a note's sound ahead of time, so that its first press isn't late.
   prepare(note: Note)
 
-  // `force` is from 1 to 127, as in MIDI.
-  strike(hand: Hand, note: Note, force: Int)
+  strike(hand: Hand, note: Note, force: Force)
   damp(hand: Hand, note: Note, fade: Duration)
 
   // Cuts off all sound at once, even a note that's fading, and its echo.
@@ -37,7 +37,7 @@ pub WebAudio is Speaker {
     if opened_output() is not none { _ = wave_for(note) }
   }
 
-  fn strike(self, hand: Hand, note: Note, force: Int) { sound(hand, note, F64(force) / 127.0) }
+  fn strike(self, hand: Hand, note: Note, force: Force) { sound(hand, note, force) }
 
   fn damp(self, hand: Hand, note: Note, fade: Duration) {
     // On a touch screen, it's lifting the first finger that allows sound.
@@ -62,7 +62,7 @@ fn replace_output() {
   @output = output_on(opened.context)
 }
 
-fn sound(hand: Hand, note: Note, force: F64) {
+fn sound(hand: Hand, note: Note, force: Force) {
   opened = opened_output() else return
   wake(opened.context)
   fade_out(hand, note, 100ms)
@@ -133,12 +133,13 @@ fn wave_for(note: Note) -> AudioBuffer {
 }
 
 // A harder blow is brighter as well as louder, and low notes come from the left.
-fn start_voice(opened: Output, note: Note, force: F64) -> Voice {
+fn start_voice(opened: Output, note: Note, force: Force) -> Voice {
   context = opened.context
+  hardness = F64(force) / F64(hardest)
   source = AudioBufferSourceNode(context, buffer: wave_for(note), playback_rate: speed(note))
-  brightness = 2.0 * tone.hertz(note) + 7000.0 * force * force
+  brightness = 2.0 * tone.hertz(note) + 7000.0 * hardness * hardness
   felt = BiquadFilterNode(context, type: :lowpass, frequency: brightness, q: -3)
-  volume = GainNode(context, gain: force.pow(1.6))
+  volume = GainNode(context, gain: hardness.pow(1.6))
   side = StereoPannerNode(context, pan: F64(note - lowest) / F64(highest - lowest) - 0.5)
   source.connect(felt).connect(volume).connect(side).connect(opened.mix)
   source.start()

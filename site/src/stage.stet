@@ -1,10 +1,10 @@
 // What's sounding right now.
+import ./dynamics
 import ./gestures { Finger }
 import ./notes { Note }
 import ./performance { Stroke }
 import ./picker { Pick }
 import ./speaker { Hand, Speaker }
-import ./touch
 
 // A replay's fingers are told apart from the player's, though they were once the same ones.
 pub type Holder = player(Finger) | replay(Finger)
@@ -19,10 +19,10 @@ pub fn strike(holder: Holder, stroke: Stroke) {
     == [(Hand.right, stroke.pick.note)] + stroke.left_notes.map(note => (Hand.left, note))
 
   if stroke.starts_chord { lift_left_hand() }
-  Speaker.strike(:right, stroke.pick.note, touch.force(stroke.pick))
+  Speaker.strike(:right, stroke.pick.note, dynamics.force(stroke.pick))
   @held[holder] = stroke.pick
   for note in stroke.left_notes {
-    Speaker.strike(:left, note, touch.left_force)
+    Speaker.strike(:left, note, dynamics.left_force)
     if not @left_notes.has(note) { @left_notes.push(note) }
   }
 }
@@ -30,11 +30,11 @@ pub fn strike(holder: Holder, stroke: Stroke) {
 pub fn lift(holder: Holder) {
   pick = @held.swap_remove(holder) else return
   if @held.any((_, other) => other.note == pick.note) { return }
-  Speaker.damp(:right, pick.note, touch.ring_time(pick))
+  Speaker.damp(:right, pick.note, dynamics.ring_time(pick))
 }
 
 pub fn lift_left_hand() {
-  for note in @left_notes { Speaker.damp(:left, note, touch.damper_time) }
+  for note in @left_notes { Speaker.damp(:left, note, dynamics.damper_time) }
 
   @left_notes = []
 }

@@ -1,17 +1,16 @@
-// A computer's keys can't tell how hard they're pressed, so this supplies a pianist's touch.
+// How hard a note is struck, and how long it rings. A computer's keys can't tell how hard they're
+// pressed, so this decides as a pianist might.
 import ./picker { Pick }
 
-// How hard a note is struck, as in MIDI.
-pub type Force = Int where 1 <= it <= 127
+// These are MIDI's numbers.
+pub const hardest = 127
+pub type Force = Int where 1 <= it <= hardest
 
-pub const left_force = 58
+pub const left_force: Force = 58
 pub const damper_time = 500ms
 
-// From 1 to 127. Leaps and chord notes stand out, and a run swells as it rises and eases as it
-// falls.
-pub fn force(pick: Pick) -> Int {
-  claim 1 <= result <= 127
-
+// Leaps and chord notes stand out, and a run swells as it rises and eases as it falls.
+pub fn force(pick: Pick) -> Force {
   swell = if pick.gesture.is_rising() { 2 * pick.gesture.run } else { -pick.gesture.run }
   weight = if pick.chord.has(pick.note) { 86 } else { 76 }
   weight + 3 * pick.gesture.size() + swell
