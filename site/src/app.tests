@@ -1,9 +1,18 @@
 import random
 import test_tabs { css, open_tab, wait }
-import ./helpers { Listener, lit_note, on_offer, play }
+import ./helpers { Listener, lit_note, notes_in, on_offer, play, saved_midi, saved_tune }
 import ./speaker { Speaker }
 
 with test_tabs, Speaker = Listener {}
+
+test "README.md's example runs as shown" {
+  tab = open_tab("/")
+  play(tab, "12345678")
+  expect Speaker.played_by(:right) == "C4 D4 E4 G4 A4 C5 E5 G5"
+  expect saved_tune(tab) == "C4 D4 E4 G4 A4 C5 E5 G5"
+  expect tab.downloads().map(file => file.name) == ["eight-keys.mid"]
+  expect notes_in(saved_midi(tab), :left).map(note => note.0).join(" ") == "C2 C3 G2 E3 C3"
+}
 
 test "the piano has eighty-eight keys, with the chord's notes marked" {
   tab = open_tab("/")
