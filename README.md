@@ -33,7 +33,7 @@ The bright thread leads to the last note, and carries the four things that were 
 8. **A replay never hurries to catch up,** and a page that you've left comes back silent.
 9. **A page that opens gets one tab's line, with no gap in it,** even after the browser was killed.
 
-Stet proves rules 1 to 3 and 5 of the page's own code, for every input, and it proves parts of rules 4 and 6. Rules 7 to 9 are only tested, and so are the controls, the screen and the sound. [What's proved](#whats-proved) says where each proof stops. Stet's pages are experimental, and this one has only been tried in Chromium.
+Stet proves rules 1 to 3 and 5 of the page's own code, for every input, and it proves parts of rules 4 and 6. Rules 7 to 9 are only tested, and so are the controls, the screen and the sound. [What's proved](#whats-proved) has the details. Stet's pages are experimental, and this one has only been tried in Chromium.
 
 ## The fine points
 
@@ -127,15 +127,15 @@ The proofs about the controls take it that Stet's pages behave as its guide says
 
 `stet test --scripts` runs the tests, some of which need Chromium and Python 3. The scripts in slow/ are run by hand.
 
-- **The sound is measured.** All 88 notes are tuned to equal temperament, and sample waves have the right pitch and decay. [test/sound.py](test/sound.py) measures what Web Audio renders for at least fifty notes of the tune. Each is within a tenth of a semitone of the lit key, and starts within 10 ms of its press, not counting the device's own delay. It leaves out the pitch of the bass and the outermost notes, which use the same code. It also hears that one note is damped, and that presses don't pile up before the browser allows sound.
-- **Rules 1 to 4 are tried on the page itself,** with controls used, songs typed and the page reloaded between presses ([player.tests](site/src/player.tests)).
-- **Rule 7 is tried on an emulated touch screen.** Each button is tapped and slid off, with a key held and without, and none keeps the focus from a pointer ([taps.tests](site/src/taps.tests), [test/called_off.py](test/called_off.py)). [test/pointers.py](test/pointers.py) tries a pen, and the mouse's other buttons.
-- **Rule 8 is tried in Chromium.** [test/leaving.py](test/leaving.py) leaves the page while it's sounding, comes Back, and measures the silence. It also freezes, stalls and hides a replay, and times its notes.
-- **Kept lines are read back.** Random lines come back the same, a reload comes to the same as a break, two tabs take turns at random, and each version's line gives the same MIDI file. [test/long_line.py](test/long_line.py) reloads 10,000 notes, and checks that a press writes as little there as on a short line. [slow/long_song.py](slow/long_song.py) does that over 64 chords, with jumps.
-- **Rule 9 is tried after every write** to a fake storage, with and without room ([shelf.tests](site/src/shelf.tests)). On a long line, no press, Start over, Undo or change of tab writes much. [slow/killed.py](slow/killed.py) plays for ten minutes on a line of 30,000 notes, and kills Chromium. The two minutes rest on how often Chromium writes to its disk, which is about once a minute.
-- **A song's key is compared with a slow model** of its rule ([songs.tests](site/src/songs.tests)), and Anthem's chords, once typed, play just as Anthem does.
-- **Four screens are measured:** 320×640, 390×800, 800×390 and 1366×768. The eight keys, the current chord and the next stay in view all through 64 chords, and the keys don't move. Both octave buttons are in view with them ([screens.tests](site/src/screens.tests)).
-- **Other tests check** that a move keeps to the scale away from the ends, and that all 88 notes can be reached. They also read the explanations, the drawings and the MIDI file.
+- All 88 notes are tuned to equal temperament. [test/sound.py](test/sound.py) measures at least fifty as Web Audio renders them, though not the bass or the outermost ones. Each is within a tenth of a semitone, and starts within 10 ms of its press, not counting the device's own delay.
+- Rules 1 to 4 are tried on the page itself, with every control used between presses ([player.tests](site/src/player.tests)).
+- Rule 7 is tried on every button, on an emulated touch screen ([taps.tests](site/src/taps.tests)).
+- Rule 8 is tried by leaving, freezing, stalling and hiding the page ([test/leaving.py](test/leaving.py)).
+- Rule 9 is tried after every write to a fake storage, with and without room ([shelf.tests](site/src/shelf.tests)). [slow/killed.py](slow/killed.py) kills Chromium on a line of over 30,000 notes. The two minutes rest on Chromium's writing to its disk about once a minute.
+- Random lines, and those of earlier versions, come back as they were. So do 10,000 notes, where a press writes as little as on a short line ([test/long_line.py](test/long_line.py), [slow/long_song.py](slow/long_song.py)).
+- A song's key is compared with a slow model ([songs.tests](site/src/songs.tests)), and Anthem's chords, once typed, play just as Anthem does.
+- At 320×640, 390×800, 800×390 and 1366×768, the eight keys stay put, and are in view with both octave buttons, the current chord and the next ([screens.tests](site/src/screens.tests)).
+- Other tests check that a move keeps to the scale away from the ends, and that all 88 notes can be reached. They also read the explanations, the drawings and the MIDI file.
 
 ## The code
 
