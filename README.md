@@ -33,7 +33,7 @@ The bright thread leads to the last note, and carries the four things that were 
 8. **A replay never hurries to catch up,** and a page that you've left comes back silent.
 9. **A page that opens gets one tab's line, with no gap in it,** even after the browser was killed.
 
-Stet proves rules 1 to 3 and 5 of the page's own code, for every input, and it proves parts of rules 4 and 6. Rules 7 to 9 are only tested, and so are the controls, the screen and the sound. [What's proved](#whats-proved) has the details. Stet's pages are experimental, and this one has only been tried in Chromium.
+Rules 1 to 3 are proved for any keys and chords, though across a reload, a replay or Undo they're only tested. Rule 5 is proved for the page's own code, and so are parts of rules 4 and 6. Rules 7 to 9 are only tested, and so are the controls, the screen and the sound. [What's proved](#whats-proved) has the details. Stet's pages are experimental, and this one has only been tried in Chromium.
 
 ## The fine points
 
